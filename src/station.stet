@@ -1,0 +1,44 @@
+// A station as its staff describe it: what is joined to what, with no coordinates.
+
+// Positions in a Station's lists. Floors are counted from the top.
+pub type FloorId = Size
+pub type PlaceId = Size
+pub type LinkId = Size
+
+pub data Floor { name: Text, caption: Text = "" }
+
+pub data Place {
+  name: Text,
+  floor: FloorId,
+  is_inside: Bool,  // of the fare gates
+}
+
+// A turnstile is a gate that's too narrow for a wheelchair.
+pub type Kind = passage | gate | turnstile | stairs | escalator | elevator
+
+// An elevator has a stop on each floor that it serves, and any other link has two stops.
+pub data Link {
+  kind: Kind,
+  stops: List<PlaceId>,
+  name: Text? = none,
+  is_one_way: Bool = false,  // It can be entered only at its first stop.
+  is_closed: Bool = false,
+} where stops.size >= 2
+
+pub data Journey { from: PlaceId, to: PlaceId }
+
+pub data Station {
+  name: Text,
+  floors: List<Floor> = [],
+  places: List<Place> = [],
+  links: List<Link> = [],
+  journeys: List<Journey> = [],
+}
+
+pub fn Station.floor_of(self, place: PlaceId) -> FloorId { @places[place].floor }
+
+pub fn Station.is_inside(self, place: PlaceId) -> Bool { @places[place].is_inside }
+
+pub fn Station.has_gates_between(self, from: PlaceId, to: PlaceId) -> Bool {
+  @is_inside(from) != @is_inside(to)
+}

@@ -1,0 +1,170 @@
+// Reads a station file, whose format is in README.md.
+import unicode
+import ./station { Floor, Journey, Kind, Link, LinkId, Place, PlaceId, Station }
+
+// A mistake with no line is about the whole file.
+pub data Mistake { line: Int?, message: Text }
+
+type Line { number: Int, keyword: Text, rest: Text }
+
+fn Line.mistake(self, message: Str) -> Mistake { Mistake { line: @number, message } }
+
+// The maps are keyed by `unicode.name_key`, so that case doesn't matter.
+type Reader {
+  station: Station = Station { name: "" },
+  place_ids: Map<Text, PlaceId> = Map(),
+  link_ids: Map<Text, LinkId> = Map(),
+}
+
+pub fn parse(text: Str) -> Station {
+  var reader = Reader {}
+  var links = List<(Kind, Line)>(), closures = List<Line>(), journeys = List<Line>()
+
+  // A line that refers to others waits until those have been read, so it can stand anywhere.
+  for line in meaningful_lines(text) {
+    match line.keyword {
+      "station" => reader.set_name(line)
+      "floor" => reader.add_floor(line)
+      "inside" => reader.add_place(line, is_inside: true)
+      "outside" => reader.add_place(line, is_inside: false)
+      "closed" => closures.push(line)
+      "journey" => journeys.push(line)
+      else => links.push((link_kind(line), line))
+    }
+  }
+
+  for (kind, line) in links { reader.add_link(kind, line) }
+  for line in closures { reader.close(line) }
+  for line in journeys { reader.add_journey(line) }
+
+  if reader.station.name.is_empty() { fail missing_line("station NAME") }
+  if reader.station.journeys.is_empty() { fail missing_line("journey PLACE -> PLACE") }
+  reader.station
+}
+
+fn missing_line(form: Str) -> Mistake { Mistake { line: none, message: "add a line '{form}'" } }
+
+fn meaningful_lines(text: Str) -> List<Line> {
+  var lines = List<Line>()
+  for index, line in text.trim_prefix("\u{feff}").lines() {
+    words = unicode.words(line)
+    keyword = words.first() else continue
+    if keyword.starts_with("#") { continue }
+    lines.push(Line {
+      number: index + 1,
+      keyword: keyword.lower_ascii(),
+      rest: words[1..].join(" "),
+    })
+  }
+
+  lines
+}
+
+fn link_kind(line: Line) -> Kind {
+  kinds = Kind.all.map(kind => kind.name).join(", ")
+  Kind.from_name(line.keyword) else fail line.mistake(
+    "'{line.keyword}' isn't one of station, floor, inside, outside, {kinds}, closed, journey"
+  )
+}
+
+fn required_name(line: Line, text: Str) -> Text {
+  if text.is_blank() { fail line.mistake("a name is missing") }
+  text.trim()
+}
+
+fn is_joiner(word: Str) -> Bool { word == "-" or word == "->" }
+
+fn Reader.set_name(edit self, line: Line) {
+  if not @station.name.is_empty() { fail line.mistake("the station already has a name") }
+  @station.name = required_name(line, line.rest)
+}
+
+fn Reader.add_floor(edit self, line: Line) {
+  (before, caption) = line.rest.cut(':')
+  name = required_name(line, before)
+  if @station.floors.any(floor => unicode.equals_no_case(floor.name, name)) {
+    fail line.mistake("there's already a floor called '{name}'")
+  }
+
+  @station.floors.push(Floor { name, caption: (caption else "").trim() })
+}
+
+fn Reader.add_place(edit self, line: Line, is_inside: Bool) {
+  name = required_name(line, line.rest)
+  key = unicode.name_key(name)
+  if @station.floors.is_empty() { fail line.mistake("a place needs a 'floor' line above it") }
+  if @place_ids.has(key) { fail line.mistake("there's already a place called '{name}'") }
+  if name.has(':') or name.words().any(is_joiner) {
+    fail line.mistake("a place's name can't have ':', ' - ' or ' -> ' in it")
+  }
+
+  @place_ids[key] = @station.places.size
+  @station.places.push(Place { name, floor: @station.floors.size - 1, is_inside })
+}
+
+// Reads places that are joined by - or ->.
+fn Reader.stops(self, line: Line, text: Str) -> List<PlaceId> {
+  var stops = List<PlaceId>()
+  words = text.words().list()
+  for part in words.split_where(is_joiner) {
+    name = required_name(line, part.join(" "))
+    place = @place_ids.get(unicode.name_key(name))
+      else fail line.mistake("there's no place called '{name}'")
+    if stops.has(place) { fail line.mistake("'{name}' is named twice") }
+    stops.push(place)
+  }
+
+  if stops.size < 2 {
+    fail line.mistake("name two places, with ' - ' or ' -> ' between them")
+  }
+
+  stops
+}
+
+fn Reader.add_link(edit self, kind: Kind, line: Line) {
+  (before, after) = line.rest.cut(':')
+  places = after else before
+  var link = Link { kind, stops: @stops(line, places), is_one_way: places.words().has("->") }
+  if link_fault(@station, link) is some(fault) { fail line.mistake(fault) }
+
+  if after is not none {
+    name = required_name(line, before)
+    key = unicode.name_key(name)
+    if @link_ids.has(key) {
+      fail line.mistake("something else is already called '{name}'")
+    }
+
+    @link_ids[key] = @station.links.size
+    link.name = name
+  }
+
+  @station.links.push(link)
+}
+
+// Says why no such link could be built, if that's so.
+fn link_fault(station: Station, link: Link) -> Text? {
+  floor_count = Set.of(link.stops.map(stop => station.floor_of(stop))).size
+  match link.kind {
+    :elevator if link.is_one_way => "an elevator runs both ways, so join its places with ' - '"
+    :elevator if floor_count < link.stops.size => "an elevator stops at one place on each floor"
+    :elevator => none
+    _ if link.stops.size > 2 => "only an elevator can join more than two places"
+    :stairs | :escalator => none
+    _ if floor_count > 1 => "a {link.kind.name} can't lead to another floor"
+    :gate | :turnstile if not station.has_gates_between(link.stops[0], link.stops[1]) =>
+      "a {link.kind.name} joins an inside place to an outside one"
+    :passage | :gate | :turnstile => none
+  }
+}
+
+fn Reader.close(edit self, line: Line) {
+  name = required_name(line, line.rest)
+  link = @link_ids.get(unicode.name_key(name))
+    else fail line.mistake("there's no passage, gate or equipment called '{name}'")
+  @station.links[link].is_closed = true
+}
+
+fn Reader.add_journey(edit self, line: Line) {
+  [from, to] = @stops(line, line.rest) else fail line.mistake("a journey has just two places")
+  @station.journeys.push_unique(Journey { from, to })
+}
