@@ -1,0 +1,47 @@
+// The slanted view. A point is either on a floor's plan, as seen from above, or on the page.
+import ./geometry { Point }
+import ./grid { Cell }
+import ./station { FloorId }
+
+pub const cell_width = 136
+pub const cell_depth = 68
+
+// A place is drawn as a tile in the middle of its cell, which leaves a gutter around it.
+pub const tile_width = 68
+pub const tile_depth = 32
+
+const plate_gap = 64
+
+pub data View { columns: Size, rows: Size }
+
+pub fn center_on_plan(cell: Cell) -> Point {
+  Point { x: cell.column * cell_width + cell_width / 2, y: cell.row * cell_depth + cell_depth / 2 }
+}
+
+pub fn View.plate_width(self) -> Int { @columns * cell_width }
+
+pub fn View.plate_depth(self) -> Int { @rows * cell_depth }
+
+pub fn View.on_page(self, on_plan: Point, floor: FloorId) -> Point {
+  Point {
+    x: on_plan.x + (@plate_depth() - on_plan.y) * 3 / 4,
+    y: on_plan.y + floor * (@plate_depth() + plate_gap),
+  }
+}
+
+// One grid position on any two floors is joined by an upright line.
+pub proof fn shafts_are_upright(view: View, point: Point, upper: FloorId, lower: FloorId) {
+  claim view.on_page(point, upper).x == view.on_page(point, lower).x
+}
+
+// All of a plate is drawn above all of any lower one.
+pub proof fn plates_are_apart(view: View, a: Point, b: Point, upper: FloorId, lower: FloorId) {
+  require upper < lower, a.y <= view.plate_depth(), b.y >= 0
+  claim view.on_page(a, upper).y < view.on_page(b, lower).y
+}
+
+test "the back of a plate leans to the right" {
+  view = View { columns: 2, rows: 1 }
+  expect view.on_page(Point { x: 0, y: 0 }, 0) == Point { x: 51, y: 0 }
+  expect view.on_page(Point { x: 0, y: 68 }, 1) == Point { x: 0, y: 200 }
+}
