@@ -20,6 +20,8 @@ pub fn Piece.touches_floors(self, top: Size, bottom: Size) -> Bool {
   @top <= bottom and top <= @bottom
 }
 
+pub fn Grid.new() -> Grid { Grid {} }
+
 // Puts a new piece in the first cell that's free on all its floors, going column by column.
 pub fn Grid.add(edit self, top: Size, bottom: Size, rows: Int) {
   require top <= bottom, rows > 0

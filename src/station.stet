@@ -42,3 +42,9 @@ pub fn Station.is_inside(self, place: PlaceId) -> Bool { @places[place].is_insid
 pub fn Station.has_gates_between(self, from: PlaceId, to: PlaceId) -> Bool {
   @is_inside(from) != @is_inside(to)
 }
+
+// The highest and the lowest floor that a link reaches.
+pub fn Station.floor_span(self, link: Link) -> (FloorId, FloorId) {
+  floors = link.stops.map(stop => @floor_of(stop)).sorted()
+  (floors[0], floors[floors.size - 1])
+}
