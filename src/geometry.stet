@@ -4,6 +4,11 @@ pub data Point { x: Int, y: Int }
 
 pub fn Point.moved(self, right: Int, down: Int) -> Point { Point { x: @x + right, y: @y + down } }
 
+// The point that's `part` out of `whole` of the way to `goal`.
+pub fn Point.toward(self, goal: Point, part: Int, whole: Int) -> Point {
+  @moved((goal.x - @x) * part / whole, (goal.y - @y) * part / whole)
+}
+
 pub data Rect { left: Int, top: Int, right: Int, bottom: Int }
 
 pub fn Rect.around(center: Point, width: Int, height: Int) -> Rect {
@@ -16,6 +21,12 @@ pub fn Rect.meets(self, other: Rect) -> Bool {
 }
 
 pub data Segment { from: Point, to: Point }
+
+pub fn segments(path: [Point]) -> List<Segment> {
+  require not path.is_empty()
+
+  List.filled_by(path.size - 1, at => Segment { from: path[at], to: path[at + 1] })
+}
 
 fn Segment.bounds(self) -> Rect {
   Rect {

@@ -1,0 +1,154 @@
+// Where each place and link of an arranged station lies on the page.
+import ./geometry { Point, Rect, Segment }
+import ./grid { Cell, Piece }
+import ./layout { Layout }
+import ./routes { Leg }
+import ./station { FloorId, Link, LinkId, PlaceId, Station }
+import ./view { View, cell_depth, cell_width, center_on_plan, tile_depth, tile_width }
+
+// A link has an arm for each stop, which runs along that stop's floor. The arms of a level link
+// meet at its symbol. Other arms end where the flight or the shaft leaves the floor.
+pub data Arm { stop: PlaceId, path: List<Point> } where not path.is_empty()
+
+pub fn Arm.end(self) -> Point { @path[@path.size - 1] }
+
+pub data Scene {
+  station: Station,
+  view: View,
+  places: List<Point>,
+  arms: List<List<Arm>>,  // for each link, from the top floor down
+}
+
+pub fn Scene.new(station: Station, layout: Layout) -> Scene {
+  plan = Plan.new(station, layout)
+  places = List.filled_by(station.places.size, id => plan.on_page(plan.center(id), id))
+  arms = List.filled_by(station.links.size, id => plan.arms_on_page(id))
+  Scene { station, view: plan.view, places, arms }
+}
+
+// From the middle of one place to the middle of the next.
+pub fn Scene.path(self, leg: Leg) -> List<Point> {
+  var path = @outward_path(leg.link, leg.from) + @outward_path(leg.link, leg.to).reversed()
+  path.dedup()
+  path
+}
+
+fn Scene.outward_path(self, link: LinkId, stop: PlaceId) -> List<Point> {
+  arm = @arms[link].first_where(each => each.stop == stop)
+    else panic("a leg joins its link's stops")
+  [@places[stop]] + arm.path
+}
+
+// The station as seen from above. Its plates cover just the cells that are used, from `origin` on.
+type Plan { station: read Station, layout: read Layout, origin: Cell, view: View }
+
+fn Plan.new(station: Station, layout: Layout) -> Plan {
+  columns = layout.grid.pieces.map(piece => piece.cell.column).sorted()
+  rows = layout.grid.pieces.map(piece => piece.cell.row).sorted()
+  view = View {
+    columns: columns[columns.size - 1] - columns[0] + 1,
+    rows: rows[rows.size - 1] - rows[0] + 1,
+  }
+
+  Plan { station, layout, origin: Cell { column: columns[0], row: rows[0] }, view }
+}
+
+fn Plan.center(self, place: PlaceId) -> Point { center_on_plan(@layout.place_cell(place)) }
+
+fn Plan.on_page(self, point: Point, level_with: PlaceId) -> Point {
+  on_plate = point.moved(-@origin.column * cell_width, -@origin.row * cell_depth)
+  @view.on_page(on_plate, @station.floor_of(level_with))
+}
+
+fn Plan.arms_on_page(self, id: LinkId) -> List<Arm> {
+  @arms(id)
+    .map(arm => Arm { stop: arm.stop, path: arm.path.map(point => @on_page(point, arm.stop)) })
+    .sorted_by(arm => @station.floor_of(arm.stop))
+}
+
+fn Plan.arms(self, id: LinkId) -> List<Arm> {
+  link = @station.links[id]
+  if link.kind is :elevator {
+    shaft = center_on_plan(@layout.shaft_cell(id))
+    return link.stops.map(stop => Arm {
+      stop,
+      path: @corridor(@station.floor_of(stop), @center(stop), shaft, Lane {}),
+    })
+  }
+
+  lane = Lane.of(@station.links, id)
+  (top, bottom) = @station.floor_span(link)
+  if top != bottom {
+    return link.stops.map(stop => Arm {
+      stop,
+      path: [@center(stop).moved(lane.offset(tile_width), 0)],
+    })
+  }
+
+  ends = link.stops.sorted()
+  path = @corridor(top, @center(ends[0]), @center(ends[1]), lane)
+  half = path.size / 2
+  middle = lane.symbol_position(path[half - 1], path[half])
+  [
+    Arm { stop: ends[0], path: path[..half] + [middle] },
+    Arm { stop: ends[1], path: path[half..].reversed() + [middle] },
+  ]
+}
+
+// Links between the same two places lie side by side.
+type Lane { index: Int = 0, count: Int = 1 }
+
+fn Lane.of(links: [Link], id: LinkId) -> Lane {
+  Lane {
+    index: links[..id].count(other => is_beside(other, links[id])),
+    count: links.count(other => is_beside(other, links[id])),
+  }
+}
+
+fn is_beside(other: Link, link: Link) -> Bool {
+  other.kind is not :elevator and other.stops.all(stop => link.stops.has(stop))
+}
+
+fn Lane.offset(self, room: Int) -> Int { (2 * @index + 1 - @count) * room / (2 * @count) }
+
+// Lanes that run across the page are too close for their symbols, so those are staggered.
+fn Lane.symbol_position(self, from: Point, to: Point) -> Point {
+  if from.y == to.y { from.toward(to, @index + 2, @count + 3) } else { from.toward(to, 1, 2) }
+}
+
+// A corridor is straight unless a place or a shaft is in its way.
+fn Plan.corridor(self, floor: FloorId, from: Point, to: Point, lane: Lane) -> List<Point> {
+  (right, down) = if from.y == to.y {
+    (0, lane.offset(tile_depth))
+  } else {
+    (lane.offset(tile_width), 0)
+  }
+
+  straight = Segment { from: from.moved(right, down), to: to.moved(right, down) }
+  is_blocked = @layout.grid.pieces.any(piece => {
+    center = center_on_plan(piece.cell)
+    clearance = Rect.around(center, tile_width + 12, tile_depth + 12)
+    piece.touches_floors(floor, floor)
+      and center != from
+      and center != to
+      and straight.meets(clearance)
+  })
+
+  if not is_blocked { return [straight.from, straight.to] }
+  along_gutters(from, to).map(point => point.moved(right, down))
+}
+
+// Goes between the middles of two cells by the edges of cells, where nothing ever stands.
+fn along_gutters(from: Point, to: Point) -> List<Point> {
+  (first, last) = (corner_toward(from, to), corner_toward(to, from))
+  var path: List<Point> = [from, first, Point { x: last.x, y: first.y }, last, to]
+  path.dedup()
+  path
+}
+
+fn corner_toward(center: Point, goal: Point) -> Point {
+  center.moved(
+    if goal.x < center.x { -cell_width / 2 } else { cell_width / 2 },
+    if goal.y < center.y { -cell_depth / 2 } else { cell_depth / 2 },
+  )
+}
