@@ -18,15 +18,27 @@ pub fn center_on_plan(cell: Cell) -> Point {
   Point { x: cell.column * cell_width + cell_width / 2, y: cell.row * cell_depth + cell_depth / 2 }
 }
 
-pub fn View.plate_width(self) -> Int { @columns * cell_width }
-
 pub fn View.plate_depth(self) -> Int { @rows * cell_depth }
 
+// How far each plate is drawn below the one above it.
+pub fn View.floor_pitch(self) -> Int { @plate_depth() + plate_gap }
+
+// How far to the right something is drawn for being this much further back.
+fn lean(depth: Int) -> Int { depth * 3 / 4 }
+
 pub fn View.on_page(self, on_plan: Point, floor: FloorId) -> Point {
-  Point {
-    x: on_plan.x + (@plate_depth() - on_plan.y) * 3 / 4,
-    y: on_plan.y + floor * (@plate_depth() + plate_gap),
-  }
+  on_plan.moved(lean(@plate_depth() - on_plan.y), floor * @floor_pitch())
+}
+
+pub fn View.grid_corner(self, column: Int, row: Int, floor: FloorId) -> Point {
+  @on_page(Point { x: column * cell_width, y: row * cell_depth }, floor)
+}
+
+// A rectangle that lies on a plate, clockwise from its back left corner.
+pub fn slanted_rectangle(on_page: Point, width: Int, depth: Int) -> List<Point> {
+  [(-1, -1), (1, -1), (1, 1), (-1, 1)].map(((right, down)) => {
+    on_page.moved(right * width / 2 - lean(down * depth / 2), down * depth / 2)
+  })
 }
 
 // One grid position on any two floors is joined by an upright line.

@@ -1,0 +1,180 @@
+// Draws a station's plates, with one route on them.
+import markup
+import ./geometry { Point }
+import ./routes { Leg }
+import ./scene { Arm, Scene }
+import ./station { FloorId, Link, LinkId }
+import ./symbols { Symbol, symbol_for }
+import ./view { View, cell_depth, cell_width, tile_depth, tile_width }
+
+pub const plate_thickness = 7
+const shaft_width = 26
+const flight_width = 20
+const tread_height = 8
+
+// Plates are painted from the bottom up, so each veils the flights and shafts that pass under it.
+pub fn draw(scene: Scene, route: [Leg]) -> Html {
+  var layers = List<Html>()
+  for floor in reverse 0..scene.station.floors.size {
+    layers.push(plate(scene.view, floor))
+    layers.push(floor_plan(scene, floor))
+    for id, link in scene.station.links {
+      if link.kind is :elevator {
+        layers.push(shaft_above(scene, id, floor))
+      } else if scene.station.floor_span(link) is (top, bottom)
+          and top < bottom
+          and bottom == floor {
+        layers.push(flight(link, scene.arms[id][0].end(), scene.arms[id][1].end()))
+      }
+    }
+
+    for leg in route {
+      if max(scene.station.floor_of(leg.from), scene.station.floor_of(leg.to)) == floor {
+        layers.push(polyline("route", scene.path(leg)))
+      }
+    }
+  }
+
+  // The dots only show where a plate has veiled the solid line.
+  for leg in route { layers.push(polyline("route-behind", scene.path(leg))) }
+  for id in 0..scene.station.links.size {
+    for sign in signs(scene, id) { layers.push(sign.symbol.draw(sign.at)) }
+  }
+
+  // A leg's number stands at the place that it reaches.
+  for index, leg in route {
+    if index == 0 { layers.push(symbols.start_badge(scene.places[leg.from])) }
+    layers.push(symbols.number_badge(scene.places[leg.to], index + 1))
+  }
+
+  "{layers}"
+}
+
+fn point_list(points: [Point]) -> Text { points.map(point => "{point.x},{point.y}").join(" ") }
+
+fn polyline(style: Str, points: [Point]) -> Html {
+  "<polyline class='{style}' points='{point_list(points)}'/>\n"
+}
+
+fn polygon(style: Str, points: [Point]) -> Html {
+  "<polygon class='{style}' points='{point_list(points)}'/>\n"
+}
+
+fn plate(view: View, floor: FloorId) -> Html {
+  (back_left, back_right) =
+    (view.grid_corner(0, 0, floor), view.grid_corner(view.columns, 0, floor))
+  front_left = view.grid_corner(0, view.rows, floor)
+  front_right = view.grid_corner(view.columns, view.rows, floor)
+  rim: List<Point> = [front_left, front_right, back_right]
+
+  var parts: List<Html> = [
+    polygon("plate-edge", rim + rim.reversed().map(point => point.moved(0, plate_thickness))),
+    polygon("plate", rim + [back_left]),
+  ]
+  for column in 1..view.columns {
+    parts.push(polyline("grid", [0, view.rows].map(row => view.grid_corner(column, row, floor))))
+  }
+
+  for row in 1..view.rows {
+    parts.push(polyline("grid", [0, view.columns].map(end => view.grid_corner(end, row, floor))))
+  }
+
+  "{parts}"
+}
+
+fn zone(is_inside: Bool) -> Str {
+  if is_inside { "inside" } else { "outside" }
+}
+
+pub fn tile(
+  center: Point,
+  is_inside: Bool,
+  width: Int = tile_width,
+  depth: Int = tile_depth,
+) -> Html {
+  polygon("tile {zone(is_inside)}", view.slanted_rectangle(center, width, depth))
+}
+
+fn floor_plan(scene: Scene, floor: FloorId) -> Html {
+  var parts = List<Html>()
+  for arms in scene.arms {
+    corridors = arms.filter(arm => scene.station.floor_of(arm.stop) == floor and arm.path.size > 1)
+    for arm in corridors { parts.push(polyline("kerb", arm.path)) }
+    for arm in corridors {
+      parts.push(polyline("corridor {zone(scene.station.is_inside(arm.stop))}", arm.path))
+    }
+  }
+
+  for id, place in scene.station.places {
+    if place.floor == floor { parts.push(tile(scene.places[id], place.is_inside)) }
+  }
+
+  "{parts}"
+}
+
+// The part of an elevator's shaft that stands on a floor, and reaches the next one up.
+fn shaft_above(scene: Scene, id: LinkId, floor: FloorId) -> Html {
+  link = scene.station.links[id]
+  (top, bottom) = scene.station.floor_span(link)
+  if not top <= floor <= bottom { return "" }
+
+  style = if link.is_closed { "closed" } else { "shaft" }
+  pitch = scene.view.floor_pitch()
+  center = scene.arms[id][0].end().moved(0, (floor - top) * pitch)
+  base = view.slanted_rectangle(center, shaft_width, shaft_width / 2)
+  var parts: List<Html> = [polygon(style, base)]
+  if floor > top {
+    for wall in geometry.segments(base[1..]) {
+      parts.push(polygon(style, [
+        wall.from,
+        wall.to,
+        wall.to.moved(0, -pitch),
+        wall.from.moved(0, -pitch),
+      ]))
+    }
+  }
+
+  "{parts}"
+}
+
+fn flight(link: Link, head: Point, foot: Point) -> Html {
+  style = if link.is_closed { "closed" } else { link.kind.name }
+  half = flight_width / 2
+  outline = [head.moved(-half, 0), head.moved(half, 0), foot.moved(half, 0), foot.moved(-half, 0)]
+  var treads = ""
+  for drop in 0..foot.y - head.y by tread_height {
+    middle = head.toward(foot, drop, foot.y - head.y)
+    treads.add("M{middle.x - half} {middle.y}h{flight_width}")
+  }
+
+  "{polygon(style, outline)}<path class='{style}' d='{treads}'/>\n"
+}
+
+pub data Sign { symbol: Symbol, at: Point }
+
+pub fn signs(scene: Scene, id: LinkId) -> List<Sign> {
+  (link, arms) = (scene.station.links[id], scene.arms[id])
+  inside = arms.filter(arm => scene.station.is_inside(arm.stop))
+  outside = arms.filter(arm => not scene.station.is_inside(arm.stop))
+  gated = if outside.size < inside.size { outside } else { inside }
+  symbol: Symbol = if link.is_closed {
+    :closed
+  } else {
+    symbol_for(link.kind, not gated.is_empty()) else return []
+  }
+
+  if link.kind is :elevator {
+    return arms.map(arm => Sign { symbol, at: arm.end() })
+      + gated.map(arm => Sign { symbol: :gate, at: middle_of(arm) })
+  }
+
+  (head, foot) = (arms[0].end(), arms[1].end())
+  if head == foot { return [Sign { symbol, at: head }] }
+  [Sign { symbol, at: head.toward(foot, 3, 5) }]
+    + gated.map(_ => Sign { symbol: :gate, at: head.toward(foot, 4, 5) })
+}
+
+fn middle_of(arm: Arm) -> Point {
+  half = arm.path.size / 2
+  arm.path[half - 1].toward(arm.path[half], 1, 2)
+}

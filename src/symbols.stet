@@ -1,0 +1,45 @@
+// The small signs that maps, directions and the key share.
+import markup
+import ./geometry { Point }
+import ./station { Kind }
+
+pub const symbol_size = 22
+
+pub table Symbol | meaning: Str         | color: Str | strokes: Str {
+  elevator       | "Elevator"           | "#1b7f76"  | "M-4 -2l4 -5l4 5zM-4 2l4 5l4 -5z"
+  escalator      | "Escalator"          | "#6a4fa0"  | "M-7 6h4l7 -9h3M-2 0v-3M-2 -7v0.1"
+  stairs         | "Stairs"             | "#55616d"  | "M-7 6h3v-4h4v-4h4v-4h3"
+  gate           | "Fare gate"          | "#1d2733"  | "M-7 -5v10M7 -5v10M-7 -1h4M7 -1h-4"
+  turnstile      | "Turnstile (narrow)" | "#8a5a12"  | "M0 1v-7M0 1l6 4M0 1l-6 4"
+  closed         | "Closed"             | "#d9480f"  | "M-5 -5l10 10M5 -5l-10 10"
+}
+
+// A passage across the fare line has gates, even if nobody named them.
+pub table symbol_for(kind: Kind, has_gates: Bool) -> Symbol? {
+  :passage          | false => none
+  :passage or :gate | _     => :gate
+  :turnstile        | _     => :turnstile
+  :stairs           | _     => :stairs
+  :escalator        | _     => :escalator
+  :elevator         | _     => :elevator
+}
+
+pub fn Symbol.draw(self, at: Point) -> Html {
+  back: Html =
+    "<rect x='-11' y='-11' width='22' height='22' rx='4' fill='{@color}' stroke='white'/>"
+  "<g transform='translate({at.x} {at.y})'>{back}<path class='glyph' d='{@strokes}'/></g>\n"
+}
+
+// These two take the color of the route that they're drawn in.
+pub fn start_badge(at: Point) -> Html {
+  ring: Html = "<circle class='badge' cx='{at.x}' cy='{at.y}' r='14'/>"
+  "{ring}<circle cx='{at.x}' cy='{at.y}' r='7' fill='white'/>\n"
+}
+
+pub fn number_badge(at: Point, number: Int) -> Html {
+  disc: Html = "<circle class='badge' cx='{at.x}' cy='{at.y}' r='14'/>"
+  size = if number < 100 { 17 } else { 12 }
+  "{disc}<text class='number' x='{at.x}' y='{at.y}' dy='0.35em' font-size='{size}'>{number}</text>\n"
+}
+
+expect Symbol.stairs.draw(Point { x: 3, y: 4 }).text().starts_with("<g transform='translate(3 4)'>")
