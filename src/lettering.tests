@@ -1,0 +1,10 @@
+expect Block("West Ticket Hall", :place, 100).lines == ["West Ticket", "Hall"]
+expect Block("東京駅丸の内", :place, 60).lines == ["東京駅", "丸の内"]
+expect Block("<a> & b", :body, 500).draw(Point { x: 0, y: 0 }).text().contains("&lt;a&gt; &amp; b")
+
+test "wrapping loses no letter, and keeps to the width" (word_sizes: List<u8>, font: Font) {
+  words = word_sizes.map(size => "Wi".repeat(size % 20))
+  block = Block(words.join(" "), font, 120)
+  expect block.lines.join("").replace(" ", "") == words.join("")
+  expect block.width() <= 120
+}
