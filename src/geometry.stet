@@ -20,6 +20,36 @@ pub fn Rect.meets(self, other: Rect) -> Bool {
   @top <= other.bottom and other.top <= @bottom and @left <= other.right and other.left <= @right
 }
 
+pub fn Rect.width(self) -> Int { @right - @left }
+
+pub fn Rect.height(self) -> Int { @bottom - @top }
+
+pub fn Rect.center(self) -> Point { Point { x: (@left + @right) / 2, y: (@top + @bottom) / 2 } }
+
+pub fn Rect.grown(self, margin: Int) -> Rect {
+  Rect {
+    left: @left - margin,
+    top: @top - margin,
+    right: @right + margin,
+    bottom: @bottom + margin,
+  }
+}
+
+pub fn Rect.including(self, other: Rect) -> Rect {
+  Rect {
+    left: min(@left, other.left),
+    top: min(@top, other.top),
+    right: max(@right, other.right),
+    bottom: max(@bottom, other.bottom),
+  }
+}
+
+pub fn Rect.shared_area(self, other: Rect) -> Int {
+  if not @meets(other) { return 0 }
+  width = min(@right, other.right) - max(@left, other.left)
+  width * (min(@bottom, other.bottom) - max(@top, other.top))
+}
+
 pub data Segment { from: Point, to: Point }
 
 pub fn segments(path: [Point]) -> List<Segment> {

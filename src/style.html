@@ -3,6 +3,10 @@
   polyline { fill: none; stroke-linejoin: round; }
   polygon { stroke-linejoin: round; }
 
+  .title, .heading, .place { font-weight: bold; }
+  .equipment { font-style: italic; }
+  .place, .equipment { stroke: #e9eef2; stroke-width: 4; stroke-linejoin: round; paint-order: stroke; }
+
   .main { color: #c8203f; }
   .step_free { color: #0b5fd0; }
   .inside { color: #f7cd6b; }

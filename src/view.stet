@@ -3,14 +3,14 @@ import ./geometry { Point }
 import ./grid { Cell }
 import ./station { FloorId }
 
-pub const cell_width = 136
-pub const cell_depth = 68
+pub const cell_width = 168
+pub const cell_depth = 80
 
 // A place is drawn as a tile in the middle of its cell, which leaves a gutter around it.
-pub const tile_width = 68
+pub const tile_width = 76
 pub const tile_depth = 32
 
-const plate_gap = 64
+const plate_gap = 52
 
 pub data View { columns: Size, rows: Size }
 
@@ -54,6 +54,6 @@ pub proof fn plates_are_apart(view: View, a: Point, b: Point, upper: FloorId, lo
 
 test "the back of a plate leans to the right" {
   view = View { columns: 2, rows: 1 }
-  expect view.on_page(Point { x: 0, y: 0 }, 0) == Point { x: 51, y: 0 }
-  expect view.on_page(Point { x: 0, y: 68 }, 1) == Point { x: 0, y: 200 }
+  expect view.on_page(Point { x: 0, y: 0 }, 0) == Point { x: 60, y: 0 }
+  expect view.on_page(Point { x: 0, y: 80 }, 1) == Point { x: 0, y: 212 }
 }

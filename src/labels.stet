@@ -1,0 +1,145 @@
+// Puts the names of floors, places and equipment where they hide the least.
+import markup
+import ./drawing
+import ./geometry { Point, Rect, Segment }
+import ./lettering { Anchor, Block, Font }
+import ./scene { Scene }
+import ./symbols { symbol_size }
+import ./view { tile_depth, tile_width }
+
+pub data Label { block: Block, area: Rect, anchor: Anchor }
+
+pub fn Label.draw(self) -> Html {
+  x = match @anchor {
+    :start => @area.left
+    :middle => @area.center().x
+    :end => @area.right
+  }
+
+  @block.draw(Point { x, y: @area.top }, @anchor)
+}
+
+// The first round places each label in turn. Later ones let it make way for those placed after it.
+const rounds = 3
+
+pub fn place_all(scene: Scene) -> List<Label> {
+  obstacles = Obstacles.of(scene)
+  all_choices = subjects(scene).map(subject => subject.choices(obstacles))
+  var labels = List<Label?>.filled(all_choices.size, none)
+  for _ in 0..rounds {
+    for index, choices in all_choices {
+      labels[index] = none
+      best = choices.min_by(choice => choice.cost + crowding(choice.label.area, labels))
+      labels[index] = best?.label
+    }
+  }
+
+  floor_labels(scene) + labels.filter_map(label => label)
+}
+
+// These stand to the left of each plate's back corner.
+fn floor_labels(scene: Scene) -> List<Label> {
+  var labels = List<Label>()
+  for id, floor in scene.station.floors {
+    var top = scene.view.grid_corner(0, 0, id).y
+    for block in [Block(floor.name, :heading, 160), Block(floor.caption, :place, 110)] {
+      area = Rect { left: -block.width(), top, right: 0, bottom: top + block.height() }
+      labels.push(Label { block, area, anchor: :end })
+      top = area.bottom
+    }
+  }
+
+  labels
+}
+
+// Something that needs a label.
+type Subject { text: Text, font: Font, area: Rect }
+
+fn tile_area(center: Point) -> Rect { Rect.around(center, tile_width + 10, tile_depth) }
+
+fn sign_area(sign: drawing.Sign) -> Rect { Rect.around(sign.at, symbol_size + 4, symbol_size) }
+
+fn subjects(scene: Scene) -> List<Subject> {
+  var all = List<Subject>()
+  for id, place in scene.station.places {
+    all.push(Subject { text: place.name, font: :place, area: tile_area(scene.places[id]) })
+  }
+
+  for id, link in scene.station.links {
+    text = link.name else continue
+    area = drawing.signs(scene, id).first().map(sign_area)
+      else Rect.around(scene.arms[id][0].end(), 14, 14)
+    all.push(Subject { text, font: :equipment, area })
+  }
+
+  all
+}
+
+type Choice { label: Label, cost: Int }
+
+// A way from a subject to its label, in halves of the distance at which the two are clear.
+type Side { right: Int, down: Int }
+
+// Straight above, below or beside is best, and a corner is worst.
+fn Side.cost(self) -> Int { 60 * min(@right.abs(), @down.abs()) + 10 * @right.abs() }
+
+fn all_sides() -> List<Side> {
+  square = List.filled_by(25, at => Side { right: at % 5 - 2, down: at / 5 - 2 })
+  square.filter(side => side.right.abs() == 2 or side.down.abs() == 2)
+}
+
+fn Subject.label(self, block: Block, side: Side, gap: Int) -> Label {
+  clear_x = (@area.width() + block.width()) / 2 + gap
+  clear_y = (@area.height() + block.height()) / 2 + gap
+  center = @area.center().moved(side.right * clear_x / 2, side.down * clear_y / 2)
+  anchor: Anchor = if side.right == 2 { :start } else if side.right == -2 { :end } else { :middle }
+  Label { block, area: Rect.around(center, block.width(), block.height()), anchor }
+}
+
+fn Subject.choices(self, obstacles: Obstacles) -> List<Choice> {
+  var choices = List<Choice>()
+  for width_in_ems in [10, 7, 5] {
+    block = Block(@text, @font, width_in_ems * @font.size)
+    splits_a_word = block.lines.join(" ") != @text
+    if splits_a_word and not choices.is_empty() { continue }
+    for gap in [3, 8] {
+      for side in all_sides() {
+        label = @label(block, side, gap)
+        cost = side.cost() + 20 * gap + 40 * block.lines.size + obstacles.cost(label.area, @area)
+        choices.push(Choice { label, cost })
+      }
+    }
+  }
+
+  choices
+}
+
+type Obstacles { areas: List<Rect>, lines: List<Segment> = [] }
+
+fn Obstacles.of(scene: Scene) -> Obstacles {
+  var obstacles = Obstacles { areas: scene.places.map(tile_area) }
+  for id, arms in scene.arms {
+    obstacles.areas += drawing.signs(scene, id).map(sign_area)
+    obstacles.lines += arms.flat_map(arm => geometry.segments(arm.path))
+    obstacles.lines += geometry.segments(arms.map(arm => arm.end()))
+  }
+
+  obstacles
+}
+
+// Hiding even a corner of something is worse than lying across several lines.
+fn hiding_cost(label: Rect, other: Rect) -> Int {
+  hidden = label.shared_area(other)
+  if hidden == 0 { 0 } else { 4000 + 10 * hidden }
+}
+
+// A label that's merely close to something else could be taken for its name, so that costs too.
+fn Obstacles.cost(self, label: Rect, subject: Rect) -> Int {
+  close_by = @areas.sum(area => if area == subject { 0 } else { label.grown(14).shared_area(area) })
+  crossed = @lines.count(line => line.meets(label.grown(6)))
+  @areas.sum(area => hiding_cost(label, area)) + close_by / 2 + 400 * crossed
+}
+
+fn crowding(area: Rect, others: [Label?]) -> Int {
+  others.sum(other => other.map(label => hiding_cost(area.grown(2), label.area)) else 0)
+}
