@@ -12,6 +12,11 @@
   .inside { color: #f7cd6b; }
   .outside { color: #ffffff; }
 
+  .banner rect { fill: currentColor; }
+  .banner text { fill: #ffffff; }
+  .warning rect { fill: #fff1e6; stroke: #d9480f; stroke-width: 2; }
+  .closures rect { fill: #eef1f4; }
+
   .plate { fill: #dce4ea; fill-opacity: 0.72; stroke: #8798a6; }
   .plate-edge { fill: #93a4b2; stroke: #8798a6; }
   .grid { stroke: #cbd5dd; }
