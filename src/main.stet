@@ -1,12 +1,31 @@
 import cli
 import io
 import system
+import ./file_names
+import ./handout { Template, heading }
+import ./layout
+import ./scene { Scene }
+import ./station { Station }
 import ./station_file { Mistake }
 
-// Checks a station file.
-data Options { station: cli.File }
+// Draws a station's floors pulled apart, and saves an SVG handout for each of its journeys.
+data Options {
+  station: cli.File,  // the file that lists the places, links and journeys
+  folder: cli.File,   // where to save the handouts
+}
 
-Options is cli.Cli { station as "STATION" }
+Options is cli.Cli { station as "STATION", folder as "FOLDER" }
+
+fn save_handouts(station: Station, folder: Path) {
+  io.make_folders(folder)
+  template = Template(Scene(station, layout.arrange(station)))
+  for index, name in file_names.for_journeys(station) {
+    sheet = template.handout(station.journeys[index])
+    io.save("{folder}/{name}", sheet.svg)
+    Console.print(name)
+    for (mode, warning) in sheet.warnings { Console.print("  {heading(mode)}: {warning.text}") }
+  }
+}
 
 fn report(exit_code: u8, message: Str) -> u8 {
   io.report(exit_code, "floors: {system.unquoted_line(message)}")
@@ -19,6 +38,7 @@ fn describe(mistake: Mistake) -> Text {
 fn main() -> u8 {
   options = cli.read<Options>("floors") catch e { return cli.report(e) }
   text = io.read_text(options.station.path()) catch e { return report(2, "{e}") }
-  _ = station_file.parse(text) catch mistake { return report(1, describe(mistake)) }
+  station = station_file.parse(text) catch mistake { return report(1, describe(mistake)) }
+  save_handouts(station, options.folder.path()) catch e { return report(3, "{e}") }
   0
 }

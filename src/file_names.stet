@@ -1,0 +1,43 @@
+// Names each journey's file after its places, so that a later run replaces the earlier handout.
+import unicode
+import ./station { Station }
+
+// Two of these fit in the 255 bytes that file systems allow.
+const max_bytes_per_place = 100
+
+pub fn for_journeys(station: Station) -> List<Text> {
+  // No handout overwrites another.
+  claim result.size == station.journeys.size
+  claim every i in 0..result.size {
+    every j in 0..i { result[i] != result[j] }
+  }
+
+  var names = List<Text>()
+  for journey in station.journeys {
+    stem = stem_for(station.places[journey.from].name, station.places[journey.to].name)
+    var name = "{stem}.svg", number = 1
+    while names.has(name) {
+      number += 1
+      name = "{stem}_{number}.svg"
+    }
+
+    names.push(name)
+  }
+
+  names
+}
+
+fn stem_for(from: Str, to: Str) -> Text {
+  phrase = "{shortened(from)} to {shortened(to)}"
+  unicode.split_where(phrase, is_separator).filter(word => not word.is_empty()).join("-")
+}
+
+fn shortened(name: Str) -> Text { unicode.name_key(name).first_bytes(max_bytes_per_place) }
+
+fn is_separator(c: Char) -> Bool {
+  c.is_space() or unicode.is_punctuation_or_symbol(c) or not unicode.is_printable(c)
+}
+
+expect stem_for("Café (North)", "Platform #1") == "café-north-to-platform-1"
+expect stem_for("../..", "改札") == "to-改札"
+expect stem_for("é".repeat(300), "x".repeat(300)).size == 204
