@@ -4,7 +4,7 @@ import ./geometry { Point }
 import ./routes { Leg }
 import ./scene { Arm, Scene }
 import ./station { FloorId, Link, LinkId }
-import ./symbols { Symbol, symbol_for }
+import ./symbols { Symbol, symbol_for, symbol_size }
 import ./view { View, cell_depth, cell_width, tile_depth, tile_width }
 
 pub const plate_thickness = 7
@@ -19,24 +19,20 @@ pub fn draw(scene: Scene, route: [Leg]) -> Html {
     layers.push(plate(scene.view, floor))
     layers.push(floor_plan(scene, floor))
     for id, link in scene.station.links {
+      (top, bottom) = scene.station.floor_span(link)
       if link.kind is :elevator {
         layers.push(shaft_above(scene, id, floor))
-      } else if scene.station.floor_span(link) is (top, bottom)
-          and top < bottom
-          and bottom == floor {
+      } else if top < bottom and bottom == floor {
         layers.push(flight(link, scene.arms[id][0].end(), scene.arms[id][1].end()))
       }
     }
 
-    for leg in route {
-      if max(scene.station.floor_of(leg.from), scene.station.floor_of(leg.to)) == floor {
-        layers.push(polyline("route", scene.path(leg)))
-      }
-    }
+    for leg in route { layers.push(leg_on_floor(scene, leg, floor)) }
   }
 
   // The dots only show where a plate has veiled the solid line.
   for leg in route { layers.push(polyline("route-behind", scene.path(leg))) }
+  for leg in route { layers.push(arrowhead(scene.path(leg))) }
   for id in 0..scene.station.links.size {
     for sign in signs(scene, id) { layers.push(sign.symbol.draw(sign.at)) }
   }
@@ -48,6 +44,31 @@ pub fn draw(scene: Scene, route: [Leg]) -> Html {
   }
 
   "{layers}"
+}
+
+// A leg is painted whole with its lower floor, and its part on the upper plate is painted again.
+fn leg_on_floor(scene: Scene, leg: Leg, floor: FloorId) -> Html {
+  ends = [leg.from, leg.to].sorted_by(place => scene.station.floor_of(place))
+  if scene.station.floor_of(ends[1]) == floor { return polyline("route", scene.path(leg)) }
+  if scene.station.floor_of(ends[0]) != floor { return "" }
+  polyline("route upper", scene.outward_path(leg.link, ends[0]))
+}
+
+// It stands far enough back from the path's end to clear the number there.
+fn arrowhead(path: [Point]) -> Html {
+  var setback = 31
+  for part in geometry.segments(path.reversed()) {
+    if part.length() >= setback {
+      base = part.from.toward(part.to, setback, part.length())
+      angle = F64(part.from.y - part.to.y).atan2(F64(part.from.x - part.to.x)).to_degrees()
+      position = "translate({base.x} {base.y}) rotate({angle.to_fixed(0)})"
+      return "<path class='arrow' transform='{position}' d='M0 -9L17 0L0 9z'/>\n"
+    }
+
+    setback -= part.length()
+  }
+
+  panic("two places are at least a cell apart")
 }
 
 fn point_list(points: [Point]) -> Text { points.map(point => "{point.x},{point.y}").join(" ") }
@@ -170,8 +191,12 @@ pub fn signs(scene: Scene, id: LinkId) -> List<Sign> {
 
   (head, foot) = (arms[0].end(), arms[1].end())
   if head == foot { return [Sign { symbol, at: head }] }
-  [Sign { symbol, at: head.toward(foot, 3, 5) }]
-    + gated.map(_ => Sign { symbol: :gate, at: head.toward(foot, 4, 5) })
+
+  // A flight's sign hangs in the gap under its upper plate, where it hides nothing.
+  edge = scene.view.grid_corner(0, scene.view.rows, scene.station.floor_of(arms[0].stop)).y
+  (drop, height) = (edge + (plate_thickness + view.plate_gap) / 2 - head.y, foot.y - head.y)
+  [Sign { symbol, at: head.toward(foot, drop, height) }]
+    + gated.map(_ => Sign { symbol: :gate, at: head.toward(foot, drop + symbol_size, height) })
 }
 
 fn middle_of(arm: Arm) -> Point {

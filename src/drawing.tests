@@ -23,6 +23,7 @@ test "each leg is traced, and numbered at the place that it reaches" (seed: u32)
   expect svg.count("class='plate'") == station.floors.size
   expect svg.count("class='tile ") == station.places.size
   expect svg.count("class='route'") == route.size and svg.count("class='number'") == route.size
+  expect svg.count("class='arrow'") == route.size
   for index, leg in route {
     expect svg.contains(polyline("route", scene.path(leg)).text())
     expect svg.contains(symbols.number_badge(scene.places[leg.to], index + 1).text())

@@ -58,6 +58,10 @@ pub fn segments(path: [Point]) -> List<Segment> {
   List.filled_by(path.size - 1, at => Segment { from: path[at], to: path[at + 1] })
 }
 
+pub fn Segment.length(self) -> Int {
+  ((@to.x - @from.x).pow(2) + (@to.y - @from.y).pow(2)).isqrt()
+}
+
 fn Segment.bounds(self) -> Rect {
   Rect {
     left: min(@from.x, @to.x),

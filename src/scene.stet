@@ -33,7 +33,8 @@ pub fn Scene.path(self, leg: Leg) -> List<Point> {
   path
 }
 
-fn Scene.outward_path(self, link: LinkId, stop: PlaceId) -> List<Point> {
+// From the middle of a place to the end of its arm.
+pub fn Scene.outward_path(self, link: LinkId, stop: PlaceId) -> List<Point> {
   arm = @arms[link].first_where(each => each.stop == stop)
     else panic("a leg joins its link's stops")
   [@places[stop]] + arm.path

@@ -31,6 +31,7 @@
   .glyph { fill: none; stroke: #ffffff; stroke-width: 2; stroke-linecap: round; stroke-linejoin: round; }
   .route { stroke: currentColor; stroke-width: 6; stroke-linecap: round; }
   .route-behind { stroke: currentColor; stroke-width: 5; stroke-linecap: round; stroke-dasharray: 0.1 9; }
+  .arrow { fill: currentColor; }
   .badge { fill: currentColor; stroke: #ffffff; stroke-width: 2; }
   .number { fill: #ffffff; font-weight: bold; text-anchor: middle; }
 </style>
