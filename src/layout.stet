@@ -18,9 +18,13 @@ pub fn Layout.shaft_cell(self, elevator: LinkId) -> Cell {
   @grid.pieces[@shafts.get(elevator) else panic("every elevator has a shaft")].cell
 }
 
-// A small station is arranged several times, and the best result is kept.
-const max_attempts = 8
+// A station is arranged several times, with its busiest floor filled to these degrees, and the best
+// result is kept. A large one gets only the first few attempts.
+const fill_percents = [50, 60, 70, 80, 50, 60, 70, 80]
 const pieces_in_all_attempts = 240
+
+// Each column makes the whole map print smaller.
+const column_cost = 40
 
 pub fn arrange(station: Station, swaps_per_piece: Int = 1000) -> Layout {
   var spans = station.places.map(place => (place.floor, place.floor))
@@ -31,30 +35,36 @@ pub fn arrange(station: Station, swaps_per_piece: Int = 1000) -> Layout {
     spans.push(station.floor_span(link))
   }
 
-  view = roomy_view(station, spans)
-  var grid = Grid()
-  for (top, bottom) in spans { grid.add(top, bottom, view.rows) }
+  busiest = busiest_floor_size(station, spans)
+  attempt_count = min(fill_percents.size, pieces_in_all_attempts.ceil_div(spans.size))
+  var attempts = List<Sketch>()
+  for seed, fill_percent in fill_percents[..attempt_count] {
+    view = view_with_room(busiest, fill_percent)
+    var grid = Grid()
+    for (top, bottom) in spans { grid.add(top, bottom, view.rows) }
 
-  start = Sketch.new(station, Layout { grid, shafts }, view)
-  var best = start
-  for seed in 0..min(max_attempts, pieces_in_all_attempts.ceil_div(spans.size)) {
-    var sketch = start
+    var sketch = Sketch.new(station, Layout { grid, shafts: copy shafts }, view)
     sketch.anneal(seed, swaps_per_piece * spans.size)
-    if sketch.total_cost() < best.total_cost() { best = sketch }
+    attempts.push(sketch)
   }
 
+  best = attempts.min_by(sketch => sketch.total_cost() + column_cost * sketch.view.columns)
+    else panic("there's always an attempt")
   Layout { grid: best.grid, shafts }
 }
 
-// A grid about twice as wide as it's deep, which the busiest floor fills by half.
-fn roomy_view(station: Station, spans: [(FloorId, FloorId)]) -> View {
-  var busiest = 1
+fn busiest_floor_size(station: Station, spans: [(FloorId, FloorId)]) -> Int {
+  var busiest = 0
   for floor in 0..station.floors.size {
     busiest = max(busiest, spans.count(((top, bottom)) => top <= floor <= bottom))
   }
 
-  rows = max(2, (busiest + 2).isqrt())
-  View { columns: max(3, (2 * busiest).ceil_div(rows)), rows }
+  busiest
+}
+
+fn view_with_room(piece_count: Int, fill_percent: Int) -> View {
+  rows = max(2, (piece_count + 2).isqrt())
+  View { columns: max(2, (100 * piece_count).ceil_div(fill_percent * rows)), rows }
 }
 
 // Where a piece meets a floor.
@@ -170,7 +180,7 @@ fn Sketch.shape_cost(self, tie: Tie) -> Int {
   match tie.slope {
     :level => 10 * across + 11 * deep + if across > 0 and deep > 0 { 10 } else { 0 }
     // Stairs that lean by about 100 pixels aren't mistaken for a shaft.
-    :slanted => ((from.on_page.x - to.on_page.x).abs() - 100).abs() / 8 + 2 * deep
+    :slanted => ((from.on_page.x - to.on_page.x).abs() - 100).abs() / 6 + 2 * deep
     :upright => 0
   }
 }
@@ -204,7 +214,7 @@ fn Sketch.cost(self, is_chosen: [Bool]) -> Int {
 fn Tie.ends_at(self, is_chosen: [Bool]) -> Bool { is_chosen[@from] or is_chosen[@to] }
 
 fn Sketch.obstruction(self, tie: Tie, segment: Segment, spot: Size) -> Int {
-  clearance = Rect.around(@spots[spot].on_page, tile_width + 16, tile_depth + 8)
+  clearance = Rect.around(@spots[spot].on_page, tile_width + 32, tile_depth + 8)
   is_in_the_way = segment.meets(clearance) and spot != tie.from and spot != tie.to
   if is_in_the_way { obstruction_cost(tie.slope) } else { 0 }
 }

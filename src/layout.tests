@@ -1,4 +1,5 @@
 import ./samples
+import ./scene { Scene }
 import ./station_file
 
 test "a ring of four places becomes a square" {
@@ -25,8 +26,7 @@ test "a ring of four places becomes a square" {
 test "in the example, no corridors cross and no line runs over a place" {
   station = samples.example()
   layout = arrange(station)
-  view = roomy_view(station, layout.grid.pieces.map(piece => (piece.top, piece.bottom)))
-  sketch = Sketch.new(station, layout, view)
+  sketch = Sketch.new(station, layout, Scene(station, layout).view)
   corridors = sketch.ties.filter(tie => tie.slope is :level).map(tie => sketch.segment(tie))
   expect not corridors.any(a => corridors.any(b => a.crosses(b)))
   for tie in sketch.ties {
@@ -49,4 +49,11 @@ test "a swap changes the total cost by as much as the moved spots' cost" (seed: 
     sketch.apply(swap)
     expect sketch.total_cost() - sketch.cost(is_moved) == rest
   }
+}
+
+test "closures and journeys don't move anything" (seed: u32) {
+  station = samples.random_station(seed)
+  var other_day = Station { ..station, journeys: [] }
+  for edit link in other_day.links { link.is_closed = not link.is_closed }
+  expect arrange(other_day, swaps_per_piece: 2) == arrange(station, swaps_per_piece: 2)
 }

@@ -48,7 +48,8 @@ fn split_to_fit(row: Str, font: Font, max_width: Int) -> List<Text> {
     line.add(grapheme)
   }
 
-  lines + [line]
+  if not line.is_empty() { lines.push(line) }
+  lines
 }
 
 pub fn Block.width(self) -> Int { @lines.map(line => @font.width_of(line)).max() else 0 }

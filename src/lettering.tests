@@ -1,3 +1,4 @@
+expect Block("", :place, 100).lines == []
 expect Block("West Ticket Hall", :place, 100).lines == ["West Ticket", "Hall"]
 expect Block("東京駅丸の内", :place, 60).lines == ["東京駅", "丸の内"]
 expect Block("<a> & b", :body, 500).draw(Point { x: 0, y: 0 }).text().contains("&lt;a&gt; &amp; b")
