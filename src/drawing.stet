@@ -54,21 +54,16 @@ fn leg_on_floor(scene: Scene, leg: Leg, floor: FloorId) -> Html {
   polyline("route upper", scene.outward_path(leg.link, ends[0]))
 }
 
-// It stands far enough back from the path's end to clear the number there.
+// It stands far enough back to clear the number at the path's end, and skips a short jog there.
 fn arrowhead(path: [Point]) -> Html {
-  var setback = 31
-  for part in geometry.segments(path.reversed()) {
-    if part.length() >= setback {
-      base = part.from.toward(part.to, setback, part.length())
-      angle = F64(part.from.y - part.to.y).atan2(F64(part.from.x - part.to.x)).to_degrees()
-      position = "translate({base.x} {base.y}) rotate({angle.to_fixed(0)})"
-      return "<path class='arrow' transform='{position}' d='M0 -9L17 0L0 9z'/>\n"
-    }
-
-    setback -= part.length()
-  }
-
-  panic("two places are at least a cell apart")
+  setback = 31
+  backward = geometry.segments(path.reversed())
+  part = backward.first_where(each => each.length() >= setback)
+    else panic("two places are at least a cell apart")
+  base = part.from.toward(part.to, setback, part.length())
+  angle = F64(part.from.y - part.to.y).atan2(F64(part.from.x - part.to.x)).to_degrees()
+  position = "translate({base.x} {base.y}) rotate({angle.to_fixed(0)})"
+  "<path class='arrow' transform='{position}' d='M0 -9L17 0L0 9z'/>\n"
 }
 
 fn point_list(points: [Point]) -> Text { points.map(point => "{point.x},{point.y}").join(" ") }

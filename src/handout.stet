@@ -64,7 +64,7 @@ pub fn Template.handout(self, journey: Journey) -> Handout {
     column.add_box("banner", Block(heading(mode), :heading, column_width))
     column.add_map(self, route else [])
     if warning is some(given) {
-      column.add_notice("warning", "{given.text} Please speak to our staff first.")
+      column.add_notice("warning", "{given.text} Please ask our staff for help.")
       warnings.push((mode, given))
     }
 

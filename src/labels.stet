@@ -34,16 +34,19 @@ pub fn place_all(scene: Scene) -> List<Label> {
     }
   }
 
-  floor_labels(scene) + labels.filter_map(label => label)
+  placed = labels.filter_map(label => label)
+  var left_edge = 0
+  for label in placed { left_edge = min(left_edge, label.area.left - 12) }
+  floor_labels(scene, left_edge) + placed
 }
 
-// These stand to the left of each plate's back corner.
-fn floor_labels(scene: Scene) -> List<Label> {
+// These are level with each plate's back edge, and end at `right`.
+fn floor_labels(scene: Scene, right: Int) -> List<Label> {
   var labels = List<Label>()
   for id, floor in scene.station.floors {
     var top = scene.view.grid_corner(0, 0, id).y
-    for block in [Block(floor.name, :heading, 160), Block(floor.caption, :place, 110)] {
-      area = Rect { left: -block.width(), top, right: 0, bottom: top + block.height() }
+    for block in [Block(floor.name, :heading, 200), Block(floor.caption, :place, 140)] {
+      area = Rect { left: right - block.width(), top, right, bottom: top + block.height() }
       labels.push(Label { block, area, anchor: :end })
       top = area.bottom
     }

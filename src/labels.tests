@@ -1,5 +1,6 @@
 import ./layout
 import ./samples
+import ./station_file
 
 test "in the example, everything is named and no label hides another, a place or a symbol" {
   station = samples.example()
@@ -17,4 +18,15 @@ test "in the example, everything is named and no label hides another, a place or
       expect (texts[index], label.area.shared_area(area)) == (texts[index], 0)
     }
   }
+}
+
+test "long names of places keep clear of the floor's name" {
+  (a, b) = ("West ".repeat(12), "East ".repeat(12))
+  station =
+    station_file.parse("station S\nfloor Ground\ninside {a}\ninside {b}\njourney {a} -> {b}")
+  plates = view.View { columns: 1, rows: 2 }
+  places: List<Point> = [Point { x: 60, y: 20 }, Point { x: 60, y: 70 }]
+  [floor, _, first, second] =
+    place_all(Scene { station, view: plates, places, arms: [] }) else panic("four labels")
+  expect floor.area.right < min(first.area.left, second.area.left) < 0
 }
