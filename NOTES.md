@@ -20,3 +20,21 @@
 7. No passage is drawn through a place that it doesn't lead to.
 
 ## Other rules
+- Every journey passes the fare gates as seldom as it can, so one between two outside places keeps
+  out of the paid area if it can.
+- Among such routes the easiest wins. All passages count as equally long. Escalators beat stairs and
+  elevators, and an elevator beats one flight of stairs only over more than three floors.
+- A journey with no route, or no step-free one, still gets its handout, which says so. The exit code
+  is 0.
+- A direction's number stands on the map at the place that it reaches. A route is dotted where it
+  passes under a plate.
+- The map shows connections, and not true distances or compass directions.
+- The same file gives the same handouts. Changing closures or journeys moves no place or shaft.
+- Names match whatever their case. No two places may share one, even on different floors, and nor
+  may two links or two floors.
+- A place's name can't have `:`, ` - ` or ` -> ` in it. `#` starts a comment only at a line's start.
+- A journey goes one way, even if it's written with `-`, between two different places. One that's
+  listed twice gets one handout.
+- A handout is named after its places, with `_2`, `_3` and so on if an earlier journey has that
+  name. It replaces any file of that name, and no other file in the folder is removed.
+- After a mistake in the station file, just that one is reported, and nothing is saved.
