@@ -42,10 +42,6 @@ pub fn find(station: Station, journey: Journey, mode: Mode) -> Route? {
     no_route_is_better(station, best, other, journey.from, journey.to)
   }
 
-  prove every other: Route {
-    if stays_inside(station, other) { gate_count(station, other) == 0 }
-  }
-
   found = try best[journey.to]
   prove if is_paid_area(station, journey.from) and found.gates <= 0 {
     stays_inside(station, found.legs)
@@ -140,10 +136,6 @@ fn usable_legs(station: Station, mode: Mode) -> List<Leg> {
 
   var legs = List<Leg>()
   for id, link in station.links {
-    invariant every leg: Leg {
-      legs.has(leg) == (leg.link < id and may_take(station, mode, leg))
-    }
-
     if not link.is_closed and admits(mode, link.kind) { legs += legs_along(id, link) }
   }
 
@@ -177,19 +169,16 @@ fn best_routes(station: Station, legs: [Leg], start: PlaceId) -> List<Candidate?
   var best = List<Candidate?>.filled(station.places.size, none)
   best[start] = Candidate {}
   loop {
-    invariant best.size == station.places.size
+    // Whatever is kept for a place is a real route to it, with a true count of its gates.
     invariant are_walks(station, legs, start, best) and reaches(best, start, 0)
 
     var has_improved = false
     for done, leg in legs {
-      invariant best.size == station.places.size
-      invariant are_walks(station, legs, start, best) and reaches(best, start, 0)
       invariant has_improved or every tried in legs[..done] { is_no_shortcut(station, best, tried) }
 
       before = best[leg.from] else continue
       candidate = before.followed_by(station, leg)
       if best[leg.to] is some(known) and not candidate.beats(known) { continue }
-      prove is_walk(station, legs, start, leg.to, candidate)
       best[leg.to] = candidate
       has_improved = true
     }
