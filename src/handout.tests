@@ -11,19 +11,20 @@ fn texts(svg: Str) -> List<Text> {
   svg.split_text("<text ")
     .list()[1..]
     .map(element => (element.cut('>').1 else "").cut('<').0)
-    .map(text => "{text}")
+    .map(text => text.replace("&gt;", ">"))
 }
 
 test "each route's numbers come once on its map, and once before its directions" (seed: u32) {
   station = samples.random_station(seed)
   (main, step_free) = first_handout(station).svg.cut_text("<g class='step_free'>")
   for mode in Mode.all {
-    shown = texts(if mode is :main { main } else { step_free else "" })
+    column = if mode is :main { main } else { step_free else "" }
+    badges = column.split_text("<text class='number'").list()[1..]
     route = routes.find(station, station.journeys[0], mode) else []
     numbers = List.filled_by(route.size, index => index + 1)
-    expect shown.filter_map(text => text.to_int()) == numbers + numbers
+    expect badges.filter_map(badge => texts("<text {badge}")[0].to_int()) == numbers + numbers
 
-    page = shown.join(" ")
+    page = texts(column).join(" ")
     expect page.contains("There is no") == route.is_empty()
     for index, leg in route {
       expect page.contains("{index + 1} {directions.instruction(station, leg)}")

@@ -1,40 +1,70 @@
 // Stations for the other tests.
 import random
-import ./station { Journey, Kind, Station }
+import ./station { Floor, Journey, Kind, Link, Place, PlaceId, Station }
 import ./station_file
 
 pub const example_file: [u8] = embed "../examples/harbour-cross.station"
 
 pub fn example() -> Station { station_file.parse(example_file.utf8_lossy()) }
 
+// Some look like a keyword, a joiner or a comment, which a name is allowed to.
+const words = ["Hall", "Platform #", "Café ", "Mid-way ", "A->B ", "Closed ", "Inside Gate "]
+
+fn random_name(edit rng: random.Rng, number: Int) -> Text {
+  "{words[rng.below(words.size)]}{number}"
+}
+
 // A station with any kind of link, between any places that a file may join. It's often in several
-// parts, and may have empty floors and parallel links.
+// parts, and may have empty floors and parallel links. The reader has no part in making it.
 pub fn random_station(seed: u32, max_places: Int = 7) -> Station {
   var rng = random.new(seed)
-  floor_count = rng.between(1, 4)
-  place_count = rng.between(2, max_places)
-  var text = "station Random\njourney p0 -> p{place_count - 1}\n"
-  floors = List.filled_by(place_count, _ => rng.below(floor_count))
-  for floor in 0..floor_count {
-    text.add("floor F{floor}\n")
-    for place in 0..place_count {
-      side = if rng.chance(0.6) { "inside" } else { "outside" }
-      if floors[place] == floor { text.add("{side} p{place}\n") }
-    }
+  var station = Station { name: "Random Road" }
+  for floor in 0..rng.between(1, 4) {
+    station.floors.push(Floor {
+      name: "F{floor}",
+      caption: if rng.chance(0.5) { "" } else { "A: B" },
+    })
   }
 
-  names = List.filled_by(place_count, place => "p{place}")
-  for number in 0..4 * place_count {
-    kind = Kind.all[rng.below(Kind.all.size)]
-    stop_count = if kind is :elevator { rng.between(2, min(3, place_count)) } else { 2 }
-    joiner = if rng.chance(0.2) { " -> " } else { " - " }
-    var lines = "{kind.name} L{number}: {rng.sample(names, stop_count).join(joiner)}\n"
-    if rng.chance(0.15) { lines.add("closed L{number}\n") }
-    _ = station_file.parse(text + lines) catch _ { continue }
-    text.add(lines)
+  floors = List.filled_by(rng.between(2, max_places), _ => rng.below(station.floors.size))
+  for id, floor in floors.sorted() {
+    station.places.push(Place {
+      name: random_name(edit rng, id),
+      floor,
+      is_inside: rng.chance(0.6),
+    })
   }
 
-  station_file.parse(text)
+  for id in 0..4 * station.places.size {
+    var link = random_link(edit rng, station)
+    link.is_closed = rng.chance(0.15)
+    if link.is_closed or rng.chance(0.6) { link.name = "{random_name(edit rng, id)} Link" }
+    if can_be_built(station, link) { station.links.push(link) }
+  }
+
+  station.journeys = rng.sample(all_journeys(station), rng.between(1, 3))
+  station
+}
+
+// It has no name, and may be one that can't be built.
+pub fn random_link(edit rng: random.Rng, station: Station) -> Link {
+  kind = Kind.all[rng.below(Kind.all.size)]
+  stop_count = if kind is :elevator or rng.chance(0.05) { rng.between(2, 4) } else { 2 }
+  stops = rng.sample(List.filled_by(station.places.size, id => PlaceId(id)), stop_count)
+  Link { kind, stops, is_one_way: rng.chance(0.2) }
+}
+
+// This follows the table of links in README.md.
+pub fn can_be_built(station: Station, link: Link) -> Bool {
+  ends = link.stops.map(stop => station.places[stop])
+  is_level_pair = ends.size == 2 and ends[0].floor == ends[1].floor
+  match link.kind {
+    :passage => is_level_pair
+    :gate | :turnstile => is_level_pair and ends[0].is_inside != ends[1].is_inside
+    :stairs | :escalator => ends.size == 2
+    :elevator =>
+      not link.is_one_way and ends.all(end => ends.count(other => other.floor == end.floor) == 1)
+  }
 }
 
 pub fn all_journeys(station: Station) -> List<Journey> {

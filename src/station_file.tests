@@ -1,3 +1,6 @@
+import random
+import ./samples
+
 const small = """
   station Mill Road
   floor G: Street level
@@ -75,4 +78,97 @@ test "a damaged file is refused, or names only places that exist" (position: u16
   station = parse(damaged.utf8_lossy()) catch _ { return }
   expect station.links.all(link => link.stops.all(stop => stop < station.places.size))
   expect station.places.all(place => place.floor < station.floors.size)
+}
+
+// Writes stations as README.md says to, taking every liberty that it and NOTES.md allow.
+type Writer { station: read Station, rng: random.Rng }
+
+fn Writer.any_case(edit self, text: Str) -> Text {
+  match @rng.below(3) {
+    0 => unicode.upper(text)
+    1 => unicode.lower(text)
+    else => text
+  }
+}
+
+fn Writer.line(edit self, keyword: Str, rest: Str) -> Text {
+  gap = [" ", "  ", "\t", "\u{a0}"][@rng.below(4)]
+  "{gap.repeat(@rng.below(2))}{@any_case(keyword)} {rest}".replace(" ", gap)
+}
+
+fn Writer.joined(edit self, stops: [PlaceId], has_arrow: Bool) -> Text {
+  names = stops.map(stop => @station.places[stop].name)
+  @any_case(names.join(if has_arrow { " -> " } else { " - " }))
+}
+
+fn Writer.link_line(edit self, link: Link) -> Text {
+  label = link.name.map(name => "{name}: ") else ""
+  places = @joined(link.stops, link.is_one_way)
+  @line(link.kind.name, label + places)
+}
+
+fn Writer.floor_lines(edit self) -> List<Text> {
+  var lines = List<Text>()
+  for id, floor in copy @station.floors {
+    caption = if floor.caption.is_empty() { "" } else { ": {floor.caption}" }
+    lines.push(@line("floor", floor.name + caption))
+    for place in @station.places.filter(each => each.floor == id) {
+      lines.push(@line(if place.is_inside { "inside" } else { "outside" }, place.name))
+    }
+  }
+
+  lines
+}
+
+// The lines of one group keep their order, and the groups are shuffled into each other.
+fn Writer.file(edit self) -> Text {
+  station = copy @station
+  var links = List<Text>(), closures = List<Text>(), journeys = List<Text>()
+  var others: List<Text> = ["", @line("station", station.name)]
+  for link in station.links {
+    links.push(@link_line(link))
+    name = @any_case(link.name else continue)
+    if link.is_closed {
+      closures.push(@line("closed", name))
+    } else {
+      others.push("# closed {name}")
+    }
+  }
+
+  for journey in station.journeys {
+    places = @joined([journey.from, journey.to], has_arrow: @rng.chance(0.5))
+    journeys.push(@line("journey", places))
+  }
+
+  @rng.shuffle(edit closures)
+  var groups: List<List<Text>> = [@floor_lines(), links, closures, journeys, others]
+  var text = ""
+  while groups.any(group => not group.is_empty()) {
+    edit group = groups[@rng.below(groups.size)]
+    if group.is_empty() { continue }
+    text.add(group.remove(0) + if @rng.chance(0.5) { "\n" } else { "\r\n" })
+  }
+
+  text
+}
+
+test "a station reads back as it was written" (seed: u32, style: u32) {
+  station = samples.random_station(seed, max_places: 12)
+  var writer = Writer { station, rng: random.new(style) }
+  expect parse(writer.file()) == station
+}
+
+test "a link is refused, at its own line, exactly when it can't be built" (seed: u32) {
+  station = samples.random_station(seed)
+  var writer = Writer { station, rng: random.new(seed) }, rng = random.stream(seed, 1)
+  text = writer.file()
+  for _ in 0..8 {
+    link = samples.random_link(edit rng, station)
+    longer = text + writer.link_line(link)
+    if samples.can_be_built(station, link) {
+      expect parse(longer).links == station.links + [link]
+    } else {
+      expect mistake_in(longer)?.line == text.count("\n") + 1
+    }
+  }
 }
