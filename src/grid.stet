@@ -20,11 +20,15 @@ pub fn Piece.touches_floors(self, top: Size, bottom: Size) -> Bool {
   @top <= bottom and top <= @bottom
 }
 
+// The top and bottom floor of each piece, which never change.
+pub spec fn Grid.spans(self) -> [(Size, Size)] { @pieces.map(piece => (piece.top, piece.bottom)) }
+
 pub fn Grid.new() -> Grid { Grid {} }
 
 // Puts a new piece in the first cell that's free on all its floors, going column by column.
 pub fn Grid.add(edit self, top: Size, bottom: Size, rows: Int) {
   require top <= bottom, rows > 0
+  claim @spans() == (old self).spans() + [(top, bottom)]
 
   var index = 0
   loop {
@@ -54,6 +58,7 @@ pub fn Grid.allows(self, swap: Swap) -> Bool {
 
 pub fn Grid.apply(edit self, swap: Swap) {
   require @allows(swap)
+  claim @spans() == (old self).spans()
 
   for edit piece in @pieces {
     if swap.moves(piece) {

@@ -6,7 +6,7 @@
 import random
 import ./geometry { Point, Rect, Segment }
 import ./grid { Cell, Grid, PieceId, Swap }
-import ./station { FloorId, LinkId, PlaceId, Station }
+import ./station { FloorId, Link, LinkId, PlaceId, Station }
 import ./view { View, center_on_plan, tile_depth, tile_width }
 
 // The grid has a piece for each place, with the same id, and then one for each elevator.
@@ -27,21 +27,49 @@ const pieces_in_all_attempts = 240
 const column_cost = 40
 
 pub fn arrange(station: Station, swaps_per_piece: Int = 1000) -> Layout {
-  var spans = station.places.map(place => (place.floor, place.floor))
-  var shafts = Map<LinkId, PieceId>()
-  for id, link in station.links {
-    if link.kind is not :elevator { continue }
-    shafts[id] = spans.size
-    spans.push(station.floor_span(link))
+  claim has_pieces_for(station, result.grid.spans(), result.shafts)
+
+  // No place stands in an elevator's shaft, even on a floor that the elevator only passes.
+  claim every id, link in station.links {
+    every place_id, place in station.places {
+      if has_shaft_on(station, link, place.floor) {
+        result.shaft_cell(id) != result.place_cell(place_id)
+      }
+    }
   }
 
+  // Nor does another elevator.
+  claim every a, first in station.links {
+    every b, second in station.links {
+      every floor: FloorId {
+        if a != b and has_shaft_on(station, first, floor) and has_shaft_on(station, second, floor) {
+          result.shaft_cell(a) != result.shaft_cell(b)
+        }
+      }
+    }
+  }
+
+  // No two places on a floor share a position.
+  claim every a, first in station.places {
+    every b, second in station.places {
+      if a != b and first.floor == second.floor { result.place_cell(a) != result.place_cell(b) }
+    }
+  }
+
+  (spans, shafts) = pieces_for(station)
   busiest = busiest_floor_size(station, spans)
   attempt_count = min(fill_percents.size, pieces_in_all_attempts.ceil_div(spans.size))
   var attempts = List<Sketch>()
   for seed, fill_percent in fill_percents[..attempt_count] {
+    invariant every attempt in attempts { attempt.grid.spans() == spans }
+
     view = view_with_room(busiest, fill_percent)
     var grid = Grid()
-    for (top, bottom) in spans { grid.add(top, bottom, view.rows) }
+    for done, (top, bottom) in spans {
+      invariant grid.spans() == spans[..done]
+
+      grid.add(top, bottom, view.rows)
+    }
 
     var sketch = Sketch.new(station, Layout { grid, shafts: copy shafts }, view)
     sketch.anneal(seed, swaps_per_piece * spans.size)
@@ -53,7 +81,59 @@ pub fn arrange(station: Station, swaps_per_piece: Int = 1000) -> Layout {
   Layout { grid: best.grid, shafts }
 }
 
-fn busiest_floor_size(station: Station, spans: [(FloorId, FloorId)]) -> Int {
+spec fn has_shaft_on(station: Station, link: Link, floor: Int) -> Bool {
+  link.kind is :elevator and station.runs_through(link, floor)
+}
+
+type Span = (FloorId, FloorId)
+
+// Each place has a piece on its own floor. Each elevator has one to itself, which covers every
+// floor from its top stop to its bottom one.
+spec fn has_pieces_for(station: Station, spans: [Span], shafts: Map<LinkId, PieceId>) -> Bool {
+  station.places.size <= spans.size
+    and (every id, place in station.places { spans[id] == (place.floor, place.floor) })
+    and (every id, link in station.links { shafts.has(id) == (link.kind is :elevator) })
+    and are_shafts(station, spans, shafts)
+}
+
+spec fn are_shafts(station: Station, spans: [Span], shafts: Map<LinkId, PieceId>) -> Bool {
+  every id, piece in shafts {
+    id < station.links.size
+      and station.places.size <= piece < spans.size
+      and covers(station, station.links[id], spans[piece])
+      and every other, other_piece in shafts { other == id or other_piece != piece }
+  }
+}
+
+spec fn covers(station: Station, link: Link, span: Span) -> Bool {
+  every floor: FloorId {
+    station.runs_through(link, floor) == (span.0 <= floor <= span.1)
+  }
+}
+
+fn pieces_for(station: Station) -> (List<Span>, Map<LinkId, PieceId>) {
+  claim has_pieces_for(station, result.0, result.1)
+
+  var spans = station.places.map(place => (place.floor, place.floor))
+  var shafts = Map<LinkId, PieceId>()
+  for id, link in station.links {
+    invariant station.places.size <= spans.size
+    invariant every at, place in station.places { spans[at] == (place.floor, place.floor) }
+    invariant every at, each in station.links {
+      shafts.has(at) == (at < id and each.kind is :elevator)
+    }
+
+    invariant are_shafts(station, spans, shafts)
+
+    if link.kind is not :elevator { continue }
+    shafts[id] = spans.size
+    spans.push(station.floor_span(link))
+  }
+
+  (spans, shafts)
+}
+
+fn busiest_floor_size(station: Station, spans: [Span]) -> Int {
   var busiest = 0
   for floor in 0..station.floors.size {
     busiest = max(busiest, spans.count(((top, bottom)) => top <= floor <= bottom))
@@ -78,6 +158,8 @@ type Tie { slope: Slope, from: Size, to: Size }
 type Sketch { view: View, grid: Grid, spots: List<Spot>, ties: List<Tie> = [] }
 
 fn Sketch.new(station: Station, layout: Layout, view: View) -> Sketch {
+  claim result.grid == layout.grid
+
   spots =
     List.filled_by(station.places.size, piece => Spot { piece, floor: station.floor_of(piece) })
   var sketch = Sketch { view, grid: layout.grid, spots }
@@ -125,9 +207,13 @@ const first_temperature = 50.0
 const last_temperature = 1.5
 
 fn Sketch.anneal(edit self, seed: Int, swap_count: Int) {
+  claim @grid.spans() == (old @grid).spans()
+
   var rng = random.new(seed), temperature = first_temperature
   cooling = (last_temperature / first_temperature).pow(1.0 / F64(swap_count))
   for _ in 0..swap_count {
+    invariant @grid.spans() == (old @grid).spans()
+
     temperature *= cooling
     swap = @random_swap(edit rng)
     if swap.first == swap.second or not @grid.allows(swap) { continue }

@@ -45,6 +45,16 @@ pub fn Station.has_gates_between(self, from: PlaceId, to: PlaceId) -> Bool {
 
 // The highest and the lowest floor that a link reaches.
 pub fn Station.floor_span(self, link: Link) -> (FloorId, FloorId) {
+  claim every stop in link.stops { result.0 <= @places[stop].floor <= result.1 }
+  claim any stop in link.stops { @places[stop].floor == result.0 }
+  claim any stop in link.stops { @places[stop].floor == result.1 }
+
   floors = link.stops.map(stop => @floor_of(stop)).sorted()
   (floors[0], floors[floors.size - 1])
+}
+
+// Whether a link stops at a floor, or passes it on the way between two stops.
+pub spec fn Station.runs_through(self, link: Link, floor: Int) -> Bool {
+  (any stop in link.stops { @places.get(stop) is some(place) and place.floor <= floor })
+    and (any stop in link.stops { @places.get(stop) is some(place) and place.floor >= floor })
 }
