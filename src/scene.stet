@@ -4,7 +4,7 @@ import ./grid { Cell, Piece }
 import ./layout { Layout }
 import ./routes { Leg }
 import ./station { FloorId, Link, LinkId, PlaceId, Station }
-import ./view { View, cell_depth, cell_width, center_on_plan, tile_depth, tile_width }
+import ./view { View, cell_depth, cell_width, center_on_plan, plate_gap, tile_depth, tile_width }
 
 // A link has an arm for each stop, which runs along that stop's floor. The arms of a level link
 // meet at its symbol. Other arms end where the flight or the shaft leaves the floor.
@@ -20,10 +20,33 @@ pub data Scene {
 }
 
 pub fn Scene.new(station: Station, layout: Layout) -> Scene {
+  // An elevator has a landing for each stop, and all are at the same spot on their plates.
+  claim result.arms.size == station.links.size
+  claim every id, link in station.links {
+    if link.kind is :elevator { are_landings(station, result.view, link, result.arms[id]) }
+  }
+
   plan = Plan.new(station, layout)
   places = List.filled_by(station.places.size, id => plan.on_page(plan.center(id), id))
   arms = List.filled_by(station.links.size, id => plan.arms_on_page(id))
   Scene { station, view: plan.view, places, arms }
+}
+
+spec fn are_landings(station: Station, view: View, elevator: Link, arms: [Arm]) -> Bool {
+  (every stop in elevator.stops {
+    any arm in arms { arm.stop == stop }
+  })
+    and every a in arms {
+      every b in arms {
+        end_on_plate(station, view, a) == end_on_plate(station, view, b)
+      }
+    }
+}
+
+// Where an arm would end if its plate were the top one.
+spec fn end_on_plate(station: Station, view: View, arm: Arm) -> (Int, Int) {
+  floor = station.places.get(arm.stop)?.floor else 0
+  (arm.end().x, arm.end().y - floor * (view.rows * cell_depth + plate_gap))
 }
 
 // From the middle of one place to the middle of the next.
@@ -62,12 +85,21 @@ fn Plan.on_page(self, point: Point, level_with: PlaceId) -> Point {
 }
 
 fn Plan.arms_on_page(self, id: LinkId) -> List<Arm> {
+  claim if @station.links[id].kind is :elevator {
+    are_landings(@station, @view, @station.links[id], result)
+  }
+
   @arms(id)
     .map(arm => Arm { stop: arm.stop, path: arm.path.map(point => @on_page(point, arm.stop)) })
     .sorted_by(arm => @station.floor_of(arm.stop))
 }
 
 fn Plan.arms(self, id: LinkId) -> List<Arm> {
+  claim if @station.links[id].kind is :elevator {
+    result.map(arm => arm.stop) == @station.links[id].stops
+      and every arm in result { arm.end() == center_on_plan(@layout.shaft_cell(id)) }
+  }
+
   link = @station.links[id]
   if link.kind is :elevator {
     shaft = center_on_plan(@layout.shaft_cell(id))
@@ -119,6 +151,8 @@ fn Lane.symbol_position(self, from: Point, to: Point) -> Point {
 
 // A corridor is straight unless a place or a shaft is in its way.
 fn Plan.corridor(self, floor: FloorId, from: Point, to: Point, lane: Lane) -> List<Point> {
+  claim if lane.index == 0 and lane.count == 1 { result.last() == to }
+
   (right, down) = if from.y == to.y {
     (0, lane.offset(tile_depth))
   } else {
