@@ -1,5 +1,5 @@
 // Puts a route into words.
-import ./routes { Leg, Mode, Route }
+import ./routes { Leg, Mode, Route, gate_count, is_paid_area, is_permitted, leads, stays_inside }
 import ./station { Journey, Station }
 
 // One sentence for each leg.
@@ -37,9 +37,99 @@ pub table Warning    | text: Str {
   extra_gates        | "This route passes the fare gates more than once."
 }
 
-pub fn warning(station: Station, journey: Journey, mode: Mode, route: Route?) -> Warning? {
+fn warning(station: Station, journey: Journey, mode: Mode, route: Route?) -> Warning? {
+  claim (result == :no_route) == (route is none and mode is :main)
+  claim (result == :no_step_free_route) == (route is none and mode is :step_free)
+  claim if route is some(legs) and leads(legs, journey.from, journey.to) {
+    // A transfer is warned exactly when it leaves the fare gates.
+    (result == :leaves_gates) == (is_transfer(station, journey) and not stays_inside(station, legs))
+      and (result == :enters_gates)
+        == (is_outside_walk(station, journey) and not stays_outside(station, legs))
+      and (result == :extra_gates)
+        == (not is_transfer(station, journey)
+          and not is_outside_walk(station, journey)
+          and gate_count(station, legs) > 1)
+  }
+
   legs = route else return if mode is :main { :no_route } else { :no_step_free_route }
-  if legs.count(leg => station.has_gates_between(leg.from, leg.to)) <= 1 { return none }
+  gates = legs.count(leg => station.has_gates_between(leg.from, leg.to))
+  prove gates == gate_count(station, legs)
+  prove if leads(legs, journey.from, journey.to) {
+    gates_tell_sides(station, legs, journey.from, journey.to)
+  } by {
+    count_gates(station, legs, journey.from, journey.to)
+  }
+
+  if gates <= 1 { return none }
   if station.has_gates_between(journey.from, journey.to) { return :extra_gates }
   if station.is_inside(journey.from) { :leaves_gates } else { :enters_gates }
+}
+
+spec fn is_transfer(station: Station, journey: Journey) -> Bool {
+  is_paid_area(station, journey.from) and is_paid_area(station, journey.to)
+}
+
+spec fn is_outside_walk(station: Station, journey: Journey) -> Bool {
+  not is_paid_area(station, journey.from) and not is_paid_area(station, journey.to)
+}
+
+spec fn stays_outside(station: Station, route: [Leg]) -> Bool {
+  every leg in route {
+    not is_paid_area(station, leg.from) and not is_paid_area(station, leg.to)
+  }
+}
+
+// A route ends on the side where it began if it passes an even number of gates, and it never
+// changes sides if it passes none.
+spec fn gates_tell_sides(station: Station, route: [Leg], from: Int, to: Int) -> Bool {
+  gates = gate_count(station, route)
+  keeps_to_side = if is_paid_area(station, from) {
+    stays_inside(station, route)
+  } else {
+    stays_outside(station, route)
+  }
+
+  gates >= 0
+    and (gates % 2 == 0) == (is_paid_area(station, from) == is_paid_area(station, to))
+    and (gates == 0) == keeps_to_side
+}
+
+proof fn count_gates(station: Station, route: [Leg], from: Int, to: Int) {
+  require leads(route, from, to)
+  claim gates_tell_sides(station, route, from, to)
+
+  if route.last() is some(last) {
+    count_gates(station, route[..route.size - 1], from, last.from)
+  }
+}
+
+// A journey's route in one mode, with what's to be said about it.
+pub data Advice { route: Route?, warning: Warning? }
+
+pub fn advise(station: Station, journey: Journey, mode: Mode) -> Advice {
+  require journey.from < station.places.size, journey.to < station.places.size
+  claim result.route == routes.find(station, journey, mode)
+  claim is_true_warning(station, journey, mode, result.warning)
+
+  route = routes.find(station, journey, mode)
+  Advice { route, warning: warning(station, journey, mode, route) }
+}
+
+// Passengers are told that there's no route exactly when there's none, and that a transfer leaves
+// the fare gates exactly when it can be made, but not without leaving them.
+pub spec fn is_true_warning(
+  station: Station,
+  journey: Journey,
+  mode: Mode,
+  given: Warning?,
+) -> Bool {
+  can_go = any route: Route { is_permitted(station, journey, mode, route) }
+  can_stay_inside = any route: Route {
+    is_permitted(station, journey, mode, route) and stays_inside(station, route)
+  }
+
+  (given == :no_route) == (not can_go and mode is :main)
+    and (given == :no_step_free_route) == (not can_go and mode is :step_free)
+    and (given == :leaves_gates)
+      == (is_transfer(station, journey) and can_go and not can_stay_inside)
 }

@@ -43,8 +43,7 @@ test "the fare gates are mentioned on any link that crosses them" {
 
 fn warning_for(places: Str, mode: Mode) -> Warning? {
   station = station_file.parse("{in_and_out}\njourney {places}")
-  journey = station.journeys[0]
-  warning(station, journey, mode, routes.find(station, journey, mode))
+  advise(station, station.journeys[0], mode).warning
 }
 
 expect warning_for("A -> B", :step_free) is none

@@ -1,6 +1,6 @@
 // The sheet for one journey: its two routes side by side, each as a map and in words.
 import markup
-import ./directions { Warning }
+import ./directions { Advice, Warning, is_true_warning }
 import ./drawing
 import ./geometry { Point, Rect }
 import ./labels
@@ -43,6 +43,16 @@ pub table heading(mode: Mode) -> Str {
 }
 
 pub fn Template.handout(self, journey: Journey) -> Handout {
+  // Each warning that staff get is true, and none is left out.
+  claim every (mode, given) in result.warnings {
+    is_true_warning(@scene.station, journey, mode, given)
+  }
+
+  claim every mode: Mode {
+    result.warnings.any(((each, _)) => each == mode)
+      or is_true_warning(@scene.station, journey, mode, none)
+  }
+
   station = @scene.station
   title = "{station.places[journey.from].name} to {station.places[journey.to].name}"
   column_width = max(@map_area.width(), min_column_width)
@@ -53,8 +63,17 @@ pub fn Template.handout(self, journey: Journey) -> Handout {
   var warnings = List<(Mode, Warning)>()
   top = page.bottom
   for index, mode in Mode.all {
-    route = routes.find(station, journey, mode)
-    warning = directions.warning(station, journey, mode, route)
+    invariant every (at, given) in warnings {
+      Int(at) < index and is_true_warning(station, journey, at, given)
+    }
+
+    invariant every at: Mode {
+      if Int(at) < index and not warnings.any(((each, _)) => each == at) {
+        is_true_warning(station, journey, at, none)
+      }
+    }
+
+    Advice { route, warning } = directions.advise(station, journey, mode)
     var column = Column {
       left: margin + index * (column_width + margin),
       width: column_width,

@@ -54,11 +54,11 @@ pub fn find(station: Station, journey: Journey, mode: Mode) -> Route? {
 
 // The rules that the claims speak of. They share no code with the search.
 
-spec fn is_permitted(station: Station, journey: Journey, mode: Mode, route: [Leg]) -> Bool {
+pub spec fn is_permitted(station: Station, journey: Journey, mode: Mode, route: [Leg]) -> Bool {
   leads(route, journey.from, journey.to) and every leg in route { may_take(station, mode, leg) }
 }
 
-spec fn leads(route: [Leg], from: Int, to: Int) -> Bool {
+pub spec fn leads(route: [Leg], from: Int, to: Int) -> Bool {
   last = route.last() else return from == to
   last.to == to and leads(route[..route.size - 1], from, last.from)
 }
@@ -77,11 +77,11 @@ spec fn runs_along(leg: Leg, link: Link) -> Bool {
     and (not link.is_one_way or leg.from == link.stops[0])
 }
 
-spec fn is_paid_area(station: Station, place: Int) -> Bool {
+pub spec fn is_paid_area(station: Station, place: Int) -> Bool {
   station.places.get(place) is some(found) and found.is_inside
 }
 
-spec fn stays_inside(station: Station, route: [Leg]) -> Bool {
+pub spec fn stays_inside(station: Station, route: [Leg]) -> Bool {
   every leg in route {
     is_paid_area(station, leg.from) and is_paid_area(station, leg.to)
   }
@@ -91,7 +91,7 @@ spec fn gates_on(station: Station, leg: Leg) -> Int {
   if is_paid_area(station, leg.from) == is_paid_area(station, leg.to) { 0 } else { 1 }
 }
 
-spec fn gate_count(station: Station, route: [Leg]) -> Int {
+pub spec fn gate_count(station: Station, route: [Leg]) -> Int {
   route.sum(leg => gates_on(station, leg))
 }
 
