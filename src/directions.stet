@@ -1,9 +1,34 @@
 // Puts a route into words.
 import ./routes { Leg, Mode, Route, gate_count, is_paid_area, is_permitted, leads, stays_inside }
-import ./station { Journey, Station }
+import ./station { Journey, Link, Station }
 
 // One sentence for each leg.
 pub fn instruction(station: Station, leg: Leg) -> Text {
+  spec taken = station.links[leg.link]
+  spec is_gate = taken.kind is :gate | :turnstile
+  spec is_flight_or_ride = taken.kind is :stairs | :escalator | :elevator
+  spec was_inside = is_paid_area(station, leg.from)
+  spec is_inside = is_paid_area(station, leg.to)
+  spec drop = station.places[leg.to].floor - station.places[leg.from].floor
+
+  // "In" leads to the paid area and "out" leads from it, and no fare gate goes unmentioned.
+  claim if is_gate {
+    result.starts_with(if is_inside { "Go in through " } else { "Go out through " })
+  }
+
+  claim if not is_gate and is_inside and not was_inside {
+    result.ends_with(", going in through the fare gates.")
+  }
+
+  claim if not is_gate and was_inside and not is_inside {
+    result.ends_with(", going out through the fare gates.")
+  }
+
+  // "Up" leads to a floor that's listed earlier, and "down" to one that's listed later.
+  claim if is_flight_or_ride and drop < 0 { result.starts_with("Take {equipment(taken)} up to ") }
+  claim if is_flight_or_ride and drop > 0 { result.starts_with("Take {equipment(taken)} down to ") }
+  claim if is_flight_or_ride and drop == 0 { result.starts_with("Take {equipment(taken)} to ") }
+
   link = station.links[leg.link]
   from_floor = station.floor_of(leg.from)
   to = station.places[leg.to]
@@ -17,8 +42,7 @@ pub fn instruction(station: Station, leg: Leg) -> Text {
     :gate => return "Go {side} through {link.name else "the fare gates"} to {goal}."
     :turnstile => return "Go {side} through {link.name else "the turnstile"} to {goal}."
     :passage => if link.name is some(name) { "Follow {name} to {goal}" } else { "Go to {goal}" }
-    :stairs | :escalator | :elevator =>
-      "Take {link.name else "the {link.kind.name}"}{slope} to {goal}"
+    :stairs | :escalator | :elevator => "Take {equipment(link)}{slope} to {goal}"
   }
 
   if station.has_gates_between(leg.from, leg.to) {
@@ -27,6 +51,8 @@ pub fn instruction(station: Station, leg: Leg) -> Text {
 
   sentence + "."
 }
+
+fn equipment(link: Link) -> Text { link.name else "the {link.kind.name}" }
 
 // What a passenger should know before setting out.
 pub table Warning    | text: Str {

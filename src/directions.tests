@@ -1,3 +1,4 @@
+import ./phrasebook
 import ./samples
 import ./station_file
 
@@ -39,6 +40,18 @@ test "the fare gates are mentioned on any link that crosses them" {
     "Take the stairs to C, going out through the fare gates.",
     "Go in through the turnstile to D.",
   ]
+}
+
+test "every use of every link is put as the phrasebook has it" (seed: u32) {
+  station = samples.random_station(seed, max_places: 10)
+  for id, link in station.links {
+    for from in link.stops {
+      for to in link.stops.filter(stop => stop != from) {
+        leg = Leg { link: id, from, to }
+        expect instruction(station, leg) == phrasebook.sentence(station, leg)
+      }
+    }
+  }
 }
 
 fn warning_for(places: Str, mode: Mode) -> Warning? {
