@@ -1,6 +1,10 @@
 import ./layout
+import ./phrasebook
+import ./picture { Element }
+import ./routes { Leg, Route }
 import ./samples
 import ./station_file
+import ./view
 
 fn first_handout(station: Station) -> Handout {
   Template(Scene(station, layout.arrange(station, swaps_per_piece: 1))).handout(station.journeys[0])
@@ -27,7 +31,7 @@ test "each route's numbers come once on its map, and once before its directions"
     page = texts(column).join(" ")
     expect page.contains("There is no") == route.is_empty()
     for index, leg in route {
-      expect page.contains("{index + 1} {directions.instruction(station, leg)}")
+      expect page.contains("{index + 1} {phrasebook.sentence(station, leg)}")
     }
   }
 }
@@ -47,4 +51,200 @@ test "a name can't add markup" {
   svg = first_handout(station_file.parse(text)).svg
   expect svg.count("</title>") == 1
   expect not ["<f>", "<script>", "A&B", "\u{1}"].any(raw => svg.contains(raw))
+}
+
+// What stands under one heading of a finished handout, and the route that belongs there.
+type Half { scene: Scene, journey: Journey, mode: Mode, route: Route?, column: Element }
+
+fn halves(seed: u32) -> List<Half> {
+  station = samples.random_station(seed, max_places: 10)
+  scene = Scene(station, layout.arrange(station, swaps_per_piece: 1))
+  template = Template(scene)
+  var all = List<Half>()
+  for journey in station.journeys {
+    page = picture.open(template.handout(journey).svg)
+    for (title, mode) in [("Main route", Mode.main), ("Step-free route", Mode.step_free)] {
+      [column] = page.children.filter(
+        part => part.parts(["banner"]).any(box => box.words() == title)
+      ) else panic("one column should be headed {title}")
+      all.push(Half { scene, journey, mode, route: routes.find(station, journey, mode), column })
+    }
+  }
+
+  all
+}
+
+fn Half.legs(self) -> Route { @route else [] }
+
+fn Half.map(self) -> Element { @column.only("map") }
+
+fn Half.plate_area(self, floor: Int) -> Rect {
+  plates = @map().parts(["plate"]).map(plate => plate.points()).sorted_by(corners => corners[0].y)
+  (xs, ys) = (plates[floor].map(at => at.x).sorted(), plates[floor].map(at => at.y).sorted())
+  Rect { left: xs[0], top: ys[0], right: xs[3], bottom: ys[3] }
+}
+
+fn holds(area: Rect, point: Point) -> Bool { area.meets(Rect.around(point, 0, 0)) }
+
+test "each map is under its own heading" (seed: u32) {
+  for half in halves(seed) {
+    banner = half.column.only("banner").children[0]
+    (origin, plate) = (half.map().position(), half.plate_area(0))
+    expect half.column.class() == half.mode.name
+    expect banner.number("y") + banner.number("height") <= origin.y + plate.top
+    expect banner.number("x") <= origin.x + plate.left
+    expect origin.x + plate.right <= banner.number("x") + banner.number("width")
+  }
+}
+
+fn label_area(label: Element) -> Rect {
+  block = Block { font: :place, lines: label.children.map(line => line.text) }
+  first = label.children[0].position()
+  left = first.x - match label.tag.get("text-anchor") else "" {
+    "middle" => block.width() / 2
+    "end" => block.width()
+    else => 0
+  }
+
+  top = first.y - label.number("font-size")
+  Rect { left, top, right: left + block.width(), bottom: top + block.height() }
+}
+
+// This is what lets the tests below take `scene.places` to be where a passenger finds each place.
+test "each place's tile is beside its name, on its floor's plate and in its side's color" (
+  seed: u32,
+) {
+  half = halves(seed)[1]
+  (map, station) = (half.map(), half.scene.station)
+  for id, floor in station.floors {
+    name = map.parts(["heading"]).first_where(label => label.words() == floor.name)
+    expect name is some(label)
+      and half.plate_area(id).top < label.children[0].position().y < half.plate_area(id).bottom
+  }
+
+  for id, place in station.places {
+    center = half.scene.places[id]
+    tiles = map.parts([if place.is_inside { "tile inside" } else { "tile outside" }])
+    expect tiles.count(tile => tile.position() == center) == 1
+    expect holds(half.plate_area(place.floor), center)
+
+    labels = map.parts(["place"]).filter(label => label.words() == place.name)
+    expect labels.size == 1 and label_area(labels[0]).meets(Rect.around(center, 110, 56))
+  }
+}
+
+test "each number stands at the place that the direction with that number names" (seed: u32) {
+  for half in halves(seed) {
+    (station, legs) = (half.scene.station, half.legs())
+    steps = List.filled_by(legs.size, index => "{index + 1}")
+    visited = if legs.is_empty() { [] } else { [half.journey.from] + legs.map(leg => leg.to) }
+    spots = visited.map(place => half.scene.places[place])
+    on_map = half.map().parts(["number"])
+    expect on_map.map(number => number.text) == steps
+    expect on_map.map(number => number.position()) == spots.last_items(legs.size)
+    expect half.map().parts(["badge"]).map(badge => badge.position()) == spots
+
+    sentences = half.column.parts(["body"])
+    start: List<Text> = ["Start at {station.places[half.journey.from].name}."]
+    expect sentences.map(sentence => sentence.words())
+      == if legs.is_empty() {
+        []
+      } else {
+        start + legs.map(leg => phrasebook.sentence(station, leg))
+      }
+
+    bullets = half.column.parts(["number"])
+    expect bullets.map(number => number.text) == steps
+    for index, bullet in bullets {
+      expect (bullet.position().y - sentences[index + 1].children[0].position().y).abs() < 12
+    }
+  }
+}
+
+test "the line under each heading is that route, and no other" (seed: u32) {
+  for half in halves(seed) {
+    paths = half.legs().map(leg => half.scene.path(leg))
+    lines = half.map().parts(["route"]).map(line => line.points())
+    expect lines.size == paths.size and paths.all(path => lines.has(path))
+    expect half.map().parts(["route-behind"]).map(line => line.points()) == paths
+    for upper in half.map().parts(["route upper"]) {
+      var line = upper.points()
+      line.dedup()  // It may begin with the same point twice.
+      expect paths.any(
+        path => [path, path.reversed()].any(way => way.first_items(line.size) == line)
+      )
+    }
+
+    arrows = half.map().parts(["arrow"])
+    expect arrows.size == paths.size
+    for index, arrow in arrows {
+      expect geometry.segments(paths[index]).any(part => points_along(arrow, part))
+    }
+  }
+}
+
+fn points_along(arrow: Element, part: geometry.Segment) -> Bool {
+  turn = F64(arrow.numbers("transform")[2]).to_radians()
+  forward = F64(part.to.x - part.from.x) * turn.cos() + F64(part.to.y - part.from.y) * turn.sin()
+  part.meets(Rect.around(arrow.position(), 2, 2)) and forward > 0.99 * F64(part.length())
+}
+
+// Whether the map shows a way between two points, of the kind that this leg takes.
+fn Half.shows_way(self, leg: Leg, a: Point, b: Point) -> Bool {
+  (map, station) = (@map(), @scene.station)
+
+  // A detour may hang over its plate's edge, so a floor reaches halfway to the next one.
+  floor = @plate_area(station.floor_of(leg.from)).grown(view.plate_gap / 2)
+  if holds(floor, a) != holds(floor, b) {
+    kind = station.links[leg.link].kind
+    if kind is :elevator {
+      landings = map.parts(["shaft"]).map(shaft => shaft.position())
+      return a.x == b.x and landings.has(a) and landings.has(b)
+    }
+
+    return map.parts([kind.name]).any(flight => {
+      [head_left, head_right, foot_right, foot_left] = flight.points() else return false
+      ends = [head_left.toward(head_right, 1, 2), foot_left.toward(foot_right, 1, 2)]
+      ends.has(a) and ends.has(b)
+    })
+  }
+
+  corridors = map.parts(["kerb"]).flat_map(kerb => geometry.segments(kerb.points()))
+  tiles = [leg.from, leg.to].map(
+    place => Rect.around(@scene.places[place], view.tile_width, view.tile_depth)
+  )
+  corridors.any(part => [a, b].all(end => end == part.from or end == part.to))
+    or tiles.any(tile => [a, b].all(end => holds(tile, end)))
+}
+
+test "a line follows corridors, and changes floors by the right kind of equipment" (seed: u32) {
+  for half in halves(seed) {
+    for index, line in half.map().parts(["route-behind"]) {
+      (leg, points) = (half.legs()[index], line.points())
+      expect points.first() == half.scene.places[leg.from]
+      expect points.last() == half.scene.places[leg.to]
+      for part in geometry.segments(points) { expect half.shows_way(leg, part.from, part.to) }
+    }
+  }
+}
+
+fn Half.expected_warning(self) -> Text? {
+  legs = @route else return "There is no {if @mode is :main { "open" } else { "step-free" }} route."
+  var sides =
+    ([@journey.from] + legs.map(leg => leg.to)).map(at => @scene.station.places[at].is_inside)
+  sides.dedup()
+  if sides.size <= 2 { return none }
+  match (sides[0], sides[sides.size - 1]) {
+    (true, true) => "This transfer leaves the fare gates."
+    (false, false) => "This route passes inside the fare gates."
+    else => "This route passes the fare gates more than once."
+  }
+}
+
+test "each route has the warning that it needs, and no other" (seed: u32) {
+  for half in halves(seed) {
+    expected = [half.expected_warning()].filter_map(text => text)
+    expect half.column.parts(["warning"]).map(notice => notice.words())
+      == expected.map(text => "{text} Please ask our staff for help.")
+  }
 }
