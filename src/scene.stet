@@ -149,24 +149,36 @@ fn Lane.symbol_position(self, from: Point, to: Point) -> Point {
   if from.y == to.y { from.toward(to, @index + 2, @count + 3) } else { from.toward(to, 1, 2) }
 }
 
+// How far a corridor's center line keeps from a tile. That's half of its painted width, with the
+// tile's outline and some rounding. The slant narrows a gap to the side, so that one is wider.
+const margin_across = 12
+const margin_deep = 9
+
+fn clearance(center: Point) -> Rect {
+  Rect.around(center, tile_width + 2 * margin_across, tile_depth + 2 * margin_deep)
+}
+
+// However many lanes there are, the outermost has to fit in a gutter.
+const max_shift_across = (cell_width - tile_width) / 2 - margin_across - 1
+const max_shift_deep = (cell_depth - tile_depth) / 2 - margin_deep - 1
+
 // A corridor is straight unless a place or a shaft is in its way.
 fn Plan.corridor(self, floor: FloorId, from: Point, to: Point, lane: Lane) -> List<Point> {
   claim if lane.index == 0 and lane.count == 1 { result.last() == to }
 
   (right, down) = if from.y == to.y {
-    (0, lane.offset(tile_depth))
+    (0, lane.offset(tile_depth).clamp(-max_shift_deep, max_shift_deep))
   } else {
-    (lane.offset(tile_width), 0)
+    (lane.offset(tile_width).clamp(-max_shift_across, max_shift_across), 0)
   }
 
   straight = Segment { from: from.moved(right, down), to: to.moved(right, down) }
   is_blocked = @layout.grid.pieces.any(piece => {
     center = center_on_plan(piece.cell)
-    clearance = Rect.around(center, tile_width + 12, tile_depth + 12)
     piece.touches_floors(floor, floor)
       and center != from
       and center != to
-      and straight.meets(clearance)
+      and straight.meets(clearance(center))
   })
 
   if not is_blocked { return [straight.from, straight.to] }
