@@ -86,8 +86,110 @@ pub fn Segment.crosses(self, other: Segment) -> Bool {
 }
 
 pub fn Segment.meets(self, rect: Rect) -> Bool {
+  claim result or @misses(rect) by {
+    apart_means_missed(self, rect)
+    one_side_means_missed(self, rect)
+  }
+
   if not @bounds().meets(rect) { return false }
   upper = @side(rect.left, rect.top) + @side(rect.right, rect.top)
   lower = @side(rect.left, rect.bottom) + @side(rect.right, rect.bottom)
   (upper + lower).abs() < 4
+}
+
+// No point of the segment is in the rectangle, even between whole pixels.
+pub spec fn Segment.misses(self, rect: Rect) -> Bool {
+  opaque
+  every a: Size {
+    every b: Size { not @has_point_in(rect, a, b) }
+  }
+}
+
+// It's the point that divides the segment as `b` to `a`, with everything scaled by their sum.
+spec fn Segment.has_point_in(self, rect: Rect, a: Int, b: Int) -> Bool {
+  a + b > 0
+    and (a + b) * rect.left <= a * @from.x + b * @to.x <= (a + b) * rect.right
+    and (a + b) * rect.top <= a * @from.y + b * @to.y <= (a + b) * rect.bottom
+}
+
+// Both ends are beyond the same edge of the rectangle.
+pub spec fn Segment.is_apart_from(self, rect: Rect) -> Bool {
+  max(@from.x, @to.x) < rect.left
+    or min(@from.x, @to.x) > rect.right
+    or max(@from.y, @to.y) < rect.top
+    or min(@from.y, @to.y) > rect.bottom
+}
+
+pub proof fn apart_means_missed(segment: Segment, rect: Rect) {
+  about segment.misses(rect)
+  claim if segment.is_apart_from(rect) { segment.misses(rect) }
+}
+
+spec fn Segment.turn_to(self, x: Int, y: Int) -> Int {
+  (@to.x - @from.x) * (y - @from.y) - (@to.y - @from.y) * (x - @from.x)
+}
+
+spec fn Segment.has_on_one_side(self, rect: Rect) -> Bool {
+  (a, b) = (@turn_to(rect.left, rect.top), @turn_to(rect.right, rect.top))
+  (c, d) = (@turn_to(rect.left, rect.bottom), @turn_to(rect.right, rect.bottom))
+  (a > 0 and b > 0 and c > 0 and d > 0) or (a < 0 and b < 0 and c < 0 and d < 0)
+}
+
+proof fn one_side_means_missed(segment: Segment, rect: Rect) {
+  claim if segment.has_on_one_side(rect) { segment.misses(rect) }
+
+  prove every a: Size {
+    every b: Size {
+      not (segment.has_on_one_side(rect) and segment.has_point_in(rect, a, b))
+    }
+  } by {
+    corners_surround_point(segment, rect, a, b)
+  }
+}
+
+// `turn_to` is 0 on the segment, and inside a rectangle it lies between its values at the corners.
+proof fn corners_surround_point(segment: Segment, rect: Rect, a: Int, b: Int) {
+  claim if segment.has_point_in(rect, a, b) { not segment.has_on_one_side(rect) }
+
+  if segment.has_point_in(rect, a, b) {
+    (from, to) = (segment.from, segment.to)
+    (dx, dy) = (to.x - from.x, to.y - from.y)
+    line_has_both_sides(
+      dx,
+      dy,
+      rect.left - from.x,
+      rect.right - from.x,
+      rect.top - from.y,
+      rect.bottom - from.y,
+      b,
+      a + b,
+    )
+  }
+}
+
+proof fn line_has_both_sides(
+  dx: Int,
+  dy: Int,
+  left: Int,
+  right: Int,
+  top: Int,
+  bottom: Int,
+  part: Int,
+  whole: Int,
+) {
+  require whole > 0,
+    whole * left <= part * dx <= whole * right,
+    whole * top <= part * dy <= whole * bottom
+  claim min(dx * top, dx * bottom) <= max(dy * left, dy * right)
+  claim max(dx * top, dx * bottom) >= min(dy * left, dy * right)
+
+  scaled_between(dy, whole * left, part * dx, whole * right)
+  scaled_between(dx, whole * top, part * dy, whole * bottom)
+  prove whole * min(dx * top, dx * bottom) <= part * dx * dy <= whole * max(dx * top, dx * bottom)
+  prove whole * min(dy * left, dy * right) <= part * dx * dy <= whole * max(dy * left, dy * right)
+}
+
+proof fn scaled_between(factor: Int, low: Int, middle: Int, high: Int) {
+  require low <= middle <= high
+  claim min(factor * low, factor * high) <= factor * middle <= max(factor * low, factor * high)
 }

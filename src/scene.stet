@@ -102,10 +102,10 @@ fn Plan.arms(self, id: LinkId) -> List<Arm> {
 
   link = @station.links[id]
   if link.kind is :elevator {
-    shaft = center_on_plan(@layout.shaft_cell(id))
+    shaft = @layout.shaft_cell(id)
     return link.stops.map(stop => Arm {
       stop,
-      path: @corridor(@station.floor_of(stop), @center(stop), shaft, Lane {}),
+      path: @corridor(@station.floor_of(stop), @layout.place_cell(stop), shaft, Lane {}),
     })
   }
 
@@ -119,7 +119,7 @@ fn Plan.arms(self, id: LinkId) -> List<Arm> {
   }
 
   ends = link.stops.sorted()
-  path = @corridor(top, @center(ends[0]), @center(ends[1]), lane)
+  path = @corridor(top, @layout.place_cell(ends[0]), @layout.place_cell(ends[1]), lane)
   half = path.size / 2
   middle = lane.symbol_position(path[half - 1], path[half])
   [
@@ -154,8 +154,8 @@ fn Lane.symbol_position(self, from: Point, to: Point) -> Point {
 const margin_across = 12
 const margin_deep = 9
 
-fn clearance(center: Point) -> Rect {
-  Rect.around(center, tile_width + 2 * margin_across, tile_depth + 2 * margin_deep)
+fn clearance(cell: Cell) -> Rect {
+  Rect.around(center_on_plan(cell), tile_width + 2 * margin_across, tile_depth + 2 * margin_deep)
 }
 
 // However many lanes there are, the outermost has to fit in a gutter.
@@ -163,9 +163,17 @@ const max_shift_across = (cell_width - tile_width) / 2 - margin_across - 1
 const max_shift_deep = (cell_depth - tile_depth) / 2 - margin_deep - 1
 
 // A corridor is straight unless a place or a shaft is in its way.
-fn Plan.corridor(self, floor: FloorId, from: Point, to: Point, lane: Lane) -> List<Point> {
-  claim if lane.index == 0 and lane.count == 1 { result.last() == to }
+fn Plan.corridor(self, floor: FloorId, start: Cell, goal: Cell, lane: Lane) -> List<Point> {
+  claim if lane.index == 0 and lane.count == 1 { result.last() == center_on_plan(goal) }
 
+  // It keeps clear of every other place and shaft on its floor.
+  claim every piece in @layout.grid.pieces {
+    if piece.top <= floor <= piece.bottom and piece.cell != start and piece.cell != goal {
+      if clearance(piece.cell) returns area { keeps_out_of(area, result) }
+    }
+  }
+
+  (from, to) = (center_on_plan(start), center_on_plan(goal))
   (right, down) = if from.y == to.y {
     (0, lane.offset(tile_depth).clamp(-max_shift_deep, max_shift_deep))
   } else {
@@ -174,23 +182,35 @@ fn Plan.corridor(self, floor: FloorId, from: Point, to: Point, lane: Lane) -> Li
 
   straight = Segment { from: from.moved(right, down), to: to.moved(right, down) }
   is_blocked = @layout.grid.pieces.any(piece => {
-    center = center_on_plan(piece.cell)
     piece.touches_floors(floor, floor)
-      and center != from
-      and center != to
-      and straight.meets(clearance(center))
+      and piece.cell != start
+      and piece.cell != goal
+      and straight.meets(clearance(piece.cell))
   })
 
   if not is_blocked { return [straight.from, straight.to] }
-  along_gutters(from, to).map(point => point.moved(right, down))
+  along_gutters(start, goal, right, down)
 }
 
-// Goes between the middles of two cells by the edges of cells, where nothing ever stands.
-fn along_gutters(from: Point, to: Point) -> List<Point> {
+spec fn keeps_out_of(area: Rect, path: [Point]) -> Bool {
+  every at in 1..path.size { Segment { from: path[at - 1], to: path[at] }.misses(area) }
+}
+
+// Goes between the middles of two cells by the edges of cells, where nothing ever stands. The whole
+// way is shifted by `right` and `down`.
+fn along_gutters(start: Cell, goal: Cell, right: Int, down: Int) -> List<Point> {
+  proved require right.abs() <= max_shift_across and down.abs() <= max_shift_deep
+  claim every cell: Cell {
+    if cell != start and cell != goal {
+      if clearance(cell) returns area { keeps_out_of(area, result) }
+    }
+  }
+
+  (from, to) = (center_on_plan(start).moved(right, down), center_on_plan(goal).moved(right, down))
   (first, last) = (corner_toward(from, to), corner_toward(to, from))
-  var path: List<Point> = [from, first, Point { x: last.x, y: first.y }, last, to]
-  path.dedup()
-  path
+  if first == last { return [from, first, to] }
+  if first.x == last.x or first.y == last.y { return [from, first, last, to] }
+  [from, first, Point { x: last.x, y: first.y }, last, to]
 }
 
 fn corner_toward(center: Point, goal: Point) -> Point {
