@@ -17,11 +17,31 @@ type Reader {
 }
 
 pub fn parse(text: Str) -> Station {
+  // Each place is on the side of the gates that its line gives.
+  claim if succeeds { are_places(meaningful_lines(text), result.places) }
+
+  // Each link is of its line's kind, and runs one way if it's written with an arrow.
+  claim if succeeds {
+    are_links(meaningful_lines(text).filter(is_link_line), result.links)
+  }
+
+  // A link is closed exactly when a `closed` line names it.
+  claim if succeeds {
+    are_closed_by(meaningful_lines(text).filter(is_closed_line), result.links)
+  }
+
   var reader = Reader {}
   var links = List<(Kind, Line)>(), closures = List<Line>(), journeys = List<Line>()
 
   // A line that refers to others waits until those have been read, so it can stand anywhere.
-  for line in meaningful_lines(text) {
+  lines = meaningful_lines(text)
+  for done, line in lines {
+    invariant are_places(lines[..done], reader.station.places)
+    invariant links.map(((_, each)) => each) == lines[..done].filter(is_link_line)
+    invariant every (kind, each) in links { kind.name == each.keyword }
+    invariant closures == lines[..done].filter(is_closed_line)
+    invariant reader.station.links.is_empty() and reader.link_ids.is_empty()
+
     match line.keyword {
       "station" => reader.set_name(line)
       "floor" => reader.add_floor(line)
@@ -33,8 +53,25 @@ pub fn parse(text: Str) -> Station {
     }
   }
 
-  for (kind, line) in links { reader.add_link(kind, line) }
-  for line in closures { reader.close(line) }
+  for done, (kind, line) in links {
+    invariant are_places(lines, reader.station.places)
+    invariant are_links(lines.filter(is_link_line)[..done], reader.station.links)
+    invariant reader.knows_links() and every link in reader.station.links { not link.is_closed }
+
+    reader.add_link(kind, line)
+  }
+
+  for done, line in closures {
+    invariant are_places(lines, reader.station.places)
+    invariant are_links(lines.filter(is_link_line), reader.station.links)
+    invariant reader.knows_links() and are_closed_by(closures[..done], reader.station.links)
+
+    spec before = reader.station.links
+    reader.close(line)
+    proof one_more_closure(closures[..done], line, before, reader.station.links)
+    prove closures[..done + 1] == closures[..done] + [line]
+  }
+
   for line in journeys { reader.add_journey(line) }
 
   if reader.station.name.is_empty() { fail missing_line("station NAME") }
@@ -122,6 +159,15 @@ fn Reader.stops(self, line: Line, text: Str) -> List<PlaceId> {
 }
 
 fn Reader.add_link(edit self, kind: Kind, line: Line) {
+  proved require @knows_links() and kind.name == line.keyword
+  claim if succeeds {
+    @knows_links()
+      and @station.links.last() is some(link)
+      and @station.links == old @station.links + [link]
+      and is_link(line, link)
+      and not link.is_closed
+  }
+
   (before, after) = line.rest.cut(':')
   places = after else before
   var link = Link { kind, stops: @stops(line, places), is_one_way: places.words().has("->") }
@@ -158,6 +204,11 @@ fn link_fault(station: Station, link: Link) -> Text? {
 }
 
 fn Reader.close(edit self, line: Line) {
+  proved require @knows_links()
+  claim if succeeds {
+    @knows_links() and has_closed(line, old @station.links, @station.links)
+  }
+
   name = required_name(line, line.rest)
   link = @link_ids.get(unicode.name_key(name))
     else fail line.mistake("there's no passage, gate or equipment called '{name}'")
@@ -167,4 +218,71 @@ fn Reader.close(edit self, line: Line) {
 fn Reader.add_journey(edit self, line: Line) {
   [from, to] = @stops(line, line.rest) else fail line.mistake("a journey has just two places")
   @station.journeys.push_unique(Journey { from, to })
+}
+
+// What the claims take a file's lines to mean.
+
+spec fn is_place_line(line: Line) -> Bool { line.keyword == "inside" or line.keyword == "outside" }
+
+spec fn is_closed_line(line: Line) -> Bool { line.keyword == "closed" }
+
+spec fn is_link_line(line: Line) -> Bool {
+  any kind: Kind { kind.name == line.keyword }
+}
+
+spec fn are_places(lines: [Line], places: [Place]) -> Bool {
+  places.map(place => (place.name.bytes, place.is_inside))
+    == lines.filter(is_place_line).map(line => (line.rest.trim(), line.keyword == "inside"))
+}
+
+spec fn are_links(lines: [Line], links: [Link]) -> Bool {
+  lines.size == links.size and every at, link in links { is_link(lines[at], link) }
+}
+
+spec fn is_link(line: Line, link: Link) -> Bool {
+  (before, after) = line.rest.cut(':')
+  link.kind.name == line.keyword
+    and link.is_one_way == (after else before).word_list().has("->")
+    and if link.name is some(name) {
+      after is not none and name == before.trim()
+    } else {
+      after is none
+    }
+}
+
+// These two are optional only so that a proof needn't show that they return.
+fn key_of(name: Str) -> Text? { unicode.name_key(name) }
+
+fn line_key(line: Line) -> Text? { unicode.name_key(line.rest.trim()) }
+
+spec fn names(line: Line, link_name: Text?) -> Bool {
+  opaque
+  link_name is some(name) and key_of(name) is some(key) and key == line_key(line)
+}
+
+spec fn are_closed_by(lines: [Line], links: [Link]) -> Bool {
+  every link in links {
+    link.is_closed == any line in lines { names(line, link.name) }
+  }
+}
+
+// `link_ids` leads from each link's name to that link, and has nothing else.
+spec fn Reader.knows_links(self) -> Bool {
+  (every key, id in @link_ids {
+    id < @station.links.size and @station.links[id].name is some(name) and key_of(name) == key
+  })
+    and every id, link in @station.links {
+      if link.name is some(name) { key_of(name) is some(key) and @link_ids.get(key) == id }
+    }
+}
+
+spec fn has_closed(line: Line, before: [Link], after: [Link]) -> Bool {
+  after.size == before.size and every at, link in before {
+    after[at] == Link { ..link, is_closed: link.is_closed or names(line, link.name) }
+  }
+}
+
+proof fn one_more_closure(lines: [Line], line: Line, before: [Link], after: [Link]) {
+  require are_closed_by(lines, before), has_closed(line, before, after)
+  claim are_closed_by(lines + [line], after)
 }
