@@ -1,4 +1,5 @@
 import ./layout
+import ./picture { Element }
 import ./samples
 import ./station_file
 
@@ -27,5 +28,47 @@ test "each leg is traced, and numbered at the place that it reaches" (seed: u32)
   for index, leg in route {
     expect svg.contains(polyline("route", scene.path(leg)).text())
     expect svg.contains(symbols.number_badge(scene.places[leg.to], index + 1).text())
+  }
+}
+
+fn drawn_station(seed: u32) -> (Scene, Element) {
+  station = samples.random_station(seed, max_places: 12)
+  scene = Scene(station, layout.arrange(station, swaps_per_piece: 1))
+  (scene, picture.open("<svg>{draw(scene, []).text()}</svg>"))
+}
+
+// This carries what scene.tests finds of corridors and tiles over to the picture.
+test "the corridors and tiles that are drawn are the scene's, and no others" (seed: u32) {
+  (scene, map) = drawn_station(seed)
+  corridors = scene.arms.join([]).map(arm => arm.path).filter(path => path.size > 1)
+  tiles = scene.places.map(center => view.slanted_rectangle(center, tile_width, tile_depth))
+  expect shapes(map, ["kerb"]) == in_order(corridors)
+  expect shapes(map, ["corridor inside", "corridor outside"]) == in_order(corridors)
+  expect shapes(map, ["tile inside", "tile outside"]) == in_order(tiles)
+}
+
+fn shapes(map: Element, classes: [Str]) -> List<Text> {
+  in_order(map.parts(classes).map(shape => shape.points()))
+}
+
+fn in_order(paths: [List<Point>]) -> List<Text> { paths.map(path => "{path}").sorted() }
+
+test "a shaft stands alone at one spot on each plate, from its top stop to its bottom one" (
+  seed: u32,
+) {
+  (scene, map) = drawn_station(seed)
+  plate_tops = map.parts(["plate"]).map(plate => plate.points()[3].y).sorted()
+  var standing = scene.places
+  for id, link in scene.station.links {
+    if link.kind is not :elevator { continue }
+    floors = link.stops.map(stop => scene.station.places[stop].floor).sorted()
+    outlines =
+      map.parts([if link.is_closed { "closed" } else { "shaft" }]).map(part => part.points())
+    for floor in floors[0]..=floors[floors.size - 1] {
+      spot = scene.arms[id][0].end().moved(0, plate_tops[floor] - plate_tops[floors[0]])
+      expect outlines.has(view.slanted_rectangle(spot, shaft_width, shaft_width / 2))
+      expect not standing.has(spot)
+      standing.push(spot)
+    }
   }
 }

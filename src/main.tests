@@ -39,6 +39,9 @@ test "journeys whose places are spelled alike get a file each" with scenarios {
     "{halt}\ninside Platform!\npassage Platform - Platform!\njourney Street -> Platform!",
     () => {
       expect run_command("in out").stdout == "street-to-platform.svg\nstreet-to-platform_2.svg\n"
+      expect handout_says("Street to Platform</title>")
+      expect read_file("out/street-to-platform_2.svg") is some(svg)
+        and svg.contains("Street to Platform!</title>")
     },
   )
 }

@@ -1,5 +1,6 @@
 #!/usr/bin/env python3
 """Runs the built program on a station larger than any real one, and reads back what it drew."""
+import math
 import os
 import random
 import subprocess
@@ -43,3 +44,35 @@ bases = [
 ]
 bases = [corners for corners in bases if len(set(corners)) == 4]
 assert bases == bases[:ELEVATORS] * floors, bases
+
+
+def corners_of(shape):
+    return [tuple(map(int, point.split(","))) for point in shape.get("points").split()]
+
+
+def distance(point, start, end):
+    along, to_point = complex(*end) - complex(*start), complex(*point) - complex(*start)
+    part = (to_point / along).real if along else 0
+    return abs(to_point - min(max(part, 0), 1) * along)
+
+
+def is_touched(tile, line):
+    """Whether a line that's painted 14 wide reaches the outline of a tile."""
+    for start, end in zip(line, line[1:]):
+        if distance(tile[0], start, end) > 120:
+            continue
+        steps = max(1, math.ceil(math.dist(start, end)))
+        for step in range(steps + 1):
+            point = [a + (b - a) * step / steps for a, b in zip(start, end)]
+            if any(distance(point, tile[at - 1], tile[at]) < 7 for at in range(4)):
+                return True
+    return False
+
+
+# Each line runs from a place to a shaft, or halfway to another place, so it touches just one tile.
+station_map = step_free.find(f"{SVG}g[@class='map']")
+tiles = [corners_of(shape) for shape in station_map if shape.get("class", "").startswith("tile ")]
+lines = [corners_of(shape) for shape in station_map if shape.get("class") == "kerb"]
+assert len(tiles) == floors * places and len(lines) == floors * (2 * (places - 1) + ELEVATORS)
+for line in lines:
+    assert sum(is_touched(tile, line) for tile in tiles) == 1, line
