@@ -11,6 +11,9 @@ fn symbols_of(lines: Str) -> List<Symbol> {
 
 expect symbols_of("passage Street - Shop") == []
 expect symbols_of("passage Street - Hall") == [:gate]
+expect symbols_of("gate Street - Hall") == [:gate]
+expect symbols_of("turnstile Street - Hall") == [:turnstile]
+expect symbols_of("escalator Hall -> Platform") == [:escalator]
 expect symbols_of("passage P: Street - Shop\nclosed P") == [:closed]
 expect symbols_of("stairs Street - Platform") == [:stairs, :gate]
 expect symbols_of("elevator Hall - Platform") == [:elevator, :elevator]
@@ -70,5 +73,28 @@ test "a shaft stands alone at one spot on each plate, from its top stop to its b
       expect not standing.has(spot)
       standing.push(spot)
     }
+  }
+}
+
+test "a link is drawn as closed exactly when it is, and has its signs" (seed: u32) {
+  (scene, map) = drawn_station(seed)
+  for id, link in scene.station.links {
+    shown = signs(scene, id)
+    expect shown.any(sign => sign.symbol is :closed) == link.is_closed
+    for sign in shown {
+      expect map.children.filter(part => part.tag.name == "g").any(part => {
+        part.position() == sign.at and part.only("glyph").tag.get("d") == sign.symbol.strokes
+      })
+    }
+  }
+
+  flights = scene.station.links.filter(link => {
+    link.kind is :stairs | :escalator
+      and scene.station.floor_of(link.stops[0]) != scene.station.floor_of(link.stops[1])
+  })
+
+  for kind in ["stairs", "escalator"] {
+    expect map.parts([kind]).count(part => part.tag.name == "polygon")
+      == flights.count(link => link.kind.name == kind and not link.is_closed)
   }
 }

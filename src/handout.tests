@@ -248,3 +248,11 @@ test "each route has the warning that it needs, and no other" (seed: u32) {
       == expected.map(text => "{text} Please ask our staff for help.")
   }
 }
+
+test "everything that's closed is listed, and nothing else" (seed: u32) {
+  station = samples.random_station(seed)
+  closed = station.links.filter(link => link.is_closed).map(link => link.name else "")
+  notices = picture.open(first_handout(station).svg).parts(["closures"])
+  expect notices.map(notice => notice.words())
+    == if closed.is_empty() { [] } else { ["Closed: {closed.join(", ")}"] }
+}
