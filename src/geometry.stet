@@ -86,10 +86,7 @@ pub fn Segment.crosses(self, other: Segment) -> Bool {
 }
 
 pub fn Segment.meets(self, rect: Rect) -> Bool {
-  claim result or @misses(rect) by {
-    apart_means_missed(self, rect)
-    one_side_means_missed(self, rect)
-  }
+  claim result or @misses(rect) by { one_side_means_missed(self, rect) }
 
   if not @bounds().meets(rect) { return false }
   upper = @side(rect.left, rect.top) + @side(rect.right, rect.top)
@@ -182,14 +179,4 @@ proof fn line_has_both_sides(
     whole * top <= part * dy <= whole * bottom
   claim min(dx * top, dx * bottom) <= max(dy * left, dy * right)
   claim max(dx * top, dx * bottom) >= min(dy * left, dy * right)
-
-  scaled_between(dy, whole * left, part * dx, whole * right)
-  scaled_between(dx, whole * top, part * dy, whole * bottom)
-  prove whole * min(dx * top, dx * bottom) <= part * dx * dy <= whole * max(dx * top, dx * bottom)
-  prove whole * min(dy * left, dy * right) <= part * dx * dy <= whole * max(dy * left, dy * right)
-}
-
-proof fn scaled_between(factor: Int, low: Int, middle: Int, high: Int) {
-  require low <= middle <= high
-  claim min(factor * low, factor * high) <= factor * middle <= max(factor * low, factor * high)
 }

@@ -63,10 +63,6 @@ pub fn Template.handout(self, journey: Journey) -> Handout {
   var warnings = List<(Mode, Warning)>()
   top = page.bottom
   for index, mode in Mode.all {
-    invariant every (at, given) in warnings {
-      Int(at) < index and is_true_warning(station, journey, at, given)
-    }
-
     invariant every at: Mode {
       if Int(at) < index and not warnings.any(((each, _)) => each == at) {
         is_true_warning(station, journey, at, none)

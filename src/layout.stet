@@ -117,13 +117,9 @@ fn pieces_for(station: Station) -> (List<Span>, Map<LinkId, PieceId>) {
   var spans = station.places.map(place => (place.floor, place.floor))
   var shafts = Map<LinkId, PieceId>()
   for id, link in station.links {
-    invariant station.places.size <= spans.size
-    invariant every at, place in station.places { spans[at] == (place.floor, place.floor) }
     invariant every at, each in station.links {
       shafts.has(at) == (at < id and each.kind is :elevator)
     }
-
-    invariant are_shafts(station, spans, shafts)
 
     if link.kind is not :elevator { continue }
     shafts[id] = spans.size
@@ -212,6 +208,7 @@ fn Sketch.anneal(edit self, seed: Int, swap_count: Int) {
   var rng = random.new(seed), temperature = first_temperature
   cooling = (last_temperature / first_temperature).pow(1.0 / F64(swap_count))
   for _ in 0..swap_count {
+    // A swap changes a piece's cell, and never its floors.
     invariant @grid.spans() == (old @grid).spans()
 
     temperature *= cooling

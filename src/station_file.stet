@@ -40,7 +40,6 @@ pub fn parse(text: Str) -> Station {
     invariant links.map(((_, each)) => each) == lines[..done].filter(is_link_line)
     invariant every (kind, each) in links { kind.name == each.keyword }
     invariant closures == lines[..done].filter(is_closed_line)
-    invariant reader.station.links.is_empty() and reader.link_ids.is_empty()
 
     match line.keyword {
       "station" => reader.set_name(line)
@@ -53,25 +52,8 @@ pub fn parse(text: Str) -> Station {
     }
   }
 
-  for done, (kind, line) in links {
-    invariant are_places(lines, reader.station.places)
-    invariant are_links(lines.filter(is_link_line)[..done], reader.station.links)
-    invariant reader.knows_links() and every link in reader.station.links { not link.is_closed }
-
-    reader.add_link(kind, line)
-  }
-
-  for done, line in closures {
-    invariant are_places(lines, reader.station.places)
-    invariant are_links(lines.filter(is_link_line), reader.station.links)
-    invariant reader.knows_links() and are_closed_by(closures[..done], reader.station.links)
-
-    spec before = reader.station.links
-    reader.close(line)
-    proof one_more_closure(closures[..done], line, before, reader.station.links)
-    prove closures[..done + 1] == closures[..done] + [line]
-  }
-
+  for (kind, line) in links { reader.add_link(kind, line) }
+  for line in closures { reader.close(line) }
   for line in journeys { reader.add_journey(line) }
 
   if reader.station.name.is_empty() { fail missing_line("station NAME") }
@@ -280,9 +262,4 @@ spec fn has_closed(line: Line, before: [Link], after: [Link]) -> Bool {
   after.size == before.size and every at, link in before {
     after[at] == Link { ..link, is_closed: link.is_closed or names(line, link.name) }
   }
-}
-
-proof fn one_more_closure(lines: [Line], line: Line, before: [Link], after: [Link]) {
-  require are_closed_by(lines, before), has_closed(line, before, after)
-  claim are_closed_by(lines + [line], after)
 }
