@@ -17,7 +17,9 @@
    closed, and never the wrong way along an escalator or through a one-way gate.
 5. I'm told that there's no route only when there is none.
 6. The numbers on the map are the numbers of the written directions.
-7. No passage is drawn through a place that it doesn't lead to.
+7. No passage is drawn through a place that it doesn't lead to, even by the edge of its width.
+8. I'm warned that my transfer leaves the fare gates exactly when it does, and "up", "down", "in"
+   and "out" are true.
 
 ## Other rules
 - Every journey passes the fare gates as seldom as it can, so one between two outside places keeps

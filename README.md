@@ -53,27 +53,53 @@ passengers see and which `closed` refers to. Any link between an inside and an o
 the fare gates, even if you list no gate.
 
 ## What's proved
-For any station, once its file has been read:
+These hold for any station. The proofs don't say that the program finishes, or that it never panics.
+
+**Reading the file.** If a file is accepted, each place is on the side of the gates that its line
+gives, each link is of its line's kind and is one-way exactly if it has a `->`, and a link is closed
+exactly if a `closed` line names it. Splitting the file into lines and words is only tested. So are
+which floor a place is on, and which places a link or a journey joins and in what order.
+
+**Routes,** in the station as it was read:
 - A route leads from the journey's start to its goal with no gap, uses nothing that's closed, and
   never goes the wrong way along a one-way link.
 - A step-free route uses no stairs, escalator or turnstile.
 - No permitted route passes the fare gates less often than the one that's chosen. A transfer leaves
   them only when no permitted route stays inside.
-- The search reports no route only when there is none.
-- No two pieces on the grid share a position on any floor. One position is drawn in one upright line
-  on all floors, and each plate lies wholly above the next.
-- The journeys of one run get different file names.
 
-The proofs don't say that the program finishes, or that it never panics.
+**Warnings and words.** Putting these on the page and printing them is only tested.
+- A handout's list of warnings says that there's no route, or no step-free one, exactly when there
+  is none. It says that a transfer leaves the fare gates exactly when it can be made, but only by
+  leaving them.
+- The other two warnings are chosen exactly when a route between outside places goes inside, and
+  when one from side to side passes the gates more than once.
+- A direction for stairs, an escalator or an elevator says "up" to a higher floor, "down" to a lower
+  one, and neither on the level. Every direction that crosses the fare line says "in" or "out",
+  whichever is true.
+
+**The arrangement.** Drawing it is only tested.
+- An elevator has one grid position on every floor from its top stop to its bottom one. No place or
+  other elevator has that position on any of those floors, and no two places on a floor share one.
+- An elevator has a landing for each stop, and all are at the same spot on their plates, in one
+  upright line. Each plate lies wholly above the next.
+- Seen from above, the center line that's planned for a corridor keeps a margin from every place and
+  shaft on its floor, other than its own two ends. That it's planned for the right floor and ends,
+  and that the margin is enough for the painted width once it's slanted, are only tested.
+
+**Files.** The journeys of one run get different file names.
 
 ## What's only tested
-- Reading the station file, and reporting its mistakes.
+Most of these are tried on randomly drawn stations.
+- That a station reads back as it was written, in any case, spacing and order of lines, and that a
+  link is refused exactly when it can't be built. Other mistakes are tested on fixed files.
 - That the easiest of the routes with the fewest gates is chosen, against a search of every route.
-- That each elevator is one piece on the grid, so that its landings and shaft line up in the picture.
-- That the handout shows the routes that were found, with the same numbers on the map and in the
-  directions, and the right warnings.
-- That no corridor is drawn through a place that it doesn't lead to.
+- Each direction's whole sentence, against a separate phrasebook.
+- The finished SVG, which is read back. The line under each heading is that route, and follows
+  corridors and the right kind of equipment. Each number stands at the place that its direction
+  names, and each place is beside its name. Shafts, signs, closures and warnings are the right ones.
+- That no part of a corridor's width touches a place that it doesn't lead to, in drawn stations of
+  up to 80 places, in banks of up to 40 passages, and in one handout of 200 places.
 - That a crash or a second run never leaves a handout half written.
 
-Tidiness is only tested on the example. In a crowded station, corridors may cross and labels may
-overlap.
+Tidiness is only tested on the example. In a crowded station, corridors may cross, labels may
+overlap, and a flight or a shaft may hide part of a place behind it.
