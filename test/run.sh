@@ -14,3 +14,7 @@ END
 # The same file always gives the same handouts.
 "$PROGRAM" "$example" second > /dev/null
 diff -r first second
+
+# Every handout is saved even if nobody reads what's printed, as after `| head` or `| grep -q`.
+"$PROGRAM" "$example" unread | true
+diff -r first unread
