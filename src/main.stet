@@ -16,6 +16,10 @@ data Options {
 
 Options is cli.Cli { station as "STATION", folder as "FOLDER" }
 
+// Printing to a closed pipe ends the program, which would leave the later handouts out of date.
+claim before io.save(_, _, _) { not Console.print called }
+claim never uses Stdout except [Console.print, cli.read, cli.report]
+
 fn save_handouts(station: Station, folder: Path) {
   io.make_folders(folder)
   template = Template(Scene(station, layout.arrange(station)))
