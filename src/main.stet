@@ -20,14 +20,15 @@ Options is cli.Cli { station as "STATION", folder as "FOLDER" }
 claim before io.save(_, _, _) { not Console.print called }
 claim never uses Stdout except [Console.print, cli.read, cli.report]
 
-fn save_handouts(station: Station, folder: Path) {
+// `summary` gets the lines for staff about each handout that's saved, even if a later one fails.
+fn save_handouts(station: Station, folder: Path, edit summary: List<Text>) {
   io.make_folders(folder)
   template = Template(Scene(station, layout.arrange(station)))
   for index, name in file_names.for_journeys(station) {
     sheet = template.handout(station.journeys[index])
     io.save("{folder}/{name}", sheet.svg)
-    Console.print(name)
-    for (mode, warning) in sheet.warnings { Console.print("  {heading(mode)}: {warning.text}") }
+    summary.push(name)
+    for (mode, warning) in sheet.warnings { summary.push("  {heading(mode)}: {warning.text}") }
   }
 }
 
@@ -43,6 +44,12 @@ fn main() -> u8 {
   options = cli.read<Options>("floors") catch e { return cli.report(e) }
   text = io.read_text(options.station.path()) catch e { return report(2, "{e}") }
   station = station_file.parse(text) catch mistake { return report(1, describe(mistake)) }
-  save_handouts(station, options.folder.path()) catch e { return report(3, "{e}") }
-  0
+
+  var summary = List<Text>(), exit_code: u8 = 0
+  save_handouts(station, options.folder.path(), edit summary) catch e {
+    exit_code = report(3, "{e}")
+  }
+
+  for line in summary { Console.print(line) }
+  exit_code
 }

@@ -58,6 +58,17 @@ test "each failure has its exit code, and a mistake saves nothing" with scenario
   })
 }
 
+test "if one handout can't be saved, those saved before it are still listed" with scenarios {
+  with_station("{halt}\njourney Platform -> Street", () => {
+    write_file("out/platform-to-street.svg/in-the-way", "")
+    expect run_command("in out") == CommandResult {
+      exit_code: 3,
+      stdout: "street-to-platform.svg\n",
+      stderr: "floors: \"out/platform-to-street.svg\": it's a folder\n",
+    }
+  })
+}
+
 test "whatever fails, a handout is never left half written" with scenarios {
   set_time_limit(120s)
   with_station(halt, () => check_all_or_nothing("in out"))
