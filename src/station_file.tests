@@ -35,6 +35,12 @@ test "case, spacing, comments, a byte-order mark and a repeated journey change n
     == parse(small)
 }
 
+test "a comment doesn't swallow the closure on the next line" {
+  line_end = each("\r", "\u{2028}")
+  station = parse("{small}\nelevator Lift: Hall - Platform #1\n# Today{line_end}closed Lift")
+  expect station.links[0].is_closed
+}
+
 test "a mistake is reported with its line" {
   (line, message) = each(
     ("station Other", "the station already has a name"),
