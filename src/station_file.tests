@@ -126,8 +126,20 @@ fn Writer.floor_lines(edit self) -> List<Text> {
   lines
 }
 
+// Unicode's mandatory line breaks.
+const all_line_ends: List<Text> = [
+  "\n",
+  "\r\n",
+  "\r",
+  "\u{b}",
+  "\u{c}",
+  "\u{85}",
+  "\u{2028}",
+  "\u{2029}",
+]
+
 // The lines of one group keep their order, and the groups are shuffled into each other.
-fn Writer.file(edit self) -> Text {
+fn Writer.file(edit self, line_ends: [Text]) -> Text {
   station = copy @station
   var links = List<Text>(), closures = List<Text>(), journeys = List<Text>()
   var others: List<Text> = ["", @line("station", station.name)]
@@ -152,7 +164,7 @@ fn Writer.file(edit self) -> Text {
   while groups.any(group => not group.is_empty()) {
     edit group = groups[@rng.below(groups.size)]
     if group.is_empty() { continue }
-    text.add(group.remove(0) + if @rng.chance(0.5) { "\n" } else { "\r\n" })
+    text.add(group.remove(0) + line_ends[@rng.below(line_ends.size)])
   }
 
   text
@@ -161,20 +173,22 @@ fn Writer.file(edit self) -> Text {
 test "a station reads back as it was written" (seed: u32, style: u32) {
   station = samples.random_station(seed, max_places: 12)
   var writer = Writer { station, rng: random.new(style) }
-  expect parse(writer.file()) == station
+  expect parse(writer.file(all_line_ends)) == station
 }
 
 test "a link is refused, at its own line, exactly when it can't be built" (seed: u32) {
   station = samples.random_station(seed)
   var writer = Writer { station, rng: random.new(seed) }, rng = random.stream(seed, 1)
-  text = writer.file()
+  line_end = all_line_ends[rng.below(all_line_ends.size)]
+  text = writer.file([line_end, "\r\n"])
+  line_count = text.replace("\r\n", line_end).count(line_end)
   for _ in 0..8 {
     link = samples.random_link(edit rng, station)
     longer = text + writer.link_line(link)
     if samples.can_be_built(station, link) {
       expect parse(longer).links == station.links + [link]
     } else {
-      expect mistake_in(longer)?.line == text.count("\n") + 1
+      expect mistake_in(longer)?.line == line_count + 1
     }
   }
 }
