@@ -35,6 +35,7 @@
 - Names match whatever their case. No two places may share one, even on different floors, and nor
   may two links or two floors.
 - A place's name can't have `:`, ` - ` or ` -> ` in it. `#` starts a comment only at a line's start.
+- A line ends at any of Unicode's line breaks, including a lone CR.
 - A journey goes one way, even if it's written with `-`, between two different places. One that's
   listed twice gets one handout.
 - A handout is named after its places, with `_2`, `_3` and so on if an earlier journey has that

@@ -63,9 +63,15 @@ pub fn parse(text: Str) -> Station {
 
 fn missing_line(form: Str) -> Mistake { Mistake { line: none, message: "add a line '{form}'" } }
 
+// Whatever an editor may show as a new line. `Str.lines` knows only LF and CR LF.
+fn ends_line(c: Char) -> Bool {
+  c is '\n' | '\u{b}' | '\u{c}' | '\r' | '\u{85}' | '\u{2028}' | '\u{2029}'
+}
+
 fn meaningful_lines(text: Str) -> List<Line> {
+  plain_text = text.trim_prefix("\u{feff}").replace("\r\n", "\n")
   var lines = List<Line>()
-  for index, line in text.trim_prefix("\u{feff}").lines() {
+  for index, line in unicode.split_where(plain_text, ends_line) {
     words = unicode.words(line)
     keyword = words.first() else continue
     if keyword.starts_with("#") { continue }
