@@ -63,6 +63,12 @@ test "a mistake is reported with its line" {
   expect mistake_in("{small}\n{line}") == Mistake { line: 9, message }
 }
 
+test "no name can be used twice, however its accents are typed" {
+  line = each("floor NAME", "inside NAME", "gate NAME: Street - Hall")
+  (first, second) = (line.replace("NAME", "Entr\u{e9}e"), line.replace("NAME", "Entre\u{301}e"))
+  expect mistake_in("{small}\n{first}\n{second}")?.line == 10
+}
+
 fn mistake_in(text: Str) -> Mistake? {
   _ = parse(text) catch mistake { return mistake }
   none
