@@ -107,7 +107,8 @@ fn Reader.set_name(edit self, line: Line) {
 fn Reader.add_floor(edit self, line: Line) {
   (before, caption) = line.rest.cut(':')
   name = required_name(line, before)
-  if @station.floors.any(floor => unicode.equals_no_case(floor.name, name)) {
+  key = unicode.name_key(name)
+  if @station.floors.any(floor => unicode.name_key(floor.name) == key) {
     fail line.mistake("there's already a floor called '{name}'")
   }
 
