@@ -3,10 +3,11 @@ import ./picture { Element }
 import ./samples
 import ./station_file
 
-fn symbols_of(lines: Str) -> List<Symbol> {
+fn symbols_of(lines: Str) -> List<symbols.Symbol> {
   places = "floor G\noutside Street\noutside Shop\ninside Hall\nfloor B1\ninside Platform"
   station = station_file.parse("station S\n{places}\njourney Street -> Hall\n{lines}")
-  signs(Scene(station, layout.arrange(station, swaps_per_piece: 1)), 0).map(sign => sign.symbol)
+  signage.signs(Scene(station, layout.arrange(station, swaps_per_piece: 1)), 0)
+    .map(sign => sign.symbol)
 }
 
 expect symbols_of("passage Street - Shop") == []
@@ -79,7 +80,7 @@ test "a shaft stands alone at one spot on each plate, from its top stop to its b
 test "a link is drawn as closed exactly when it is, and has its signs" (seed: u32) {
   (scene, map) = drawn_station(seed)
   for id, link in scene.station.links {
-    shown = signs(scene, id)
+    shown = signage.signs(scene, id)
     expect shown.any(sign => sign.symbol is :closed) == link.is_closed
     for sign in shown {
       expect map.children.filter(part => part.tag.name == "g").any(part => {

@@ -7,8 +7,10 @@ import ./labels
 import ./lettering { Block }
 import ./routes { Mode }
 import ./scene { Scene }
+import ./signage
 import ./station { Journey, Station }
 import ./symbols { Symbol }
+import ./view { plate_thickness }
 
 const style: Html = embed "style.html"
 const margin = 48
@@ -31,7 +33,7 @@ pub fn Template.new(take scene: Scene) -> Template {
   Template {
     scene,
     labels: placed.map(label => label.draw()),
-    map_area: map_area.grown(drawing.plate_thickness),
+    map_area: map_area.grown(plate_thickness),
   }
 }
 
@@ -155,7 +157,7 @@ fn Column.add_key(edit self, scene: Scene) {
     (drawing.tile(origin, is_inside: true, width: 24, depth: 16), "Inside the fare gates"),
     (drawing.tile(origin, is_inside: false, width: 24, depth: 16), "Outside"),
   ]
-  signs = List.filled_by(scene.arms.size, id => drawing.signs(scene, id)).join([])
+  signs = List.filled_by(scene.arms.size, id => signage.signs(scene, id)).join([])
   for symbol in Symbol.all {
     if signs.any(sign => sign.symbol == symbol) {
       entries.push((symbol.draw(origin), symbol.meaning))

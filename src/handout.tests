@@ -4,7 +4,6 @@ import ./picture { Element }
 import ./routes { Leg, Route }
 import ./samples
 import ./station_file
-import ./view
 
 fn first_handout(station: Station) -> Handout {
   Template(Scene(station, layout.arrange(station, swaps_per_piece: 1))).handout(station.journeys[0])

@@ -1,9 +1,9 @@
 // Puts the names of floors, places and equipment where they hide the least.
 import markup
-import ./drawing
 import ./geometry { Point, Rect, Segment }
 import ./lettering { Anchor, Block, Font }
 import ./scene { Scene }
+import ./signage
 import ./symbols { symbol_size }
 import ./view { tile_depth, tile_width }
 
@@ -60,7 +60,7 @@ type Subject { text: Text, font: Font, area: Rect }
 
 fn tile_area(center: Point) -> Rect { Rect.around(center, tile_width + 10, tile_depth) }
 
-fn sign_area(sign: drawing.Sign) -> Rect { Rect.around(sign.at, symbol_size + 4, symbol_size) }
+fn sign_area(sign: signage.Sign) -> Rect { Rect.around(sign.at, symbol_size + 4, symbol_size) }
 
 fn subjects(scene: Scene) -> List<Subject> {
   var all = List<Subject>()
@@ -70,7 +70,7 @@ fn subjects(scene: Scene) -> List<Subject> {
 
   for id, link in scene.station.links {
     text = link.name else continue
-    area = drawing.signs(scene, id).first().map(sign_area)
+    area = signage.signs(scene, id).first().map(sign_area)
       else Rect.around(scene.arms[id][0].end(), 14, 14)
     all.push(Subject { text, font: :equipment, area })
   }
@@ -122,7 +122,7 @@ type Obstacles { areas: List<Rect>, lines: List<Segment> = [] }
 fn Obstacles.of(scene: Scene) -> Obstacles {
   var obstacles = Obstacles { areas: scene.places.map(tile_area) }
   for id, arms in scene.arms {
-    obstacles.areas += drawing.signs(scene, id).map(sign_area)
+    obstacles.areas += signage.signs(scene, id).map(sign_area)
     obstacles.lines += arms.flat_map(arm => geometry.segments(arm.path))
     obstacles.lines += geometry.segments(arms.map(arm => arm.end()))
   }

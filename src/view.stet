@@ -10,6 +10,7 @@ pub const cell_depth = 80
 pub const tile_width = 76
 pub const tile_depth = 32
 
+pub const plate_thickness = 7
 pub const plate_gap = 52
 
 pub data View { columns: Size, rows: Size }
