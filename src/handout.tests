@@ -56,8 +56,11 @@ test "a name can't add markup" {
 type Half { scene: Scene, journey: Journey, mode: Mode, route: Route?, column: Element }
 
 fn halves(seed: u32) -> List<Half> {
-  station = samples.random_station(seed, max_places: 10)
-  scene = Scene(station, layout.arrange(station, swaps_per_piece: 1))
+  halves_of(samples.random_station(seed, max_places: 10), swaps_per_piece: 1)
+}
+
+fn halves_of(station: Station, swaps_per_piece: Int) -> List<Half> {
+  scene = Scene(station, layout.arrange(station, swaps_per_piece))
   template = Template(scene)
   var all = List<Half>()
   for journey in station.journeys {
@@ -254,4 +257,30 @@ test "everything that's closed is listed, and nothing else" (seed: u32) {
   notices = picture.open(first_handout(station).svg).parts(["closures"])
   expect notices.map(notice => notice.words())
     == if closed.is_empty() { [] } else { ["Closed: {closed.join(", ")}"] }
+}
+
+// The square that each sign with this symbol covers.
+fn sign_areas(map: Element, symbol: Symbol) -> List<Rect> {
+  map.children
+    .filter(sign => sign.parts(["glyph"]).any(glyph => glyph.tag.get("d") == symbol.strokes))
+    .map(sign => {
+      back = sign.children[0]
+      Rect.around(sign.position(), back.number("width"), back.number("height"))
+    })
+}
+
+// How many such signs the route's line runs through.
+fn Half.signs_passed(self, symbol: Symbol) -> Int {
+  map = @map()
+  line = map.parts(["route-behind"]).flat_map(leg => geometry.segments(leg.points()))
+  sign_areas(map, symbol).count(area => line.any(part => part.meets(area)))
+}
+
+test "a step-free line doesn't run through the sign of stairs that it only crosses" {
+  // With no swaps, these places stand in a square, and the links are its diagonals.
+  square = "station S\nfloor G\ninside A\ninside B\ninside C\ninside D"
+  station = station_file.parse("{square}\npassage A - D\nstairs B - C\njourney A -> D")
+  step_free = halves_of(station, swaps_per_piece: 0)[1]
+  expect sign_areas(step_free.map(), :stairs).size == 1
+  expect step_free.signs_passed(:stairs) == 0
 }
