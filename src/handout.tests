@@ -284,3 +284,28 @@ test "a step-free line doesn't run through the sign of stairs that it only cross
   expect sign_areas(step_free.map(), :stairs).size == 1
   expect step_free.signs_passed(:stairs) == 0
 }
+
+// The signs that a passenger should pass. A ride passes one at each landing on its way.
+fn signs_along(station: Station, leg: Leg) -> List<Symbol> {
+  link = station.links[leg.link]
+  floors = [leg.from, leg.to].map(place => station.floor_of(place)).sorted()
+  match link.kind {
+    :passage | :gate => []
+    :turnstile => [:turnstile]
+    :stairs => [:stairs]
+    :escalator => [:escalator]
+    :elevator => List.filled(
+      link.stops.count(stop => floors[0] <= station.floor_of(stop) <= floors[1]),
+      Symbol.elevator,
+    )
+  }
+}
+
+test "a line runs through the signs of what its route uses, and no others" (seed: u32) {
+  for half in halves(seed) {
+    expected = half.legs().flat_map(leg => signs_along(half.scene.station, leg))
+    for symbol in Symbol.all.filter(each => each is not :gate) {
+      expect (symbol, half.signs_passed(symbol)) == (symbol, expected.count(each => each == symbol))
+    }
+  }
+}
