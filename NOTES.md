@@ -20,6 +20,7 @@
 7. No passage is drawn through a place that it doesn't lead to, even by the edge of its width.
 8. I'm warned that my transfer leaves the fare gates exactly when it does, and "up", "down", "in"
    and "out" are true.
+9. My line on the map runs through the signs of what I use, and through no other sign.
 
 ## Other rules
 - Every journey passes the fare gates as seldom as it can, so one between two outside places keeps
@@ -30,6 +31,8 @@
   is 0.
 - A direction's number stands on the map at the place that it reaches. A route is dotted where it
   passes under a plate.
+- A sign that's in the way of a route's line moves aside on that map, along its own link if there's
+  room nearby.
 - The map shows connections, and not true distances or compass directions.
 - The same file gives the same handouts. Changing closures or journeys moves no place or shaft.
 - Names match whatever their case. No two places may share one, even on different floors, and nor

@@ -1,6 +1,6 @@
 // Draws a station's plates, with one route on them.
 import markup
-import ./geometry { Point }
+import ./geometry { Point, Rect }
 import ./routes { Leg }
 import ./scene { Scene }
 import ./signage
@@ -13,7 +13,8 @@ const flight_width = 20
 const tread_height = 8
 
 // Plates are painted from the bottom up, so each veils the flights and shafts that pass under it.
-pub fn draw(scene: Scene, route: [Leg]) -> Html {
+// `labels` are the areas where text will be painted on top.
+pub fn draw(scene: Scene, route: [Leg], labels: [Rect] = []) -> Html {
   var layers = List<Html>()
   for floor in reverse 0..scene.station.floors.size {
     layers.push(plate(scene.view, floor))
@@ -33,9 +34,7 @@ pub fn draw(scene: Scene, route: [Leg]) -> Html {
   // The dots only show where a plate has veiled the solid line.
   for leg in route { layers.push(polyline("route-behind", scene.path(leg))) }
   for leg in route { layers.push(arrowhead(scene.path(leg))) }
-  for id in 0..scene.station.links.size {
-    for sign in signage.signs(scene, id) { layers.push(sign.symbol.draw(sign.at)) }
-  }
+  for sign in signage.for_route(scene, route, labels) { layers.push(sign.symbol.draw(sign.at)) }
 
   // A leg's number stands at the place that it reaches.
   for index, leg in route {

@@ -3,7 +3,7 @@ import markup
 import ./directions { Advice, Warning, is_true_warning }
 import ./drawing
 import ./geometry { Point, Rect }
-import ./labels
+import ./labels { Label }
 import ./lettering { Block }
 import ./routes { Mode }
 import ./scene { Scene }
@@ -17,7 +17,7 @@ const margin = 48
 const min_column_width = 640
 
 // What all of a station's handouts share.
-pub type Template { scene: Scene, labels: List<Html>, map_area: Rect }
+pub type Template { scene: Scene, labels: List<Label>, map_area: Rect }
 
 pub fn Template.new(take scene: Scene) -> Template {
   var map_area = Rect {
@@ -30,11 +30,7 @@ pub fn Template.new(take scene: Scene) -> Template {
   placed = labels.place_all(scene)
   for label in placed { map_area = map_area.including(label.area) }
 
-  Template {
-    scene,
-    labels: placed.map(label => label.draw()),
-    map_area: map_area.grown(plate_thickness),
-  }
+  Template { scene, labels: placed, map_area: map_area.grown(plate_thickness) }
 }
 
 pub data Handout { svg: Text, warnings: List<(Mode, Warning)> }
@@ -124,10 +120,9 @@ fn Column.add_notice(edit self, class: Str, text: Str) {
 fn Column.add_map(edit self, template: Template, route: [routes.Leg]) {
   area = template.map_area
   origin = @next_point().moved((@width - area.width()) / 2 - area.left, -area.top)
-  map = drawing.draw(template.scene, route)
-  @parts.push(
-    "<g class='map' transform='translate({origin.x} {origin.y})'>\n{map}{template.labels}</g>\n"
-  )
+  map = drawing.draw(template.scene, route, template.labels.map(label => label.area))
+  names = template.labels.map(label => label.draw())
+  @parts.push("<g class='map' transform='translate({origin.x} {origin.y})'>\n{map}{names}</g>\n")
   @bottom += area.height() + 32
 }
 

@@ -309,3 +309,14 @@ test "a line runs through the signs of what its route uses, and no others" (seed
     }
   }
 }
+
+test "a sign that makes way for the line stays close to where it belongs" (seed: u32) {
+  for half in halves(seed) {
+    without_route = picture.open("<svg>{drawing.draw(half.scene, []).text()}</svg>")
+    for symbol in Symbol.all.filter(each => each is not :gate) {
+      (homes, shown) = (sign_areas(without_route, symbol), sign_areas(half.map(), symbol))
+      expect shown.size == homes.size
+      expect homes.all(home => shown.any(area => area.meets(home.grown(view.cell_depth))))
+    }
+  }
+}

@@ -121,10 +121,9 @@ type Obstacles { areas: List<Rect>, lines: List<Segment> = [] }
 
 fn Obstacles.of(scene: Scene) -> Obstacles {
   var obstacles = Obstacles { areas: scene.places.map(tile_area) }
-  for id, arms in scene.arms {
+  for id in 0..scene.arms.size {
     obstacles.areas += signage.signs(scene, id).map(sign_area)
-    obstacles.lines += arms.flat_map(arm => geometry.segments(arm.path))
-    obstacles.lines += geometry.segments(arms.map(arm => arm.end()))
+    obstacles.lines += scene.lines(id)
   }
 
   obstacles

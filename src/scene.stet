@@ -63,6 +63,12 @@ pub fn Scene.outward_path(self, link: LinkId, stop: PlaceId) -> List<Point> {
   [@places[stop]] + arm.path
 }
 
+// The center lines of a link's corridors, and of its flight or shaft.
+pub fn Scene.lines(self, link: LinkId) -> List<Segment> {
+  arms = @arms[link]
+  arms.flat_map(arm => geometry.segments(arm.path)) + geometry.segments(arms.map(arm => arm.end()))
+}
+
 // The station as seen from above. Its plates cover just the cells that are used, from `origin` on.
 type Plan { station: read Station, layout: read Layout, origin: Cell, view: View }
 

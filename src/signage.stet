@@ -1,12 +1,75 @@
 // Which signs a map has, and where they stand.
-import ./geometry { Point }
+import ./geometry { Point, Rect, Segment }
+import ./routes { Leg }
 import ./scene { Arm, Scene }
 import ./station { LinkId }
 import ./symbols { Symbol, symbol_for, symbol_size }
-import ./view { plate_thickness }
+import ./view { plate_thickness, tile_depth, tile_width }
 
 pub data Sign { symbol: Symbol, at: Point }
 
+// All the signs on one route's map, in the order to paint them. A sign on the line looks like part
+// of the route, so any other makes way, and tries not to end up under one of the `labels`.
+pub fn for_route(scene: Scene, route: [Leg], labels: [Rect]) -> List<Sign> {
+  line = route.flat_map(leg => geometry.segments(scene.path(leg)))
+  var passed = List<Sign>(), others = List<Sign>(), in_the_way = List<(LinkId, Sign)>()
+  for id in 0..scene.station.links.size {
+    leg = route.first_where(each => each.link == id)
+    used_part = leg.map(each => geometry.segments(scene.path(each))) else []
+    for sign in signs(scene, id) {
+      if comes_within(used_part, sign.at, reach: 1) {
+        passed.push(sign)
+      } else if comes_within(line, sign.at, reach: symbol_size / 2) {
+        in_the_way.push((id, sign))
+      } else {
+        others.push(sign)
+      }
+    }
+  }
+
+  var occupied = (others + passed).map(sign => square_at(sign.at))
+  occupied += scene.places.map(center => Rect.around(center, tile_width, tile_depth))
+  occupied.extend(labels)
+  for (id, sign) in in_the_way {
+    at = spot_clear_of(line, sign.at, scene.lines(id), occupied)
+    others.push(Sign { ..sign, at })
+    occupied.push(square_at(at))
+  }
+
+  others + passed
+}
+
+fn square_at(center: Point) -> Rect { Rect.around(center, symbol_size, symbol_size) }
+
+fn comes_within(line: [Segment], point: Point, reach: Int) -> Bool {
+  line.any(part => part.meets(Rect.around(point, 2 * reach, 2 * reach)))
+}
+
+// This leaves a visible gap between a sign and the route's painted width.
+const clear_distance = symbol_size / 2 + 5
+
+// The best spot is close to `home`, is still on the sign's own link, and hides nothing.
+fn spot_clear_of(line: [Segment], home: Point, link: [Segment], occupied: [Rect]) -> Point {
+  var spacing = 4
+  loop {
+    clear = spots_around(home, spacing).filter(spot => not comes_within(line, spot, clear_distance))
+    best = clear.min_by(spot => {
+      distance = Segment { from: home, to: spot }.length()
+      hidden = occupied.sum(area => square_at(spot).shared_area(area))
+      distance + hidden / 8 + if comes_within(link, spot, reach: 2) { 0 } else { 50 }
+    })
+
+    if best is some(spot) { return spot }
+    spacing *= 2
+  }
+}
+
+fn spots_around(center: Point, spacing: Int) -> List<Point> {
+  offsets = List.filled_by(33, at => (at - 16) * spacing)
+  offsets.flat_map(down => offsets.map(right => center.moved(right, down)))
+}
+
+// Where a link's signs stand, unless they have to make way.
 pub fn signs(scene: Scene, id: LinkId) -> List<Sign> {
   (link, arms) = (scene.station.links[id], scene.arms[id])
   inside = arms.filter(arm => scene.station.is_inside(arm.stop))
