@@ -17,6 +17,7 @@ expect symbols_of("turnstile Street - Hall") == [:turnstile]
 expect symbols_of("escalator Hall -> Platform") == [:escalator]
 expect symbols_of("passage P: Street - Shop\nclosed P") == [:closed]
 expect symbols_of("stairs Street - Platform") == [:stairs, :gate]
+expect symbols_of("stairs Street - Hall") == [:stairs, :gate]
 expect symbols_of("elevator Hall - Platform") == [:elevator, :elevator]
 expect symbols_of("elevator Street - Platform") == [:elevator, :elevator, :gate]
 

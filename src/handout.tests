@@ -320,3 +320,22 @@ test "a sign that makes way for the line stays close to where it belongs" (seed:
     }
   }
 }
+
+test "a ride between two inside floors isn't drawn through fare gates" {
+  station = station_file.parse("""
+    station S
+    floor 1
+      outside Bridge
+    floor G
+      outside Street
+    floor B1
+      inside Hall
+    floor B2
+      inside Platform
+    elevator Bridge - Street - Hall - Platform
+    journey Hall -> Platform
+    """)
+  step_free = halves_of(station, swaps_per_piece: 1)[1]
+  expect step_free.signs_passed(:gate) == 0
+  expect sign_areas(step_free.map(), :gate).size == 2
+}
