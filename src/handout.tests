@@ -1,8 +1,10 @@
+import random
 import ./layout
 import ./phrasebook
 import ./picture { Element }
 import ./routes { Leg, Route }
 import ./samples
+import ./station { Floor, Link, Place }
 import ./station_file
 
 fn first_handout(station: Station) -> Handout {
@@ -289,25 +291,48 @@ test "a step-free line doesn't run through the sign of stairs that it only cross
 fn signs_along(station: Station, leg: Leg) -> List<Symbol> {
   link = station.links[leg.link]
   floors = [leg.from, leg.to].map(place => station.floor_of(place)).sorted()
+  is_crossing = station.places[leg.from].is_inside != station.places[leg.to].is_inside
+  gate: List<Symbol> = if is_crossing { [:gate] } else { [] }
   match link.kind {
-    :passage | :gate => []
+    :passage | :gate => gate
     :turnstile => [:turnstile]
-    :stairs => [:stairs]
-    :escalator => [:escalator]
-    :elevator => List.filled(
+    :stairs => gate + [:stairs]
+    :escalator => gate + [:escalator]
+    :elevator => gate + List.filled(
       link.stops.count(stop => floors[0] <= station.floor_of(stop) <= floors[1]),
       Symbol.elevator,
     )
   }
 }
 
-test "a line runs through the signs of what its route uses, and no others" (seed: u32) {
-  for half in halves(seed) {
+fn expect_right_signs_passed(all: [Half]) {
+  for half in all {
     expected = half.legs().flat_map(leg => signs_along(half.scene.station, leg))
-    for symbol in Symbol.all.filter(each => each is not :gate) {
+    for symbol in Symbol.all {
       expect (symbol, half.signs_passed(symbol)) == (symbol, expected.count(each => each == symbol))
     }
   }
+}
+
+test "a line runs through the signs of what its route uses, and no others" (seed: u32) {
+  expect_right_signs_passed(halves(seed))
+}
+
+// Drawn stations seldom have an elevator with this many stops.
+test "so does any ride, whichever of its elevator's stops are inside" (
+  sides: [Bool; 5],
+  seed: u32,
+) {
+  var station = Station {
+    name: "Tower",
+    floors: List.filled_by(5, floor => Floor { name: "F{floor}" }),
+    places: List.filled_by(5, floor => Place { name: "P{floor}", floor, is_inside: sides[floor] }),
+    links: [Link { kind: :elevator, stops: [0, 1, 2, 3, 4] }],
+  }
+
+  var rng = random.new(seed)
+  station.journeys = rng.sample(samples.all_journeys(station), 3)
+  expect_right_signs_passed(halves_of(station, swaps_per_piece: 1))
 }
 
 test "a sign that makes way for the line stays close to where it belongs" (seed: u32) {
