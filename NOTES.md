@@ -33,6 +33,8 @@
   passes under a plate.
 - A sign that's in the way of a route's line moves aside on that map, along its own link if there's
   room nearby.
+- An elevator across the fare line has gate signs at its inside landings or at its outside ones,
+  whichever are fewer. On a map whose route rides it without crossing, they're on the other side.
 - The map shows connections, and not true distances or compass directions.
 - The same file gives the same handouts. Changing closures or journeys moves no place or shaft.
 - Names match whatever their case. No two places may share one, even on different floors, and nor

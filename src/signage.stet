@@ -2,7 +2,7 @@
 import ./geometry { Point, Rect, Segment }
 import ./routes { Leg }
 import ./scene { Arm, Scene }
-import ./station { LinkId }
+import ./station { LinkId, Station }
 import ./symbols { Symbol, symbol_for, symbol_size }
 import ./view { plate_thickness, tile_depth, tile_width }
 
@@ -16,7 +16,7 @@ pub fn for_route(scene: Scene, route: [Leg], labels: [Rect]) -> List<Sign> {
   for id in 0..scene.station.links.size {
     leg = route.first_where(each => each.link == id)
     used_part = leg.map(each => geometry.segments(scene.path(each))) else []
-    for sign in signs(scene, id) {
+    for sign in signs(scene, id, leg) {
       if comes_within(used_part, sign.at, reach: 1) {
         passed.push(sign)
       } else if comes_within(line, sign.at, reach: symbol_size / 2) {
@@ -69,12 +69,10 @@ fn spots_around(center: Point, spacing: Int) -> List<Point> {
   offsets.flat_map(down => offsets.map(right => center.moved(right, down)))
 }
 
-// Where a link's signs stand, unless they have to make way.
-pub fn signs(scene: Scene, id: LinkId) -> List<Sign> {
+// Where a link's signs stand, unless they have to make way. `leg` is the route's use of that link.
+pub fn signs(scene: Scene, id: LinkId, leg: Leg? = none) -> List<Sign> {
   (link, arms) = (scene.station.links[id], scene.arms[id])
-  inside = arms.filter(arm => scene.station.is_inside(arm.stop))
-  outside = arms.filter(arm => not scene.station.is_inside(arm.stop))
-  gated = if outside.size < inside.size { outside } else { inside }
+  gated = gated_arms(scene.station, arms, leg)
   symbol: Symbol = if link.is_closed {
     :closed
   } else {
@@ -87,13 +85,42 @@ pub fn signs(scene: Scene, id: LinkId) -> List<Sign> {
   }
 
   (head, foot) = (arms[0].end(), arms[1].end())
-  if head == foot { return [Sign { symbol, at: head }] }
+  if head == foot {
+    // Steps across the fare line need two signs, which stand either side of it.
+    if symbol is :stairs | :escalator and not gated.is_empty() {
+      return [
+        Sign { symbol, at: beside_end(arms[0]) },
+        Sign { symbol: :gate, at: beside_end(arms[1]) },
+      ]
+    }
+
+    return [Sign { symbol, at: head }]
+  }
 
   // A flight's sign hangs in the gap under its upper plate, where it hides nothing.
   edge = scene.view.grid_corner(0, scene.view.rows, scene.station.floor_of(arms[0].stop)).y
   (drop, height) = (edge + (plate_thickness + view.plate_gap) / 2 - head.y, foot.y - head.y)
   [Sign { symbol, at: head.toward(foot, drop, height) }]
     + gated.map(_ => Sign { symbol: :gate, at: head.toward(foot, drop + symbol_size, height) })
+}
+
+// A link's gates are shown on all its arms on one side of the fare line. If a ride keeps to one
+// side, that has to be the other. Otherwise it's the side with fewer arms, which may have none.
+fn gated_arms(station: Station, arms: [Arm], leg: Leg?) -> List<Arm> {
+  inside = arms.filter(arm => station.is_inside(arm.stop))
+  outside = arms.filter(arm => not station.is_inside(arm.stop))
+  if leg is some(ride) and not station.has_gates_between(ride.from, ride.to) {
+    return if station.is_inside(ride.from) { outside } else { inside }
+  }
+
+  if outside.size < inside.size { outside } else { inside }
+}
+
+// Half a sign short of an arm's end.
+fn beside_end(arm: Arm) -> Point {
+  (before, end, half) = (arm.path[arm.path.size - 2], arm.end(), symbol_size / 2)
+  extent = max((end.x - before.x).abs(), (end.y - before.y).abs())
+  if extent <= half { before } else { end.toward(before, half, extent) }
 }
 
 fn middle_of(arm: Arm) -> Point {
