@@ -109,3 +109,9 @@ test "on a packed floor, a bank of passages between any two places keeps clear o
     }
   }
 }
+
+test "a detour round a place in the front row stays on the plate" {
+  scene = packed_floor(9, List.filled(2, Link { kind: :passage, stops: [2, 8] }))
+  front_edge = scene.view.grid_corner(0, scene.view.rows, 0).y
+  expect scene.arms.join([]).all(arm => arm.path.all(point => point.y < front_edge))
+}
