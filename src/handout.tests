@@ -196,9 +196,7 @@ fn points_along(arrow: Element, part: geometry.Segment) -> Bool {
 // Whether the map shows a way between two points, of the kind that this leg takes.
 fn Half.shows_way(self, leg: Leg, a: Point, b: Point) -> Bool {
   (map, station) = (@map(), @scene.station)
-
-  // A detour may hang over its plate's edge, so a floor reaches halfway to the next one.
-  floor = @plate_area(station.floor_of(leg.from)).grown(view.plate_gap / 2)
+  floor = @plate_area(station.floor_of(leg.from))
   if holds(floor, a) != holds(floor, b) {
     kind = station.links[leg.link].kind
     if kind is :elevator {

@@ -105,7 +105,9 @@ test "on a packed floor, a bank of passages between any two places keeps clear o
   for from in 0..16 {
     for to in 0..from {
       passage = Link { kind: :passage, stops: [from, to] }
-      expect overlaps(packed_floor(16, List.filled(lanes, passage))) == []
+      scene = packed_floor(16, List.filled(lanes, passage))
+      expect overlaps(scene) == []
+      expect overhangs(scene) == []
     }
   }
 }
@@ -114,4 +116,27 @@ test "a detour round a place in the front row stays on the plate" {
   scene = packed_floor(9, List.filled(2, Link { kind: :passage, stops: [2, 8] }))
   front_edge = scene.view.grid_corner(0, scene.view.rows, 0).y
   expect scene.arms.join([]).all(arm => arm.path.all(point => point.y < front_edge))
+}
+
+// The links whose paint reaches the edge of a plate. A corridor begins on a tile, so it can't leave
+// its plate without doing that.
+fn overhangs(scene: Scene) -> List<LinkId> {
+  (columns, rows) = (scene.view.columns, scene.view.rows)
+  corners: List<(Int, Int)> = [(0, 0), (columns, 0), (columns, rows), (0, rows)]
+  reach = stroke_width("kerb") / 2.0
+  var found = List<LinkId>()
+  for id, arms in scene.arms {
+    for arm in arms {
+      floor = scene.station.floor_of(arm.stop)
+      plate = corners.map(((column, row)) => scene.view.grid_corner(column, row, floor))
+      if geometry.segments(arm.path).any(part => comes_near(part, plate, reach)) { found.push(id) }
+    }
+  }
+
+  found
+}
+
+test "the whole width of every corridor lies on its plate" (seed: u32) {
+  station = samples.random_station(seed, max_places: each(10, 40))
+  expect overhangs(Scene(station, layout.arrange(station, swaps_per_piece: each(0, 1)))) == []
 }
