@@ -80,7 +80,21 @@ fn Plan.new(station: Station, layout: Layout) -> Plan {
     rows: rows[rows.size - 1] - rows[0] + 1,
   }
 
-  Plan { station, layout, origin: Cell { column: columns[0], row: rows[0] }, view }
+  plan = Plan { station, layout, origin: Cell { column: columns[0], row: rows[0] }, view }
+  Plan { ..plan, view: plan.view_with_detours() }
+}
+
+// A detour may pass in front of the front row or right of the last column, and needs floor there.
+fn Plan.view_with_detours(self) -> View {
+  var columns = @view.columns, rows = @view.rows
+  for id in 0..@station.links.size {
+    for point in @arms(id).flat_map(arm => arm.path) {
+      columns = max(columns, (point.x + margin_across).ceil_div(cell_width) - @origin.column)
+      rows = max(rows, (point.y + margin_deep).ceil_div(cell_depth) - @origin.row)
+    }
+  }
+
+  View { columns, rows }
 }
 
 fn Plan.center(self, place: PlaceId) -> Point { center_on_plan(@layout.place_cell(place)) }
