@@ -30,3 +30,18 @@ test "long names of places keep clear of the floor's name" {
     place_all(Scene { station, view: plates, places, arms: [] }) else panic("four labels")
   expect floor.area.right < min(first.area.left, second.area.left) < 0
 }
+
+test "a floor's long caption doesn't run into the next floor's name" {
+  station = station_file.parse("""
+    station S
+    floor Upper Concourse Level: Ticket office, shops, toilets and the bus station
+      inside A
+    floor Lower Ground
+      inside B
+    elevator A - B
+    journey A -> B
+    """)
+  [_, caption, next_name, ..] =
+    place_all(Scene(station, layout.arrange(station))) else panic("too few labels")
+  expect caption.area.bottom <= next_name.area.top
+}
