@@ -1,3 +1,4 @@
+import random
 import ./layout
 import ./samples
 import ./station_file
@@ -44,4 +45,21 @@ test "a floor's long caption doesn't run into the next floor's name" {
   [_, caption, next_name, ..] =
     place_all(Scene(station, layout.arrange(station))) else panic("too few labels")
   expect caption.area.bottom <= next_name.area.top
+}
+
+test "however long a floor's name and caption are, they're whole and clear of other labels" (
+  seed: u32,
+) {
+  var station = samples.random_station(seed, max_places: 4), rng = random.new(seed)
+  for edit floor in station.floors {
+    floor.name += " Level".repeat(rng.below(8))
+    floor.caption = List.filled(rng.below(30), "shops").join(" ")
+  }
+
+  labels = place_all(Scene(station, layout.arrange(station, swaps_per_piece: 1)))
+  for index, label in labels[..2 * station.floors.size] {
+    floor = station.floors[index / 2]
+    expect label.block.lines.join(" ") == if index % 2 == 0 { floor.name } else { floor.caption }
+    expect labels[index + 1..].all(other => label.area.shared_area(other.area) == 0)
+  }
 }
