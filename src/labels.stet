@@ -4,6 +4,7 @@ import ./geometry { Point, Rect, Segment }
 import ./lettering { Anchor, Block, Font }
 import ./scene { Scene }
 import ./signage
+import ./station { Floor }
 import ./symbols { symbol_size }
 import ./view { tile_depth, tile_width }
 
@@ -45,7 +46,7 @@ fn floor_labels(scene: Scene, right: Int) -> List<Label> {
   var labels = List<Label>()
   for id, floor in scene.station.floors {
     var top = scene.view.grid_corner(0, 0, id).y
-    for block in [Block(floor.name, :heading, 200), Block(floor.caption, :place, 140)] {
+    for block in floor_blocks(floor, scene.view.floor_pitch() - 12) {
       area = Rect { left: right - block.width(), top, right, bottom: top + block.height() }
       labels.push(Label { block, area, anchor: :end })
       top = area.bottom
@@ -53,6 +54,17 @@ fn floor_labels(scene: Scene, right: Int) -> List<Label> {
   }
 
   labels
+}
+
+// A floor's name and caption, in lines that are made longer until both fit in `max_height`.
+fn floor_blocks(floor: Floor, max_height: Int) -> List<Block> {
+  var extra = 0
+  loop {
+    name = Block(floor.name, :heading, 200 + extra)
+    caption = Block(floor.caption, :place, 140 + extra)
+    if name.height() + caption.height() <= max_height { return [name, caption] }
+    extra += 20 + extra / 4
+  }
 }
 
 // Something that needs a label.
