@@ -141,7 +141,8 @@ pub fn advise(station: Station, journey: Journey, mode: Mode) -> Advice {
 }
 
 // Passengers are told that there's no route exactly when there's none, and that a transfer leaves
-// the fare gates exactly when it can be made, but not without leaving them.
+// the fare gates exactly when it can be made, but not without leaving them. The other two warnings
+// are likewise given exactly when no route would spare them.
 pub spec fn is_true_warning(
   station: Station,
   journey: Journey,
@@ -153,8 +154,20 @@ pub spec fn is_true_warning(
     is_permitted(station, journey, mode, route) and stays_inside(station, route)
   }
 
+  can_stay_outside = any route: Route {
+    is_permitted(station, journey, mode, route) and stays_outside(station, route)
+  }
+
+  can_cross_once = any route: Route {
+    is_permitted(station, journey, mode, route) and gate_count(station, route) <= 1
+  }
+
+  changes_sides = not is_transfer(station, journey) and not is_outside_walk(station, journey)
   (given == :no_route) == (not can_go and mode is :main)
     and (given == :no_step_free_route) == (not can_go and mode is :step_free)
     and (given == :leaves_gates)
       == (is_transfer(station, journey) and can_go and not can_stay_inside)
+    and (given == :enters_gates)
+      == (is_outside_walk(station, journey) and can_go and not can_stay_outside)
+    and (given == :extra_gates) == (changes_sides and can_go and not can_cross_once)
 }
