@@ -6,7 +6,14 @@
 - **Which gates are "the right gates"?** Here they're the ones that are open, face the right way
   and, on a step-free route, aren't turnstiles.
 - **May stairs, an escalator or an elevator cross the fare line?** Here they may. A ride passes the
-  gates if it starts on one side and ends on the other, whatever floors lie between.
+  gates if it starts on one side and ends on the other, whatever floors lie between. The file can't
+  say where such an elevator's gates stand, so two maps may show them at different landings. The
+  alternative is to refuse such links, and have staff list a lobby and a gate.
+- **Must a crowded map be tidy?** Here it may have the overlaps that README.md lists at its end.
+  The alternative is a larger map, which would print smaller.
+- **Should a handout be removed when its journey is dropped or renamed?** Here it stays in the
+  folder, with the closures of the day that it was made. Removing it would mean deleting files that
+  the station file no longer names.
 
 ## Rules that must always hold
 1. An elevator is at the same grid position on every floor that it serves, and nothing else stands
@@ -26,7 +33,8 @@
 - Every journey passes the fare gates as seldom as it can, so one between two outside places keeps
   out of the paid area if it can.
 - Among such routes the easiest wins. All passages count as equally long. Escalators beat stairs and
-  elevators, and an elevator beats one flight of stairs only over more than three floors.
+  elevators, and an elevator beats one flight of stairs over more than three floors. Over exactly
+  three, the one that's listed first wins.
 - A journey with no route, or no step-free one, still gets its handout, which says so. The exit code
   is 0.
 - A direction's number stands on the map at the place that it reaches. A route is dotted where it
@@ -44,5 +52,6 @@
 - A journey goes one way, even if it's written with `-`, between two different places. One that's
   listed twice gets one handout.
 - A handout is named after its places, with `_2`, `_3` and so on if an earlier journey has that
-  name. It replaces any file of that name, and no other file in the folder is removed.
+  name. It replaces any file of that name, even the station file, and no other file in the folder is
+  removed.
 - After a mistake in the station file, just that one is reported, and nothing is saved.

@@ -8,7 +8,7 @@ main route and a step-free route side by side, each on its own map and in words.
     stet build
     tmp/main examples/harbour-cross.station tmp/handouts
 
-It prints each file's name, and anything that staff should know:
+When it has saved them, it prints each file's name, and anything that staff should know:
 
     platform-1-to-platform-3.svg
       Step-free route: This transfer leaves the fare gates.
@@ -71,8 +71,8 @@ which floor a place is on, and which places a link or a journey joins and in wha
 - A handout's list of warnings says that there's no route, or no step-free one, exactly when there
   is none. It says that a transfer leaves the fare gates exactly when it can be made, but only by
   leaving them.
-- The other two warnings are chosen exactly when a route between outside places goes inside, and
-  when one from side to side passes the gates more than once.
+- It has the other two warnings exactly when a journey between outside places can only be made by
+  going inside, and when one from side to side can only be made by passing the gates more than once.
 - A direction for stairs, an escalator or an elevator says "up" to a higher floor, "down" to a lower
   one, and neither on the level. Every direction that crosses the fare line says "in" or "out",
   whichever is true.
@@ -86,20 +86,27 @@ which floor a place is on, and which places a link or a journey joins and in wha
   shaft on its floor, other than its own two ends. That it's planned for the right floor and ends,
   and that the margin is enough for the painted width once it's slanted, are only tested.
 
-**Files.** The journeys of one run get different file names.
+**Files.** The journeys of one run get different file names. No name or warning is printed until the
+saving is over, so a closed pipe can't cut that short.
 
 ## What's only tested
 Most of these are tried on randomly drawn stations.
-- That a station reads back as it was written, in any case, spacing and order of lines, and that a
-  link is refused exactly when it can't be built. Other mistakes are tested on fixed files.
+- That a station reads back as it was written, with any case, spacing, line ends and order of lines,
+  and that a link is refused exactly when it can't be built. Other mistakes are tested on fixed
+  files.
 - That the easiest of the routes with the fewest gates is chosen, against a search of every route.
 - Each direction's whole sentence, against a separate phrasebook.
 - The finished SVG, which is read back. The line under each heading is that route, and follows
   corridors and the right kind of equipment. Each number stands at the place that its direction
   names, and each place is beside its name. Shafts, signs, closures and warnings are the right ones.
+- That a line runs through the signs of what its route uses and no others, including one gate or
+  turnstile each time that it crosses the fare line.
+- That corridors lie wholly on their plates, and floors' names and captions clear of other labels.
 - That no part of a corridor's width touches a place that it doesn't lead to, in drawn stations of
   up to 80 places, in banks of up to 40 passages, and in one handout of 200 places.
 - That a crash or a second run never leaves a handout half written.
 
-Tidiness is only tested on the example. In a crowded station, corridors may cross, labels may
-overlap, and a flight or a shaft may hide part of a place behind it.
+Other tidiness is only tested on the example. In a crowded station, corridors may cross or run
+together, labels may overlap, a sign that's off the route may be hidden by another, and a flight or
+a shaft may hide part of a place behind it. In a large bank of gates or escalators, it can be hard
+to tell which name belongs to which.

@@ -14,7 +14,7 @@ pub fn for_route(scene: Scene, route: [Leg], labels: [Rect]) -> List<Sign> {
   line = route.flat_map(leg => geometry.segments(scene.path(leg)))
   var passed = List<Sign>(), others = List<Sign>(), in_the_way = List<(LinkId, Sign)>()
   for id in 0..scene.station.links.size {
-    leg = route.first_where(each => each.link == id)
+    leg = route.first_where(each => each.link == id)  // The best route takes no link twice.
     used_part = leg.map(each => geometry.segments(scene.path(each))) else []
     for sign in signs(scene, id, leg) {
       if comes_within(used_part, sign.at, reach: 1) {
