@@ -81,3 +81,102 @@ test "two runs at once act as if one ran after the other" with scenarios {
     check_concurrent("in out", "closed out")
   })
 }
+
+const quay = """
+  station Quay
+  floor G
+    outside Street
+  floor B1
+    outside Arcade
+  """
+
+test "an elevator with two stops on each side of the gates is refused" with scenarios {
+  station = """
+    {quay}
+    floor B2
+      inside Platform 1
+    floor B3
+      inside Platform 2
+    elevator Lift A: Street - Arcade - Platform 1 - Platform 2
+    stairs Platform 1 - Platform 2
+    journey Platform 1 -> Platform 2
+    journey Street -> Platform 2
+    """
+  with_station(station, () => {
+    stderr = "floors: line 10: an elevator can't have two or more stops on each side of the fare "
+      + "gates, so list a lobby and a gate at each landing on one side\n"
+    expect run_command("in out") == CommandResult { exit_code: 1, stderr }
+    expect read_file("out/platform-1-to-platform-2.svg") is none
+  })
+}
+
+test "it's refused even if it's closed, and no journey needs it" with scenarios {
+  station = """
+    station Tower
+    floor 2F
+      inside Platform 1
+    floor G
+      outside Street
+    floor B1
+      inside Platform 2
+    floor B2
+      outside Arcade
+    floor B3
+      outside Car Park
+    stairs Platform 1 - Platform 2
+    elevator Lift A: Platform 1 - Street - Platform 2 - Arcade - Car Park
+    closed Lift A
+    journey Platform 1 -> Platform 2
+    """
+  with_station(station, () => {
+    write_file("out/old.svg", "<svg/>\n")
+    run = run_command("in out")
+    expect run.exit_code == 1 and run.stdout == ""
+    expect run.stderr.starts_with("floors: line 13: ") and run.stderr.contains("lobby")
+  })
+}
+
+test "an elevator with a stop that's alone on its side is accepted" with scenarios {
+  station = """
+    {quay}
+    floor B2
+      inside Platform 1
+    floor B3
+      inside Platform 2
+      inside Platform 3
+    elevator Lift A: Arcade - Platform 1 - Platform 2
+    elevator Lift B: Street - Arcade - Platform 3
+    stairs Platform 1 - Platform 3
+    journey Platform 1 -> Platform 2
+    journey Street -> Arcade
+    journey Platform 1 -> Platform 3
+    """
+  with_station(station, () => {
+    stdout = "platform-1-to-platform-2.svg\nstreet-to-arcade.svg\nplatform-1-to-platform-3.svg\n"
+      + "  Step-free route: This transfer leaves the fare gates.\n"
+    expect run_command("in out") == CommandResult { stdout }
+  })
+}
+
+const quay_with_lobbies = """
+  {quay}
+  floor B2
+    outside Lobby 1
+    inside Platform 1
+  floor B3
+    outside Lobby 2
+    inside Platform 2
+  elevator Lift A: Street - Arcade - Lobby 1 - Lobby 2
+  gate Lobby 1 - Platform 1
+  gate Lobby 2 - Platform 2
+  stairs Platform 1 - Platform 2
+  journey Platform 1 -> Platform 2
+  """
+
+test "with lobbies and gates listed, a transfer by the elevator has its warning" with scenarios {
+  with_station("{quay_with_lobbies}\njourney Street -> Platform 2", () => {
+    stdout = "platform-1-to-platform-2.svg\n"
+      + "  Step-free route: This transfer leaves the fare gates.\nstreet-to-platform-2.svg\n"
+    expect run_command("in out") == CommandResult { stdout }
+  })
+}
