@@ -336,7 +336,7 @@ test "so does any ride, whichever of its elevator's stops are inside" (
 test "a sign that makes way for the line stays close to where it belongs" (seed: u32) {
   for half in halves(seed) {
     without_route = picture.open("<svg>{drawing.draw(half.scene, []).text()}</svg>")
-    for symbol in Symbol.all.filter(each => each is not :gate) {
+    for symbol in Symbol.all {
       (homes, shown) = (sign_areas(without_route, symbol), sign_areas(half.map(), symbol))
       expect shown.size == homes.size
       expect homes.all(home => shown.any(area => area.meets(home.grown(view.cell_depth))))
@@ -361,4 +361,48 @@ test "a ride between two inside floors isn't drawn through fare gates" {
   step_free = halves_of(station, swaps_per_piece: 1)[1]
   expect step_free.signs_passed(:gate) == 0
   expect sign_areas(step_free.map(), :gate).size == 2
+}
+
+// The floor of each gate sign on the map. One that's between two plates belongs to the nearer.
+fn Half.floors_with_gates(self) -> List<Int> {
+  plates = List.filled_by(@scene.station.floors.size, floor => @plate_area(floor).center().y)
+  sign_areas(@map(), :gate)
+    .filter_map(sign => plates.find_min_by(plate => (plate - sign.center().y).abs()))
+    .sorted()
+}
+
+// It's at the stop that's alone on its side, or at the inside one of just two.
+fn floor_of_gate(station: Station, elevator: Link) -> Int? {
+  stops = elevator.stops.map(stop => station.places[stop])
+  alone = stops.filter(stop => stops.count(other => other.is_inside == stop.is_inside) == 1)
+  alone.first_where(stop => stops.size > 2 or stop.is_inside)?.floor
+}
+
+// Only elevators may cross this station's fare line.
+fn expect_gates_at_their_landings(station: Station) {
+  expected = station.links.filter_map(link => floor_of_gate(station, link)).sorted()
+  shown = halves_of(station, swaps_per_piece: 1).map(half => half.floors_with_gates())
+  for floors in shown { expect floors == shown[0] }
+  expect shown[0] == expected
+}
+
+test "if an elevator is accepted, its gate is at the same, right landing on every map" (seed: u32) {
+  var rng = random.new(seed)
+  var stops = List.filled_by(rng.between(2, 6), floor => "P{floor}")
+  floors = stops.map(stop => "floor {stop}\n{["inside", "outside"][rng.below(2)]} {stop}")
+  rng.shuffle(edit stops)
+  text = "station Tower\n{floors.join("\n")}\nelevator {stops.join(" - ")}\njourney P0 -> P1"
+
+  var station = station_file.parse(text) catch _ { return }
+  station.journeys = rng.sample(samples.all_journeys(station), 4)
+  expect_gates_at_their_landings(station)
+}
+
+test "so is each elevator's gate in a station where signs have to make way" (seed: u32) {
+  station = samples.random_station(seed, max_places: 10)
+  links = station.links.filter(link => {
+    link.kind is :elevator or not station.has_gates_between(link.stops[0], link.stops[1])
+  })
+
+  expect_gates_at_their_landings(Station { ..station, links })
 }

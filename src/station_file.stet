@@ -30,6 +30,11 @@ pub fn parse(text: Str) -> Station {
     are_closed_by(meaningful_lines(text).filter(is_closed_line), result.links)
   }
 
+  // No link has two stops on each side of the fare line, which would leave its gates in doubt.
+  claim if succeeds {
+    every link in result.links { not has_two_stops_on_each_side(result.places, link.stops) }
+  }
+
   var reader = Reader {}
   var links = List<(Kind, Line)>(), closures = List<Line>(), journeys = List<Line>()
 
@@ -237,6 +242,11 @@ spec fn is_link(line: Line, link: Link) -> Bool {
     } else {
       after is none
     }
+}
+
+spec fn has_two_stops_on_each_side(places: [Place], stops: [PlaceId]) -> Bool {
+  stops.count(stop => places.get(stop)?.is_inside == true) >= 2
+    and stops.count(stop => places.get(stop)?.is_inside == false) >= 2
 }
 
 // These two are optional only so that a proof needn't show that they return.
