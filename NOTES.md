@@ -5,10 +5,6 @@
   it. Here both routes do, since nobody can ride a closed escalator.
 - **Which gates are "the right gates"?** Here they're the ones that are open, face the right way
   and, on a step-free route, aren't turnstiles.
-- **May stairs, an escalator or an elevator cross the fare line?** Here they may. A ride passes the
-  gates if it starts on one side and ends on the other, whatever floors lie between. The file can't
-  say where such an elevator's gates stand, so two maps may show them at different landings. The
-  alternative is to refuse such links, and have staff list a lobby and a gate.
 - **Must a crowded map be tidy?** Here it may have the overlaps that README.md lists at its end.
   The alternative is a larger map, which would print smaller.
 - **Should a handout be removed when its journey is dropped or renamed?** Here it stays in the
@@ -28,6 +24,7 @@
 8. I'm warned that my transfer leaves the fare gates exactly when it does, and "up", "down", "in"
    and "out" are true.
 9. My line on the map runs through the signs of what I use, and through no other sign.
+10. An elevator's fare gate is at the same landing on every map of a station.
 
 ## Other rules
 - Every journey passes the fare gates as seldom as it can, so one between two outside places keeps
@@ -41,8 +38,6 @@
   passes under a plate.
 - A sign that's in the way of a route's line moves aside on that map, along its own link if there's
   room nearby.
-- An elevator across the fare line has gate signs at its inside landings or at its outside ones,
-  whichever are fewer. On a map whose route rides it without crossing, they're on the other side.
 - The map shows connections, and not true distances or compass directions.
 - The same file gives the same handouts. Changing closures or journeys moves no place or shaft.
 - Names match whatever their case. No two places may share one, even on different floors, and nor

@@ -52,13 +52,18 @@ and 3 if it can't save. The example takes half a second, 200 places ten seconds,
 passengers see and which `closed` refers to. Any link between an inside and an outside place passes
 the fare gates, even if you list no gate.
 
+If an elevator crosses the fare line, its gate stands at the stop that's alone on its side, or at
+the inside one if it has just two stops. One with two or more stops on each side is a mistake, even
+if it's closed or no journey uses it. List a lobby and a gate at each of its landings on one side.
+
 ## What's proved
 These hold for any station. The proofs don't say that the program finishes, or that it never panics.
 
 **Reading the file.** If a file is accepted, each place is on the side of the gates that its line
 gives, each link is of its line's kind and is one-way exactly if it has a `->`, and a link is closed
-exactly if a `closed` line names it. Splitting the file into lines and words is only tested. So are
-which floor a place is on, and which places a link or a journey joins and in what order.
+exactly if a `closed` line names it. No elevator has two or more stops on each side of the gates.
+Splitting the file into lines and words is only tested. So are which floor a place is on, and which
+places a link or a journey joins and in what order.
 
 **Routes,** in the station as it was read:
 - A route leads from the journey's start to its goal with no gap, uses nothing that's closed, and
@@ -101,6 +106,7 @@ Most of these are tried on randomly drawn stations.
   names, and each place is beside its name. Shafts, signs, closures and warnings are the right ones.
 - That a line runs through the signs of what its route uses and no others, including one gate or
   turnstile each time that it crosses the fare line.
+- That an elevator's gate is at the same landing on every map, and that it's the right one.
 - That corridors lie wholly on their plates, and floors' names and captions clear of other labels.
 - That no part of a corridor's width touches a place that it doesn't lead to, in drawn stations of
   up to 80 places, in banks of up to 40 passages, and in one handout of 200 places.

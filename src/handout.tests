@@ -318,9 +318,12 @@ test "a line runs through the signs of what its route uses, and no others" (seed
 
 // Drawn stations seldom have an elevator with this many stops.
 test "so does any ride, whichever of its elevator's stops are inside" (
-  sides: [Bool; 5],
+  is_mostly_inside: Bool,
   seed: u32,
 ) {
+  var rng = random.new(seed)
+  odd_one_out = rng.below(6)  // If it's 5, all the stops are on one side.
+  sides = List.filled_by(5, floor => is_mostly_inside != (floor == odd_one_out))
   var station = Station {
     name: "Tower",
     floors: List.filled_by(5, floor => Floor { name: "F{floor}" }),
@@ -328,7 +331,6 @@ test "so does any ride, whichever of its elevator's stops are inside" (
     links: [Link { kind: :elevator, stops: [0, 1, 2, 3, 4] }],
   }
 
-  var rng = random.new(seed)
   station.journeys = rng.sample(samples.all_journeys(station), 3)
   expect_right_signs_passed(halves_of(station, swaps_per_piece: 1))
 }
@@ -348,7 +350,7 @@ test "a ride between two inside floors isn't drawn through fare gates" {
   station = station_file.parse("""
     station S
     floor 1
-      outside Bridge
+      inside Bridge
     floor G
       outside Street
     floor B1
@@ -360,7 +362,7 @@ test "a ride between two inside floors isn't drawn through fare gates" {
     """)
   step_free = halves_of(station, swaps_per_piece: 1)[1]
   expect step_free.signs_passed(:gate) == 0
-  expect sign_areas(step_free.map(), :gate).size == 2
+  expect sign_areas(step_free.map(), :gate).size == 1
 }
 
 // The floor of each gate sign on the map. One that's between two plates belongs to the nearer.

@@ -62,8 +62,9 @@ pub fn can_be_built(station: Station, link: Link) -> Bool {
     :passage => is_level_pair
     :gate | :turnstile => is_level_pair and ends[0].is_inside != ends[1].is_inside
     :stairs | :escalator => ends.size == 2
-    :elevator =>
-      not link.is_one_way and ends.all(end => ends.count(other => other.floor == end.floor) == 1)
+    :elevator => not link.is_one_way
+      and ends.all(end => ends.count(other => other.floor == end.floor) == 1)
+      and [true, false].any(side => ends.count(end => end.is_inside == side) <= 1)
   }
 }
 

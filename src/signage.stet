@@ -16,7 +16,7 @@ pub fn for_route(scene: Scene, route: [Leg], labels: [Rect]) -> List<Sign> {
   for id in 0..scene.station.links.size {
     leg = route.first_where(each => each.link == id)  // The best route takes no link twice.
     used_part = leg.map(each => geometry.segments(scene.path(each))) else []
-    for sign in signs(scene, id, leg) {
+    for sign in signs(scene, id) {
       if comes_within(used_part, sign.at, reach: 1) {
         passed.push(sign)
       } else if comes_within(line, sign.at, reach: symbol_size / 2) {
@@ -69,10 +69,10 @@ fn spots_around(center: Point, spacing: Int) -> List<Point> {
   offsets.flat_map(down => offsets.map(right => center.moved(right, down)))
 }
 
-// Where a link's signs stand, unless they have to make way. `leg` is the route's use of that link.
-pub fn signs(scene: Scene, id: LinkId, leg: Leg? = none) -> List<Sign> {
+// Where a link's signs stand on every map, unless they have to make way.
+pub fn signs(scene: Scene, id: LinkId) -> List<Sign> {
   (link, arms) = (scene.station.links[id], scene.arms[id])
-  gated = gated_arms(scene.station, arms, leg)
+  gated = gated_arms(scene.station, arms)
   symbol: Symbol = if link.is_closed {
     :closed
   } else {
@@ -104,15 +104,11 @@ pub fn signs(scene: Scene, id: LinkId, leg: Leg? = none) -> List<Sign> {
     + gated.map(_ => Sign { symbol: :gate, at: head.toward(foot, drop + symbol_size, height) })
 }
 
-// A link's gates are shown on all its arms on one side of the fare line. If a ride keeps to one
-// side, that has to be the other. Otherwise it's the side with fewer arms, which may have none.
-fn gated_arms(station: Station, arms: [Arm], leg: Leg?) -> List<Arm> {
+// A link's gate stands at the stop that's alone on its side of the fare line, or at the inside one
+// if both are. The reader refuses a link that crosses the line and has no such stop.
+fn gated_arms(station: Station, arms: [Arm]) -> List<Arm> {
   inside = arms.filter(arm => station.is_inside(arm.stop))
   outside = arms.filter(arm => not station.is_inside(arm.stop))
-  if leg is some(ride) and not station.has_gates_between(ride.from, ride.to) {
-    return if station.is_inside(ride.from) { outside } else { inside }
-  }
-
   if outside.size < inside.size { outside } else { inside }
 }
 

@@ -160,6 +160,7 @@ fn Reader.add_link(edit self, kind: Kind, line: Line) {
       and @station.links == old @station.links + [link]
       and is_link(line, link)
       and not link.is_closed
+      and not has_two_stops_on_each_side(@station.places, link.stops)
   }
 
   (before, after) = line.rest.cut(':')
@@ -184,9 +185,14 @@ fn Reader.add_link(edit self, kind: Kind, line: Line) {
 // Says why no such link could be built, if that's so.
 fn link_fault(station: Station, link: Link) -> Text? {
   floor_count = Set.of(link.stops.map(stop => station.floor_of(stop))).size
+  inside_count = link.stops.count(stop => station.is_inside(stop))
+  outside_count = link.stops.size - inside_count
   match link.kind {
     :elevator if link.is_one_way => "an elevator runs both ways, so join its places with ' - '"
     :elevator if floor_count < link.stops.size => "an elevator stops at one place on each floor"
+    :elevator if inside_count >= 2 and outside_count >= 2 =>
+      "an elevator can't have two or more stops on each side of the fare gates, "
+        + "so list a lobby and a gate at each landing on one side"
     :elevator => none
     _ if link.stops.size > 2 => "only an elevator can join more than two places"
     :stairs | :escalator => none
