@@ -180,3 +180,44 @@ test "with lobbies and gates listed, a transfer by the elevator has its warning"
     expect run_command("in out") == CommandResult { stdout }
   })
 }
+
+fn not_from_this_run(names: [Str]) -> Text {
+  names.map(name => "Not from this run, so it may be out of date: {name}\n").join("")
+}
+
+test "a dropped journey's handout stays, and is named as not from this run" with scenarios {
+  with_station("{quay_with_lobbies}\njourney Street -> Platform 2", () => {
+    expect run_command("in out").exit_code == 0
+
+    write_file("in", "{quay_with_lobbies}\nclosed Lift A")
+    stdout = "platform-1-to-platform-2.svg\n  Step-free route: There is no step-free route.\n"
+      + not_from_this_run(["street-to-platform-2.svg"])
+    expect run_command("in out") == CommandResult { stdout }
+    expect read_file("out/street-to-platform-2.svg") is some(svg) and svg.contains("Take Lift A")
+  })
+}
+
+const mill_road = """
+  station Mill Road
+  floor G
+    inside Hall
+  floor B1
+    inside Platform 1
+    inside Platform 2
+  stairs Hall - Platform 1
+  elevator Lift A: Hall - Platform 1
+  passage Platform 1 - Platform 2
+  """
+
+test "just the other SVG files directly in the folder are named, by code point" with scenarios {
+  with_station("{mill_road}\njourney Hall -> Platform 1", () => {
+    named = ["Zones.svg", "arcade.SVG", "hall-to-platform-1_2.svg"]
+    for name in named { write_file("out/{name}", "old\n") }
+    for name in ["hall-to-platform-1.svg", "notes.txt", "map.svg.bak", "kept.svg/a-to-b.svg"] {
+      write_file("out/{name}", "old\n")
+    }
+
+    stdout = "hall-to-platform-1.svg\n" + not_from_this_run(named)
+    expect run_command("in out") == CommandResult { stdout }
+  })
+}
