@@ -1,6 +1,9 @@
 // These tests run the real main on a simulated machine.
+import file_details
+import random
 import server/scenarios {
-  CommandResult, check_all_or_nothing, check_concurrent, read_file, run_command, write_file,
+  CommandResult, check_all_or_nothing, check_concurrent, main_host, read_file, run_command,
+  write_file,
 }
 
 const halt = """
@@ -61,6 +64,7 @@ test "each failure has its exit code, and a mistake saves nothing" with scenario
 test "if one handout can't be saved, those saved before it are still listed" with scenarios {
   with_station("{halt}\njourney Platform -> Street", () => {
     write_file("out/platform-to-street.svg/in-the-way", "")
+    write_file("out/old.svg", "")  // A run that fails doesn't name this.
     expect run_command("in out") == CommandResult {
       exit_code: 3,
       stdout: "street-to-platform.svg\n",
@@ -219,5 +223,126 @@ test "just the other SVG files directly in the folder are named, by code point" 
 
     stdout = "hall-to-platform-1.svg\n" + not_from_this_run(named)
     expect run_command("in out") == CommandResult { stdout }
+  })
+}
+
+// How names in the folder may begin, in order of code point, and how each is to be printed.
+const stems: List<(Text, Text)> = [
+  ("\n", "\u{fffd}"),
+  (" ", " "),
+  ("", ""),
+  ("Street-To-Platform", "Street-To-Platform"),
+  ("Z", "Z"),
+  ("a\r\nb", "a\u{fffd}\u{fffd}b"),
+  ("a\u{1b}[2K", "a\u{fffd}[2K"),
+  ("a10", "a10"),
+  ("a9", "a9"),
+  ("b\u{b}\u{c}\u{85}\u{2028}\u{2029}", "b\u{fffd}\u{fffd}\u{fffd}\u{fffd}\u{fffd}"),
+  ("platform-to-street", "platform-to-street"),
+  ("street-to-platform_2", "street-to-platform_2"),
+  ("é", "é"),
+  ("\u{ff21}", "\u{ff21}"),
+  ("\u{1f689}", "\u{1f689}"),
+]
+
+const svg_endings: List<Text> = [".svg", ".SVG", ".sVg", ".txt.svg"]
+const other_endings: List<Text> = [".txt", "svg", ".svgz", ".svg.bak", ".svg ", ".svg.tmp"]
+
+// Something that staff have left in the folder.
+type Item { name: Text, shown: Text, is_svg: Bool, is_folder: Bool }
+
+// The file itself, or one that's in it.
+fn Item.file(self) -> Text {
+  if @is_folder { "out/{@name}/old.svg" } else { "out/{@name}" }
+}
+
+fn Item.has_handouts_name(self, ignores_case: Bool) -> Bool {
+  name = if ignores_case { @name.lower_ascii() } else { @name }
+  name == "street-to-platform.svg" or name == "platform-to-street.svg"
+}
+
+const both_ways = "{halt}\njourney Platform -> Street"
+
+// No folder gets the name of a handout of `both_ways`, since that couldn't be saved.
+fn fill_folder(seed: u32, ignores_case: Bool) -> List<Item> {
+  main_host().edit_disk(disk => { disk.ignores_case = ignores_case })
+  endings = svg_endings + other_endings
+  var rng = random.new(seed), items = List<Item>()
+  for (stem, shown) in stems {
+    ending = endings[rng.below(endings.size)]
+    item = Item {
+      name: stem + ending,
+      shown: shown + ending,
+      is_svg: svg_endings.has(ending),
+      is_folder: rng.chance(0.2),
+    }
+
+    if item.is_folder and item.has_handouts_name(ignores_case) { continue }
+    write_file(item.file(), "mine")
+    items.push(item)
+  }
+
+  items
+}
+
+test "every SVG file in the folder is either just saved or named as old, and never both" (
+  seed: u32,
+  ignores_case: Bool,
+) with scenarios {
+  set_time_limit(120s)
+  with_station(both_ways, () => {
+    others = fill_folder(seed, ignores_case).filter(item => {
+      item.is_svg and not item.is_folder and not item.has_handouts_name(ignores_case)
+    })
+
+    stdout = "street-to-platform.svg\nplatform-to-street.svg\n"
+      + not_from_this_run(others.map(item => item.shown[..]))
+    expect run_command("in out") == CommandResult { stdout }
+  })
+}
+
+test "a handout isn't called old if the disk keeps another spelling of its name" with scenarios {
+  with_station(halt.replace("Street", "Caf\u{e9}"), () => {
+    main_host().edit_disk(disk => { disk.ignores_case = true })
+    write_file("out/Cafe\u{301}-to-platform.SVG", "old")
+    expect run_command("in out") == CommandResult { stdout: "caf\u{e9}-to-platform.svg\n" }
+  })
+}
+
+test "a link is named too, unless it leads to a folder" with scenarios {
+  with_station(halt, () => {
+    write_file("out/archive/old.svg", "old")
+    main_host().run_function(() => {
+      file_details.make_symlink("archive/old.svg", "out/file.svg")
+      file_details.make_symlink("archive", "out/folder.svg")
+      file_details.make_symlink("loop.svg", "out/loop.svg")
+      file_details.make_symlink("missing", "out/nothing.svg")
+    })
+
+    stdout = "street-to-platform.svg\n" + not_from_this_run(["file.svg", "loop.svg", "nothing.svg"])
+    expect run_command("in out") == CommandResult { stdout }
+  })
+}
+
+test "if the folder can't be listed, the handouts are still saved and named" with scenarios {
+  with_station(halt, () => {
+    write_file("out/old.svg", "old")
+    main_host().run_function(() => file_details.chmod("out", 0o300))
+    expect run_command("in out") == CommandResult {
+      exit_code: 3,
+      stdout: "street-to-platform.svg\n",
+      stderr: "floors: can't look for old handouts: \"out\": access is denied\n",
+    }
+
+    expect handout_says("Take Lift down")
+  })
+}
+
+test "two runs at once name an old handout, and not the one that both save" with scenarios {
+  set_time_limit(120s)
+  with_station(halt, () => {
+    write_file("closed", "{halt}\nclosed Lift")
+    write_file("out/old.svg", "old")
+    check_concurrent("in out", "closed out")
   })
 }
