@@ -7,9 +7,6 @@
   and, on a step-free route, aren't turnstiles.
 - **Must a crowded map be tidy?** Here it may have the overlaps that README.md lists at its end.
   The alternative is a larger map, which would print smaller.
-- **Should a handout be removed when its journey is dropped or renamed?** Here it stays in the
-  folder, with the closures of the day that it was made. Removing it would mean deleting files that
-  the station file no longer names.
 
 ## Rules that must always hold
 1. An elevator is at the same grid position on every floor that it serves, and nothing else stands
@@ -25,6 +22,8 @@
    and "out" are true.
 9. My line on the map runs through the signs of what I use, and through no other sign.
 10. An elevator's fare gate is at the same landing on every map of a station.
+11. After a run that succeeds, every SVG file in the folder was either just saved or is named as not
+    from this run, and never both.
 
 ## Other rules
 - Every journey passes the fare gates as seldom as it can, so one between two outside places keeps
@@ -49,4 +48,7 @@
 - A handout is named after its places, with `_2`, `_3` and so on if an earlier journey has that
   name. It replaces any file of that name, even the station file, and no other file in the folder is
   removed.
+- Files that aren't from this run are named in order of code point, and the exit code stays 0. A
+  line break, control character, direction mark or invalid byte in a name is printed as U+FFFD.
+- A symbolic link in the folder is named like a file, wherever it leads. Folders are never named.
 - After a mistake in the station file, just that one is reported, and nothing is saved.

@@ -15,8 +15,15 @@ When it has saved them, it prints each file's name, and anything that staff shou
     market-street-to-platform-4.svg
     platform-2-to-ferry-pier.svg
 
+It deletes nothing, so a dropped journey's handout stays. The list ends with each other `.svg` file,
+in any case, that's directly in the folder:
+
+    Not from this run, so it may be out of date: arcade-to-platform-1.svg
+
 It exits with 1 for a mistake in the station file, 2 for a wrong command line or an unreadable file,
-and 3 if it can't save. The example takes half a second, 200 places ten seconds, and 800 a minute.
+and 3 if it can't save, or has saved but can't list the folder. A run that fails names no old files.
+
+The example takes half a second, 200 places ten seconds, and 800 a minute.
 
 ## The station file
 
@@ -92,7 +99,8 @@ places a link or a journey joins and in what order.
   and that the margin is enough for the painted width once it's slanted, are only tested.
 
 **Files.** The journeys of one run get different file names. No name or warning is printed until the
-saving is over, so a closed pipe can't cut that short.
+saving is over, so a closed pipe can't cut that short. No name that was just saved is among the old
+files that are found. Finding all of those, and printing them, is only tested.
 
 ## What's only tested
 Most of these are tried on randomly drawn stations.
@@ -110,6 +118,8 @@ Most of these are tried on randomly drawn stations.
 - That corridors lie wholly on their plates, and floors' names and captions clear of other labels.
 - That no part of a corridor's width touches a place that it doesn't lead to, in drawn stations of
   up to 80 places, in banks of up to 40 passages, and in one handout of 200 places.
+- That each SVG file in the folder is either saved or named as not from this run, and never both,
+  even on a disk that ignores case.
 - That a crash or a second run never leaves a handout half written.
 
 Other tidiness is only tested on the example. In a crowded station, corridors may cross or run

@@ -27,6 +27,8 @@ pub fn for_journeys(station: Station) -> List<Text> {
   names
 }
 
+pub fn is_svg(name: Str) -> Bool { name.lower_ascii().ends_with(".svg") }
+
 fn stem_for(from: Str, to: Str) -> Text {
   phrase = "{shortened(from)} to {shortened(to)}"
   unicode.split_where(phrase, is_separator).filter(word => not word.is_empty()).join("-")

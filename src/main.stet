@@ -1,9 +1,11 @@
 import cli
 import io
+import printf
 import system
 import ./file_names
 import ./handout { Template, heading }
 import ./layout
+import ./leftovers
 import ./scene { Scene }
 import ./station { Station }
 import ./station_file { Mistake }
@@ -21,15 +23,34 @@ claim before io.save(_, _, _) { not Console.print called }
 claim never uses Stdout except [Console.print, cli.read, cli.report]
 
 // `summary` gets the lines for staff about each handout that's saved, even if a later one fails.
-fn save_handouts(station: Station, folder: Path, edit summary: List<Text>) {
+// Returns the handouts' names.
+fn save_handouts(station: Station, folder: Path, edit summary: List<Text>) -> List<Text> {
   io.make_folders(folder)
   template = Template(Scene(station, layout.arrange(station)))
-  for index, name in file_names.for_journeys(station) {
+  names = file_names.for_journeys(station)
+  for index, name in names {
     sheet = template.handout(station.journeys[index])
     io.save("{folder}/{name}", sheet.svg)
     summary.push(name)
     for (mode, warning) in sheet.warnings { summary.push("  {heading(mode)}: {warning.text}") }
   }
+
+  names
+}
+
+fn leftover_line(name: Str) -> Text {
+  "Not from this run, so it may be out of date: {printf.replace_control_chars(name)}"
+}
+
+// Returns the exit code.
+fn update_folder(station: Station, folder: Path, edit summary: List<Text>) -> u8 {
+  saved = save_handouts(station, folder, edit summary) catch e { return report(3, "{e}") }
+  others = leftovers.find(folder, saved) catch e {
+    return report(3, "can't look for old handouts: {e}")
+  }
+
+  summary += others.map(name => leftover_line(name))
+  0
 }
 
 fn report(exit_code: u8, message: Str) -> u8 {
@@ -45,11 +66,8 @@ fn main() -> u8 {
   text = io.read_text(options.station.path()) catch e { return report(2, "{e}") }
   station = station_file.parse(text) catch mistake { return report(1, describe(mistake)) }
 
-  var summary = List<Text>(), exit_code: u8 = 0
-  save_handouts(station, options.folder.path(), edit summary) catch e {
-    exit_code = report(3, "{e}")
-  }
-
+  var summary = List<Text>()
+  exit_code = update_folder(station, options.folder.path(), edit summary)
   for line in summary { Console.print(line) }
   exit_code
 }

@@ -309,17 +309,19 @@ test "a handout isn't called old if the disk keeps another spelling of its name"
   })
 }
 
-test "a link is named too, unless it leads to a folder" with scenarios {
+test "a link is named too, wherever it leads" with scenarios {
   with_station(halt, () => {
     write_file("out/archive/old.svg", "old")
     main_host().run_function(() => {
       file_details.make_symlink("archive/old.svg", "out/file.svg")
       file_details.make_symlink("archive", "out/folder.svg")
+      file_details.make_symlink("street-to-platform.svg", "out/latest.svg")
       file_details.make_symlink("loop.svg", "out/loop.svg")
       file_details.make_symlink("missing", "out/nothing.svg")
     })
 
-    stdout = "street-to-platform.svg\n" + not_from_this_run(["file.svg", "loop.svg", "nothing.svg"])
+    stdout = "street-to-platform.svg\n"
+      + not_from_this_run(["file.svg", "folder.svg", "latest.svg", "loop.svg", "nothing.svg"])
     expect run_command("in out") == CommandResult { stdout }
   })
 }

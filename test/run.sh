@@ -18,3 +18,16 @@ diff -r first second
 # Every handout is saved even if nobody reads what's printed, as after `| head` or `| grep -q`.
 "$PROGRAM" "$example" unread | true
 diff -r first unread
+
+# A dropped journey's handout stays as it was, and is named. So is a link that leaves the folder.
+sed -e '/^journey Market Street/d' -e 's/^closed Elevator D/closed Elevator A/' "$example" > changed
+ln -s ../first/platform-2-to-ferry-pier.svg second/linked.svg
+"$PROGRAM" changed second > printed 2>&1
+diff - printed <<END
+platform-1-to-platform-3.svg
+platform-2-to-ferry-pier.svg
+  Step-free route: There is no step-free route.
+Not from this run, so it may be out of date: linked.svg
+Not from this run, so it may be out of date: market-street-to-platform-4.svg
+END
+cmp first/market-street-to-platform-4.svg second/market-street-to-platform-4.svg
