@@ -348,3 +348,15 @@ test "two runs at once name an old handout, and not the one that both save" with
     check_concurrent("in out", "closed out")
   })
 }
+
+test "a station file whose name ends in .svg is refused, and nothing is saved" with scenarios {
+  (name, goal) = each(("out/hall-to-platform-1.svg", "Platform 1"), ("Mill.SVG", "Platform 2"))
+  station = "{mill_road}\njourney Hall -> {goal}"
+  scenarios.run(main, autostart: false, files: [(name, station)], () => {
+    stderr = "floors: the station file's name ends in .svg, as a handout's does, so rename it"
+      + " (see --help)\n"
+    expect run_command("{name} out") == CommandResult { exit_code: 2, stderr }
+    expect read_file(name) == station
+    expect read_file("out/hall-to-platform-2.svg") is none
+  })
+}
