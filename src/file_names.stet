@@ -12,6 +12,9 @@ pub fn for_journeys(station: Station) -> List<Text> {
     every j in 0..i { result[i] != result[j] }
   }
 
+  // Nor does one overwrite a file whose name ends in anything but .svg.
+  claim every name in result { is_svg(name) }
+
   var names = List<Text>()
   for journey in station.journeys {
     stem = stem_for(station.places[journey.from].name, station.places[journey.to].name)

@@ -22,15 +22,33 @@ Options is cli.Cli { station as "STATION", folder as "FOLDER" }
 claim before io.save(_, _, _) { not Console.print called }
 claim never uses Stdout except [Console.print, cli.read, cli.report]
 
+// A run removes nothing, and changes files only by saving handouts.
+claim never uses files except [files.read, io.make_folders, io.save]
+claim never uses io.save except [save_handouts]
+
+// Nothing is saved if the station file's name could be a handout's.
+claim before io.save(_, _, _) {
+  any cli.read<Options>(_, _, _, _, _) returned options {
+    not file_names.is_svg(options.station.text())
+  }
+}
+
+fn path_in(folder: Path, name: Str) -> Path { "{folder}/{name}" }
+
 // `summary` gets the lines for staff about each handout that's saved, even if a later one fails.
 // Returns the handouts' names.
 fn save_handouts(station: Station, folder: Path, edit summary: List<Text>) -> List<Text> {
+  // It saves only in the folder, and under its journeys' names.
+  claim before io.save(path, _, _) {
+    any name in file_names.for_journeys(station) { path == path_in(folder, name) }
+  }
+
   io.make_folders(folder)
   template = Template(Scene(station, layout.arrange(station)))
   names = file_names.for_journeys(station)
   for index, name in names {
     sheet = template.handout(station.journeys[index])
-    io.save("{folder}/{name}", sheet.svg)
+    io.save(path_in(folder, name), sheet.svg)
     summary.push(name)
     for (mode, warning) in sheet.warnings { summary.push("  {heading(mode)}: {warning.text}") }
   }

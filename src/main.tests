@@ -5,6 +5,7 @@ import server/scenarios {
   CommandResult, check_all_or_nothing, check_concurrent, main_host, read_file, run_command,
   write_file,
 }
+import shlex
 
 const halt = """
   station Halt
@@ -358,5 +359,41 @@ test "a station file whose name ends in .svg is refused, and nothing is saved" w
     expect run_command("{name} out") == CommandResult { exit_code: 2, stderr }
     expect read_file(name) == station
     expect read_file("out/hall-to-platform-2.svg") is none
+  })
+}
+
+test "a run spares the station file, whichever it is, and all that lack a handout's name" (
+  seed: u32,
+  ignores_case: Bool,
+) with scenarios {
+  set_time_limit(120s)
+  scenarios.run(main, autostart: false, scene: () => {
+    var items = fill_folder(seed, ignores_case), rng = random.stream(seed, 1)
+    station = items.remove(rng.below(items.size))
+    write_file(station.file(), both_ways)
+
+    is_refused = station.is_svg or station.is_folder  // The file in a folder is old.svg.
+    expect run_command(shlex.join([station.file(), "out"])).exit_code
+      == if is_refused { 2 } else { 0 }
+    expect read_file(station.file()) == both_ways
+    for item in items {
+      is_replaced = item.has_handouts_name(ignores_case) and not is_refused
+      expect (read_file(item.file()) == "mine") == not is_replaced
+    }
+  })
+}
+
+test "a link with a handout's name doesn't lead a run to change another file" with scenarios {
+  is_symbolic = each(true, false)
+  with_station(halt, () => {
+    write_file("out/halt.station", halt)
+    main_host().run_function(() => if is_symbolic {
+      file_details.make_symlink("halt.station", "out/street-to-platform.svg")
+    } else {
+      file_details.make_hard_link("out/halt.station", "out/street-to-platform.svg")
+    })
+
+    expect run_command("out/halt.station out").exit_code == if is_symbolic { 3 } else { 0 }
+    expect read_file("out/halt.station") == halt
   })
 }
