@@ -24,6 +24,7 @@
 10. An elevator's fare gate is at the same landing on every map of a station.
 11. After a run that succeeds, every SVG file in the folder was either just saved or is named as not
     from this run, and never both.
+12. A run changes or removes no file of mine but those that have its handouts' names.
 
 ## Other rules
 - Every journey passes the fare gates as seldom as it can, so one between two outside places keeps
@@ -46,8 +47,7 @@
 - A journey goes one way, even if it's written with `-`, between two different places. One that's
   listed twice gets one handout.
 - A handout is named after its places, with `_2`, `_3` and so on if an earlier journey has that
-  name. It replaces any file of that name, even the station file, and no other file in the folder is
-  removed.
+  name. It replaces any file of that name. If a folder or a symbolic link has it, the run fails.
 - Files that aren't from this run are named in order of code point, and the exit code stays 0. A
   line break, control character, direction mark or invalid byte in a name is printed as U+FFFD.
 - A symbolic link in the folder is named like a file, wherever it leads. Folders are never named.

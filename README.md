@@ -26,6 +26,9 @@ and 3 if it can't save, or has saved but can't list the folder. A run that fails
 The example takes half a second, 200 places ten seconds, and 800 a minute.
 
 ## The station file
+Its name can't end in `.svg`, in any case and wherever it lies, since a handout might replace it.
+That's a wrong command line, and nothing is saved. The rule goes by the name alone, so it doesn't
+protect a station file that has a handout's name if you give it by a link with another name.
 
     station Mill Road
 
@@ -101,6 +104,10 @@ places a link or a journey joins and in what order.
 **Files.** The journeys of one run get different file names. No name or warning is printed until the
 saving is over, so a closed pipe can't cut that short. No name that was just saved is among the old
 files that are found. Finding all of those, and printing them, is only tested.
+
+A run removes no file. It saves only in the folder, and only under its handouts' names, which all
+end in `.svg`. It saves nothing if the station file's name does too. Recognizing that ending in any
+case is only tested, and so is that a link with a handout's name can't lead a save to another file.
 
 ## What's only tested
 Most of these are tried on randomly drawn stations.

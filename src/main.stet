@@ -81,6 +81,15 @@ fn describe(mistake: Mistake) -> Text {
 
 fn main() -> u8 {
   options = cli.read<Options>("floors") catch e { return cli.report(e) }
+  if file_names.is_svg(options.station.text()) {
+    return cli.report(
+      cli.invalid(
+        "floors",
+        "the station file's name ends in .svg, as a handout's does, so rename it",
+      )
+    )
+  }
+
   text = io.read_text(options.station.path()) catch e { return report(2, "{e}") }
   station = station_file.parse(text) catch mistake { return report(1, describe(mistake)) }
 
