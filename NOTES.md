@@ -1,12 +1,7 @@
 # Notes
 
 ## Open questions
-- **May the main route use closed equipment?** SPEC.md only says that the step-free version avoids
-  it. Here both routes do, since nobody can ride a closed escalator.
-- **Which gates are "the right gates"?** Here they're the ones that are open, face the right way
-  and, on a step-free route, aren't turnstiles.
-- **Must a crowded map be tidy?** Here it may have the overlaps that README.md lists at its end.
-  The alternative is a larger map, which would print smaller.
+None.
 
 ## Rules that must always hold
 1. An elevator is at the same grid position on every floor that it serves, and nothing else stands
@@ -17,7 +12,8 @@
    closed, and never the wrong way along an escalator or through a one-way gate.
 5. I'm told that there's no route only when there is none.
 6. The numbers on the map are the numbers of the written directions.
-7. No passage is drawn through a place that it doesn't lead to, even by the edge of its width.
+7. No passage is drawn through a place that it doesn't lead to, even by the edge of its width. This
+   is about corridors, and not flights or shafts.
 8. I'm warned that my transfer leaves the fare gates exactly when it does, and "up", "down", "in"
    and "out" are true.
 9. My line on the map runs through the signs of what I use, and through no other sign.
@@ -27,6 +23,12 @@
 12. A run changes or removes no file of mine but those that have its handouts' names.
 
 ## Other rules
+- Both routes avoid what's closed.
+- The right gates are open, face the right way and, on a step-free route, aren't turnstiles.
+- Stairs, escalators and elevators may cross the fare line, except for the elevators that README.md
+  rules out. A ride passes the gates if it starts on one side and ends on the other, whatever floors
+  lie between.
+- A crowded map may have the overlaps that README.md lists, and isn't made larger to avoid them.
 - Every journey passes the fare gates as seldom as it can, so one between two outside places keeps
   out of the paid area if it can.
 - Among such routes the easiest wins. All passages count as equally long. Escalators beat stairs and

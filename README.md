@@ -22,6 +22,8 @@ in any case, that's directly in the folder:
 
 It exits with 1 for a mistake in the station file, 2 for a wrong command line or an unreadable file,
 and 3 if it can't save, or has saved but can't list the folder. A run that fails names no old files.
+It exits with 141 if its output goes to a closed pipe, and 101 if standard output is full. Neither
+keeps a handout from being saved.
 
 The example takes half a second, 200 places ten seconds, and 800 a minute.
 

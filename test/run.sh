@@ -31,3 +31,16 @@ Not from this run, so it may be out of date: linked.svg
 Not from this run, so it may be out of date: market-street-to-platform-4.svg
 END
 cmp first/market-street-to-platform-4.svg second/market-street-to-platform-4.svg
+
+exits_with() {
+  code=0
+  "$PROGRAM" "$example" "$2" 2> /dev/null || code=$?
+  [ "$code" = "$1" ]
+  diff -r first "$2" >&2
+}
+
+# Lost output has its own exit codes. Descriptor 4 is a pipe whose reader has already gone.
+mkfifo pipe
+exec 3<> pipe 4> pipe 3<&-
+exits_with 141 closed >&4
+exits_with 101 full > /dev/full
