@@ -109,7 +109,8 @@ files that are found. Finding all of those, and printing them, is only tested.
 
 A run removes no file. It saves only in the folder, and only under its handouts' names, which all
 end in `.svg`. It saves nothing if the station file's name does too. Recognizing that ending in any
-case is only tested, and so is that a link with a handout's name can't lead a save to another file.
+case is only tested. So is joining a name to the folder's path, and that a link with a handout's
+name can't lead a save to another file.
 
 ## What's only tested
 Most of these are tried on randomly drawn stations.

@@ -36,12 +36,14 @@ claim before io.save(_, _, _) {
 fn path_in(folder: Path, name: Str) -> Path { "{folder}/{name}" }
 
 // `summary` gets the lines for staff about each handout that's saved, even if a later one fails.
-// Returns the handouts' names.
 fn save_handouts(station: Station, folder: Path, edit summary: List<Text>) -> List<Text> {
   // It saves only in the folder, and under its journeys' names.
   claim before io.save(path, _, _) {
     any name in file_names.for_journeys(station) { path == path_in(folder, name) }
   }
+
+  // It returns those names.
+  claim if succeeds { result == file_names.for_journeys(station) }
 
   io.make_folders(folder)
   template = Template(Scene(station, layout.arrange(station)))
