@@ -20,7 +20,11 @@ None.
 10. An elevator's fare gate is at the same landing on every map of a station.
 11. After a run that succeeds, every SVG file in the folder was either just saved or is named as not
     from this run, and never both.
-12. A run changes or removes no file of mine but those that have its handouts' names.
+12. A run changes or removes no file of mine but those that have its handouts' or pages' names.
+13. A route's pages, read in order, give exactly the steps of its ordinary handout, each once, with
+    the same number, and each is drawn whole on the page that lists it.
+14. Every page either keeps to the printed sizes or is reported as small print, and never both.
+15. Whichever page of a route I'm holding, it has that route's warning.
 
 ## Other rules
 - Both routes avoid what's closed.
@@ -28,7 +32,8 @@ None.
 - Stairs, escalators and elevators may cross the fare line, except for the elevators that README.md
   rules out. A ride passes the gates if it starts on one side and ends on the other, whatever floors
   lie between.
-- A crowded map may have the overlaps that README.md lists, and isn't made larger to avoid them.
+- A handout's crowded map may have the overlaps that README.md lists, and isn't made larger to avoid
+  them.
 - Every journey passes the fare gates as seldom as it can, so one between two outside places keeps
   out of the paid area if it can.
 - Among such routes the easiest wins. All passages count as equally long. Escalators beat stairs and
@@ -54,3 +59,16 @@ None.
   line break, control character, direction mark or invalid byte in a name is printed as U+FFFD.
 - A symbolic link in the folder is named like a file, wherever it leads. Folders are never named.
 - After a mistake in the station file, just that one is reported, and nothing is saved.
+
+With `--paper`:
+- Where a page ends depends only on its steps and floors. One that's too full is shrunk, and not
+  split. All of it shrinks together, and its margins stay.
+- A map is cropped so that it can be drawn larger. A corridor that leads out of the crop runs to the
+  plate's edge. Flights and shafts show only between two plates of the page.
+- An elevator's gate keeps its landing, so it doesn't show on a page that lacks that landing.
+- A name that has to show, and has no room beside its place or link, stands further off with a thin
+  line to it.
+- A passage's direction has no sign, even if it crosses the fare line. Its map still has the gate.
+- The key and the list of closures are the whole station's, on every page.
+- Each page is saved whole, one after another. A run that fails or is killed may leave a route with
+  some new pages and some old ones, so run it again before printing.
