@@ -7,6 +7,10 @@ pub const example_file: [u8] = embed "../examples/harbour-cross.station"
 
 pub fn example() -> Station { station_file.parse(example_file.utf8_lossy()) }
 
+pub const junction_file: [u8] = embed "../examples/central-junction.station"
+
+pub fn junction() -> Station { station_file.parse(junction_file.utf8_lossy()) }
+
 // Some look like a keyword, a joiner or a comment, which a name is allowed to.
 const words = ["Hall", "Platform #", "Café ", "Mid-way ", "A->B ", "Closed ", "Inside Gate "]
 
@@ -43,6 +47,44 @@ pub fn random_station(seed: u32, max_places: Int = 7) -> Station {
   }
 
   station.journeys = rng.sample(all_journeys(station), rng.between(1, 3))
+  station
+}
+
+// A station whose one journey has to visit every place in turn, wandering among up to six floors.
+// Its other links are closed, and its elevators may have stops that a ride doesn't use.
+pub fn winding_station(seed: u32, max_steps: Int = 20) -> Station {
+  var rng = random.new(seed), floor = 0
+  floors = List.filled_by(rng.between(1, 6), id => Floor { name: "F{id}", caption: "Level {id}" })
+  var station = Station { name: "Winding Way", floors }
+  for id in 0..=rng.between(1, max_steps) {
+    if rng.chance(0.4) { floor = rng.below(station.floors.size) }
+    name = random_name(edit rng, id)
+    station.places.push(Place { name, floor, is_inside: rng.chance(0.8) })
+  }
+
+  for id in 1..station.places.size {
+    kinds = Kind.all.filter(kind => can_be_built(station, Link { kind, stops: [id - 1, id] }))
+    var link = Link { kind: kinds[rng.below(kinds.size)], stops: [id - 1, id] }
+    if rng.chance(0.6) { link.name = "{random_name(edit rng, id)} Way" }
+
+    // This stop is a dead end, so it makes no shortcut.
+    spare = station.places.size
+    if link.kind is :elevator {
+      level = rng.below(station.floors.size)
+      station.places.push(Place { name: "Spare {id}", floor: level, is_inside: rng.chance(0.5) })
+      longer = Link { ..link, stops: link.stops + [spare] }
+      if can_be_built(station, longer) { link = longer }
+    }
+
+    station.links.push(link)
+    station.journeys = [Journey { from: 0, to: id }]
+  }
+
+  for id in 0..station.places.size {
+    link = Link { ..random_link(edit rng, station), name: "Shut {id}", is_closed: true }
+    if can_be_built(station, link) { station.links.push(link) }
+  }
+
   station
 }
 
