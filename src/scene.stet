@@ -8,7 +8,7 @@ import ./view { View, cell_depth, cell_width, center_on_plan, plate_gap, tile_de
 
 // A link has an arm for each stop, which runs along that stop's floor. The arms of a level link
 // meet at its symbol. Other arms end where the flight or the shaft leaves the floor.
-pub data Arm { stop: PlaceId, path: List<Point> } where not path.is_empty()
+pub data Arm { stop: PlaceId, path: List<Point>, has_gate: Bool = false } where not path.is_empty()
 
 pub fn Arm.end(self) -> Point { @path[@path.size - 1] }
 
@@ -110,7 +110,11 @@ fn Plan.arms_on_page(self, id: LinkId) -> List<Arm> {
   }
 
   @arms(id)
-    .map(arm => Arm { stop: arm.stop, path: arm.path.map(point => @on_page(point, arm.stop)) })
+    .map(arm => Arm {
+      stop: arm.stop,
+      path: arm.path.map(point => @on_page(point, arm.stop)),
+      has_gate: @station.has_gate_at(@station.links[id], arm.stop),
+    })
     .sorted_by(arm => @station.floor_of(arm.stop))
 }
 

@@ -2,7 +2,7 @@
 import ./geometry { Point, Rect, Segment }
 import ./routes { Leg }
 import ./scene { Arm, Scene }
-import ./station { LinkId, Station }
+import ./station { LinkId }
 import ./symbols { Symbol, symbol_for, symbol_size }
 import ./view { plate_thickness, tile_depth, tile_width }
 
@@ -72,7 +72,7 @@ fn spots_around(center: Point, spacing: Int) -> List<Point> {
 // Where a link's signs stand on every map, unless they have to make way.
 pub fn signs(scene: Scene, id: LinkId) -> List<Sign> {
   (link, arms) = (scene.station.links[id], scene.arms[id])
-  gated = gated_arms(scene.station, arms)
+  gated = arms.filter(arm => arm.has_gate)
   symbol: Symbol = if link.is_closed {
     :closed
   } else {
@@ -102,14 +102,6 @@ pub fn signs(scene: Scene, id: LinkId) -> List<Sign> {
   (drop, height) = (edge + (plate_thickness + view.plate_gap) / 2 - head.y, foot.y - head.y)
   [Sign { symbol, at: head.toward(foot, drop, height) }]
     + gated.map(_ => Sign { symbol: :gate, at: head.toward(foot, drop + symbol_size, height) })
-}
-
-// A link's gate stands at the stop that's alone on its side of the fare line, or at the inside one
-// if both are. The reader refuses a link that crosses the line and has no such stop.
-fn gated_arms(station: Station, arms: [Arm]) -> List<Arm> {
-  inside = arms.filter(arm => station.is_inside(arm.stop))
-  outside = arms.filter(arm => not station.is_inside(arm.stop))
-  if outside.size < inside.size { outside } else { inside }
 }
 
 // Half a sign short of an arm's end.

@@ -43,6 +43,14 @@ pub fn Station.has_gates_between(self, from: PlaceId, to: PlaceId) -> Bool {
   @is_inside(from) != @is_inside(to)
 }
 
+// A link's gate stands at the stop that's alone on its side of the fare line, or at the inside one
+// if both are. The reader refuses a link that crosses the line and has no such stop.
+pub fn Station.has_gate_at(self, link: Link, stop: PlaceId) -> Bool {
+  inside = link.stops.count(each => @is_inside(each))
+  outside = link.stops.size - inside
+  @is_inside(stop) == (inside <= outside)
+}
+
 // The highest and the lowest floor that a link reaches.
 pub fn Station.floor_span(self, link: Link) -> (FloorId, FloorId) {
   claim every stop in link.stops { result.0 <= @places[stop].floor <= result.1 }
