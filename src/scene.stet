@@ -4,7 +4,7 @@ import ./grid { Cell, Piece }
 import ./layout { Layout }
 import ./routes { Leg }
 import ./station { FloorId, Link, LinkId, PlaceId, Station }
-import ./view { View, cell_depth, cell_width, center_on_plan, plate_gap, tile_depth, tile_width }
+import ./view { View, cell_depth, cell_width, center_on_plan, tile_depth, tile_width }
 
 // A link has an arm for each stop, which runs along that stop's floor. The arms of a level link
 // meet at its symbol. Other arms end where the flight or the shaft leaves the floor.
@@ -46,7 +46,7 @@ spec fn are_landings(station: Station, view: View, elevator: Link, arms: [Arm]) 
 // Where an arm would end if its plate were the top one.
 spec fn end_on_plate(station: Station, view: View, arm: Arm) -> (Int, Int) {
   floor = station.places.get(arm.stop)?.floor else 0
-  (arm.end().x, arm.end().y - floor * (view.rows * cell_depth + plate_gap))
+  (arm.end().x, arm.end().y - floor * (view.rows * cell_depth + view.gap))
 }
 
 // From the middle of one place to the middle of the next.

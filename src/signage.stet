@@ -99,7 +99,7 @@ pub fn signs(scene: Scene, id: LinkId) -> List<Sign> {
 
   // A flight's sign hangs in the gap under its upper plate, where it hides nothing.
   edge = scene.view.grid_corner(0, scene.view.rows, scene.station.floor_of(arms[0].stop)).y
-  (drop, height) = (edge + (plate_thickness + view.plate_gap) / 2 - head.y, foot.y - head.y)
+  (drop, height) = (edge + (plate_thickness + scene.view.gap) / 2 - head.y, foot.y - head.y)
   [Sign { symbol, at: head.toward(foot, drop, height) }]
     + gated.map(_ => Sign { symbol: :gate, at: head.toward(foot, drop + symbol_size, height) })
 }

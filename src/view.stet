@@ -13,7 +13,10 @@ pub const tile_depth = 32
 pub const plate_thickness = 7
 pub const plate_gap = 52
 
-pub data View { columns: Size, rows: Size }
+// The room between two plates. A page may need more than usual, to name the floors that it skips.
+pub type Gap = Int where it >= plate_gap
+
+pub data View { columns: Size, rows: Size, gap: Gap = plate_gap }
 
 pub fn center_on_plan(cell: Cell) -> Point {
   Point { x: cell.column * cell_width + cell_width / 2, y: cell.row * cell_depth + cell_depth / 2 }
@@ -22,13 +25,20 @@ pub fn center_on_plan(cell: Cell) -> Point {
 pub fn View.plate_depth(self) -> Int { @rows * cell_depth }
 
 // How far each plate is drawn below the one above it.
-pub fn View.floor_pitch(self) -> Int { @plate_depth() + plate_gap }
+pub fn View.floor_pitch(self) -> Int { @plate_depth() + @gap }
 
 // How far to the right something is drawn for being this much further back.
 fn lean(depth: Int) -> Int { depth * 3 / 4 }
 
 pub fn View.on_page(self, on_plan: Point, floor: FloorId) -> Point {
   on_plan.moved(lean(@plate_depth() - on_plan.y), floor * @floor_pitch())
+}
+
+pub fn View.on_plan(self, on_page: Point, floor: FloorId) -> Point {
+  claim @on_page(result, floor) == on_page
+
+  y = on_page.y - floor * @floor_pitch()
+  Point { x: on_page.x - lean(@plate_depth() - y), y }
 }
 
 pub fn View.grid_corner(self, column: Int, row: Int, floor: FloorId) -> Point {

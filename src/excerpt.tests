@@ -1,0 +1,85 @@
+import ./layout
+import ./routes
+import ./samples
+import ./signage
+import ./station_file
+import ./view { plate_gap }
+
+type Case { whole: Scene, legs: List<Leg>, excerpt: Excerpt }
+
+fn cases_of(station: Station) -> List<Case> {
+  whole = Scene(station, layout.arrange(station, swaps_per_piece: 1))
+  paging.booklet(station, station.journeys[0], :main).pages.map(page => {
+    Case { whole, legs: page.legs, excerpt: Excerpt(whole, page.legs, plate_gap + 9) }
+  })
+}
+
+fn cases(seed: u32) -> List<Case> { cases_of(samples.winding_station(seed)) }
+
+// Where a point lies on its plate, measured from the page's start.
+fn offset(scene: Scene, route: [Leg], point: Point, level_with: PlaceId) -> Point {
+  pitch = scene.view.floor_pitch()
+  start = scene.places[route[0].from]
+  floors_down = scene.station.floor_of(level_with) - scene.station.floor_of(route[0].from)
+  point.moved(-start.x, -start.y - floors_down * pitch)
+}
+
+// Each place and each arm, by its names, with where it lies.
+fn inventory(scene: Scene, route: [Leg]) -> List<Text> {
+  station = scene.station
+  var items = List<Text>()
+  for id, place in station.places {
+    at = offset(scene, route, scene.places[id], id)
+    items.push("{place.name} {station.floors[place.floor].name} {place.is_inside} {at}")
+  }
+
+  for id, link in station.links {
+    for arm in scene.arms[id] {
+      path = arm.path.map(point => offset(scene, route, point, arm.stop))
+      stop = station.places[arm.stop].name
+      items.push("{link.kind} {link.name else ""} {link.is_closed} {stop} {arm.has_gate} {path}")
+    }
+  }
+
+  items
+}
+
+test "places, shafts, corridors and gates stay where the whole map has them" (seed: u32) {
+  for Case { whole, legs, excerpt } in cases(seed) {
+    all = inventory(whole, legs)
+    for item in inventory(excerpt.scene, excerpt.route) { expect all.has(item) }
+  }
+}
+
+test "it has just its steps' floors, in order, and the others between them are skipped" (
+  seed: u32,
+) {
+  for Case { whole, legs, excerpt } in cases(seed) {
+    visited =
+      legs.flat_map(leg => [leg.from, leg.to].map(end => whole.station.floor_of(end))).sorted()
+    spanned = whole.station.floors[visited[0]..visited[visited.size - 1] + 1]
+    shown = excerpt.scene.station.floors
+    expect shown.size == Set.of(visited).size
+
+    var in_order: List<Floor> = [shown[0]]
+    for at, skipped in skipped_floors(whole.station, legs) { in_order += skipped + [shown[at + 1]] }
+    expect in_order == spanned
+  }
+}
+
+test "an elevator's gate doesn't move when only one stop on each side is shown" {
+  [Case { excerpt, .. }] = cases_of(station_file.parse("""
+    station S
+    floor G
+      outside Street
+    floor B1
+      inside Hall
+    floor B2
+      inside Platform
+    elevator Street - Hall - Platform
+    journey Street -> Platform
+    """))
+    else panic("one page")
+  gates = signage.signs(excerpt.scene, 0).filter(sign => sign.symbol is :gate)
+  expect gates.map(gate => gate.at.y < excerpt.scene.view.plate_depth()) == [true]
+}
