@@ -113,15 +113,21 @@ pub fn tile(
 fn floor_plan(scene: Scene, floor: FloorId) -> Html {
   var parts = List<Html>()
   for arms in scene.arms {
-    corridors = arms.filter(arm => scene.station.floor_of(arm.stop) == floor and arm.path.size > 1)
-    for arm in corridors { parts.push(polyline("kerb", arm.path)) }
+    corridors = arms.filter(arm => scene.station.floor_of(arm.stop) == floor)
     for arm in corridors {
-      parts.push(polyline("corridor {zone(scene.station.is_inside(arm.stop))}", arm.path))
+      parts += scene.corridor(arm).map(path => polyline("kerb", path))
+    }
+
+    for arm in corridors {
+      style = "corridor {zone(scene.station.is_inside(arm.stop))}"
+      parts += scene.corridor(arm).map(path => polyline(style, path))
     }
   }
 
   for id, place in scene.station.places {
-    if place.floor == floor { parts.push(tile(scene.places[id], place.is_inside)) }
+    if place.floor == floor and scene.shows_place(id) {
+      parts.push(tile(scene.places[id], place.is_inside))
+    }
   }
 
   "{parts}"

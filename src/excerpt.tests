@@ -1,4 +1,6 @@
+import ./drawing
 import ./layout
+import ./picture
 import ./routes
 import ./samples
 import ./signage
@@ -7,14 +9,14 @@ import ./view { plate_gap }
 
 type Case { whole: Scene, legs: List<Leg>, excerpt: Excerpt }
 
-fn cases_of(station: Station) -> List<Case> {
+fn cases_of(station: Station, border: Size = 0) -> List<Case> {
   whole = Scene(station, layout.arrange(station, swaps_per_piece: 1))
   paging.booklet(station, station.journeys[0], :main).pages.map(page => {
-    Case { whole, legs: page.legs, excerpt: Excerpt(whole, page.legs, plate_gap + 9) }
+    Case { whole, legs: page.legs, excerpt: Excerpt(whole, page.legs, border, plate_gap + 9) }
   })
 }
 
-fn cases(seed: u32) -> List<Case> { cases_of(samples.winding_station(seed)) }
+fn cases(seed: u32) -> List<Case> { cases_of(samples.winding_station(seed), border: seed % 2) }
 
 // Where a point lies on its plate, measured from the page's start.
 fn offset(scene: Scene, route: [Leg], point: Point, level_with: PlaceId) -> Point {
@@ -82,4 +84,37 @@ test "an elevator's gate doesn't move when only one stop on each side is shown" 
     else panic("one page")
   gates = signage.signs(excerpt.scene, 0).filter(sign => sign.symbol is :gate)
   expect gates.map(gate => gate.at.y < excerpt.scene.view.plate_depth()) == [true]
+}
+
+test "a crop leaves every step whole on the plates, and draws nothing off them" (seed: u32) {
+  for Case { excerpt: Excerpt { scene, route }, .. } in cases(seed) {
+    for leg in route {
+      for end in [leg.from, leg.to] {
+        expect scene.outward_path(leg.link, end).all(point => {
+          [-7, 7].all(
+            by => scene.shows(point.moved(by, 0), end) and scene.shows(point.moved(0, by), end)
+          )
+        })
+      }
+    }
+
+    map = picture.open("<svg>{drawing.draw(scene, route).text()}</svg>")
+    plates = List.filled_by(scene.station.floors.size, floor => FloorId(floor))
+    for part in map.parts(["kerb", "tile inside", "tile outside"]) {
+      expect plates.any(floor => part.points().all(point => scene.view.is_on_plate(point, floor)))
+    }
+  }
+}
+
+test "a corridor that leads out of the crop runs to the plate's edge" {
+  // With no swaps, A and B are in the first column, and C is beside A.
+  station = station_file.parse(
+    "station S\nfloor G\ninside A\ninside B\ninside C\npassage A - B\npassage A - C\njourney A -> B"
+  )
+  whole = Scene(station, layout.arrange(station, swaps_per_piece: 0))
+  Excerpt { scene, route } = Excerpt(whole, [Leg { link: 0, from: 0, to: 1 }], 0, plate_gap)
+  map = picture.open("<svg>{drawing.draw(scene, route).text()}</svg>")
+  expect scene.view.columns == 1 and map.parts(["tile inside"]).size == 2
+  expect map.parts(["kerb"])
+    .any(kerb => kerb.points() == [scene.places[0], scene.places[0].moved(cell_width / 2, 0)])
 }

@@ -20,6 +20,10 @@ pub fn Rect.meets(self, other: Rect) -> Bool {
   @top <= other.bottom and other.top <= @bottom and @left <= other.right and other.left <= @right
 }
 
+pub fn Rect.has(self, point: Point) -> Bool {
+  @left <= point.x <= @right and @top <= point.y <= @bottom
+}
+
 pub fn Rect.width(self) -> Int { @right - @left }
 
 pub fn Rect.height(self) -> Int { @bottom - @top }
@@ -60,6 +64,24 @@ pub fn segments(path: [Point]) -> List<Segment> {
 
 pub fn Segment.length(self) -> Int {
   ((@to.x - @from.x).pow(2) + (@to.y - @from.y).pow(2)).isqrt()
+}
+
+// The part that lies in a rectangle, to the nearest pixel.
+pub fn Segment.cut_to(self, rect: Rect) -> Segment? {
+  var from = @from, to = @to
+  for edge in 0..4 {
+    (a, b) = (rect.insets(from)[edge], rect.insets(to)[edge])
+    if a < 0 and b < 0 { return none }
+    if a < 0 { from = from.toward(to, -a, b - a) }
+    if b < 0 { to = to.toward(from, -b, a - b) }
+  }
+
+  Segment { from, to }
+}
+
+// How far inside each edge a point is.
+fn Rect.insets(self, point: Point) -> [Int; 4] {
+  [point.x - @left, @right - point.x, point.y - @top, @bottom - point.y]
 }
 
 fn Segment.bounds(self) -> Rect {

@@ -63,6 +63,17 @@ pub fn Scene.outward_path(self, link: LinkId, stop: PlaceId) -> List<Point> {
   [@places[stop]] + arm.path
 }
 
+// A cropped scene has places and corridors that lie off its plates, and those aren't drawn.
+pub fn Scene.shows(self, point: Point, level_with: PlaceId) -> Bool {
+  @view.is_on_plate(point, @station.floor_of(level_with))
+}
+
+pub fn Scene.shows_place(self, place: PlaceId) -> Bool { @shows(@places[place], place) }
+
+pub fn Scene.corridor(self, arm: Arm) -> List<List<Point>> {
+  @view.parts_on_plate(arm.path, @station.floor_of(arm.stop))
+}
+
 // The center lines of a link's corridors, and of its flight or shaft.
 pub fn Scene.lines(self, link: LinkId) -> List<Segment> {
   arms = @arms[link]
@@ -175,8 +186,8 @@ fn Lane.symbol_position(self, from: Point, to: Point) -> Point {
 
 // How far a corridor's center line keeps from a tile. That's half of its painted width, with the
 // tile's outline and some rounding. The slant narrows a gap to the side, so that one is wider.
-const margin_across = 12
-const margin_deep = 9
+pub const margin_across = 12
+pub const margin_deep = 9
 
 fn clearance(cell: Cell) -> Rect {
   Rect.around(center_on_plan(cell), tile_width + 2 * margin_across, tile_depth + 2 * margin_deep)

@@ -81,11 +81,15 @@ pub fn signs(scene: Scene, id: LinkId) -> List<Sign> {
 
   if link.kind is :elevator {
     return arms.map(arm => Sign { symbol, at: arm.end() })
-      + gated.map(arm => Sign { symbol: :gate, at: middle_of(arm) })
+      + gated
+        .filter(arm => scene.shows(middle_of(arm), arm.stop))
+        .map(arm => Sign { symbol: :gate, at: middle_of(arm) })
   }
 
   (head, foot) = (arms[0].end(), arms[1].end())
   if head == foot {
+    if not scene.shows(head, arms[0].stop) { return [] }
+
     // Steps across the fare line need two signs, which stand either side of it.
     if symbol is :stairs | :escalator and not gated.is_empty() {
       return [

@@ -1,5 +1,5 @@
 // The slanted view. A point is either on a floor's plan, as seen from above, or on the page.
-import ./geometry { Point }
+import ./geometry { Point, Rect }
 import ./grid { Cell }
 import ./station { FloorId }
 
@@ -39,6 +39,27 @@ pub fn View.on_plan(self, on_page: Point, floor: FloorId) -> Point {
 
   y = on_page.y - floor * @floor_pitch()
   Point { x: on_page.x - lean(@plate_depth() - y), y }
+}
+
+fn View.plan_area(self) -> Rect {
+  Rect { left: 0, top: 0, right: @columns * cell_width, bottom: @plate_depth() }
+}
+
+// A cropped view leaves some of a floor off its plate.
+pub fn View.is_on_plate(self, on_page: Point, floor: FloorId) -> Bool {
+  @plan_area().has(@on_plan(on_page, floor))
+}
+
+pub fn View.parts_on_plate(self, path: [Point], floor: FloorId) -> List<List<Point>> {
+  var parts = List<List<Point>>()
+  for segment in geometry.segments(path.map(point => @on_plan(point, floor))) {
+    kept = segment.cut_to(@plan_area()) else continue
+    (from, to) = (@on_page(kept.from, floor), @on_page(kept.to, floor))
+    if parts.last()?.last() != from { parts.push([from]) }
+    parts[parts.size - 1].push(to)
+  }
+
+  parts
 }
 
 pub fn View.grid_corner(self, column: Int, row: Int, floor: FloorId) -> Point {
