@@ -1,6 +1,7 @@
 // Draws a station's plates, with one route on them.
 import markup
 import ./geometry { Point, Rect }
+import ./lettering { Medium }
 import ./routes { Leg }
 import ./scene { Scene }
 import ./signage
@@ -13,8 +14,15 @@ const flight_width = 20
 const tread_height = 8
 
 // Plates are painted from the bottom up, so each veils the flights and shafts that pass under it.
-// `labels` are the areas where text will be painted on top.
-pub fn draw(scene: Scene, route: [Leg], labels: [Rect] = []) -> Html {
+// `labels` are the areas where text will be painted on top. On a later page, `route` is
+// what follows the first `steps_before` steps.
+pub fn draw(
+  scene: Scene,
+  route: [Leg],
+  labels: [Rect] = [],
+  steps_before: Size = 0,
+  medium: Medium = :screen,
+) -> Html {
   var layers = List<Html>()
   for floor in reverse 0..scene.station.floors.size {
     layers.push(plate(scene.view, floor))
@@ -33,13 +41,16 @@ pub fn draw(scene: Scene, route: [Leg], labels: [Rect] = []) -> Html {
 
   // The dots only show where a plate has veiled the solid line.
   for leg in route { layers.push(polyline("route-behind", scene.path(leg))) }
-  for leg in route { layers.push(arrowhead(scene.path(leg))) }
+  for leg in route { layers.push(arrowhead(scene.path(leg), medium)) }
   for sign in signage.for_route(scene, route, labels) { layers.push(sign.symbol.draw(sign.at)) }
 
   // A leg's number stands at the place that it reaches.
   for index, leg in route {
-    if index == 0 { layers.push(symbols.start_badge(scene.places[leg.from])) }
-    layers.push(symbols.number_badge(scene.places[leg.to], index + 1))
+    if index == 0 {
+      layers.push(symbols.start_badge(scene.places[leg.from], medium))
+    }
+
+    layers.push(symbols.number_badge(scene.places[leg.to], steps_before + index + 1, medium))
   }
 
   "{layers}"
@@ -54,8 +65,8 @@ fn leg_on_floor(scene: Scene, leg: Leg, floor: FloorId) -> Html {
 }
 
 // It stands far enough back to clear the number at the path's end, and skips a short jog there.
-fn arrowhead(path: [Point]) -> Html {
-  setback = 31
+fn arrowhead(path: [Point], medium: Medium) -> Html {
+  setback = symbols.badge_radius(medium) + 17
   backward = geometry.segments(path.reversed())
   part = backward.first_where(each => each.length() >= setback)
     else panic("two places are at least a cell apart")

@@ -100,3 +100,13 @@ test "a link is drawn as closed exactly when it is, and has its signs" (seed: u3
       == flights.count(link => link.kind.name == kind and not link.is_closed)
   }
 }
+
+test "on a later page, the numbers go on from the page before, at a size for paper" {
+  station = samples.example()
+  scene = Scene(station, layout.arrange(station, swaps_per_piece: 1))
+  route = routes.find(station, station.journeys[0], :main) else []
+  map = picture.open("<svg>{draw(scene, route, steps_before: 98, medium: :paper(28)).text()}</svg>")
+  expect map.parts(["number"]).map(number => number.text) == ["99", "100", "101"]
+  expect map.parts(["number"]).all(number => number.number("font-size") == 28)
+  expect map.parts(["badge"]).map(badge => badge.number("r")) == [21, 21, 28, 28]
+}

@@ -13,8 +13,6 @@ pub table Font | size: Int {
   equipment    | 13
 }
 
-fn Font.line_height(self) -> Int { @size * 9 / 8 }
-
 // In hundredths of the font's size.
 fn char_width(c: Char) -> Int {
   match c {
@@ -26,35 +24,64 @@ fn char_width(c: Char) -> Int {
   }
 }
 
-fn Font.width_of(self, text: Str) -> Int {
-  (text.char_list().sum(char_width) * @size).ceil_div(100)
+// Nothing may stray into a printed page's margins, so these allow for bold type and wide letters.
+fn printed_char_width(c: Char) -> Int {
+  match c {
+    ' '..='~' => (char_width(c) * 106).ceil_div(100)
+    'Æ' | 'æ' | 'Œ' | 'œ' | 'Ŵ' | '¼'..='¾' | 'ω' | 'ф' | 'ш' | 'щ' | 'ы' | 'ю' => 100
+    '\u{a0}'..='ž' | 'Ḁ'..='ỹ' | 'α'..='ψ' | 'а'..='я' => 79
+    '\u{2e80}'..='\u{d7ff}' => char_width(c)  // Chinese, Japanese and Korean
+    else => min(110 * unicode.char_width(c), 128)
+  }
 }
 
-pub data Block { font: Font, lines: List<Text> }
+// On paper, a font is enlarged if it's too small to read.
+pub type Medium = screen | paper(min_size: Int)
 
-pub fn Block.new(text: Str, font: Font, max_width: Int) -> Block {
-  rows = wrapping.at_spaces(text, F64(max_width), word => F64(font.width_of(word)))
-  Block { font, lines: rows.flat_map(row => split_to_fit(row, font, max_width)) }
+pub fn Medium.size_for(self, usual: Int) -> Int {
+  if self is :paper(min_size) { max(usual, min_size) } else { usual }
 }
+
+pub data Block { font: Font, lines: List<Text>, medium: Medium = :screen }
+
+pub fn Block.new(text: Str, font: Font, max_width: Int, medium: Medium = :screen) -> Block {
+  empty = Block { font, lines: [], medium }
+  rows = wrapping.at_spaces(text, F64(max_width), word => F64(empty.width_of(word)))
+  Block { font, lines: rows.flat_map(row => empty.split_to_fit(row, max_width)), medium }
+}
+
+pub fn Block.size(self) -> Int { @medium.size_for(@font.size) }
+
+fn Block.line_height(self) -> Int { @size() * 9 / 8 }
+
+fn Block.hundredths(self, text: Str) -> Int {
+  text.char_list().sum(c => if @medium is :screen { char_width(c) } else { printed_char_width(c) })
+    * @size()
+}
+
+fn Block.width_of(self, text: Str) -> Int { @hundredths(text).ceil_div(100) }
 
 // For a very long word, or a script that has no spaces.
-fn split_to_fit(row: Str, font: Font, max_width: Int) -> List<Text> {
-  var lines = List<Text>(), line = ""
+fn Block.split_to_fit(self, row: Str, max_width: Int) -> List<Text> {
+  var lines = List<Text>(), line = "", used = 0
   for grapheme in unicode.graphemes(row) {
-    if not line.is_empty() and font.width_of(line + grapheme) > max_width {
+    needed = @hundredths(grapheme)
+    if not line.is_empty() and used + needed > 100 * max_width {
       lines.push(replace(edit line, ""))
+      used = 0
     }
 
     line.add(grapheme)
+    used += needed
   }
 
   if not line.is_empty() { lines.push(line) }
   lines
 }
 
-pub fn Block.width(self) -> Int { @lines.map(line => @font.width_of(line)).max() else 0 }
+pub fn Block.width(self) -> Int { @lines.map(line => @width_of(line)).max() else 0 }
 
-pub fn Block.height(self) -> Int { @lines.size * @font.line_height() }
+pub fn Block.height(self) -> Int { @lines.size * @line_height() }
 
 pub type Anchor = start | middle | end
 
@@ -62,9 +89,9 @@ pub type Anchor = start | middle | end
 pub fn Block.draw(self, top: Point, anchor: Anchor = :start) -> Html {
   var lines = List<Html>()
   for index, line in @lines {
-    baseline = top.y + index * @font.line_height() + @font.size * 9 / 10
+    baseline = top.y + index * @line_height() + @size() * 9 / 10
     lines.push("<text x='{top.x}' y='{baseline}'>{line}</text>")
   }
 
-  "<g class='{@font.name}' font-size='{@font.size}' text-anchor='{anchor.name}'>{lines}</g>\n"
+  "<g class='{@font.name}' font-size='{@size()}' text-anchor='{anchor.name}'>{lines}</g>\n"
 }

@@ -1,6 +1,7 @@
 // The small signs that maps, directions and the key share.
 import markup
 import ./geometry { Point }
+import ./lettering { Medium }
 import ./station { Kind }
 
 pub const symbol_size = 22
@@ -30,15 +31,26 @@ pub fn Symbol.draw(self, at: Point) -> Html {
   "<g transform='translate({at.x} {at.y})'>{back}<path class='glyph' d='{@strokes}'/></g>\n"
 }
 
-// These two take the color of the route that they're drawn in.
-pub fn start_badge(at: Point) -> Html {
-  ring: Html = "<circle class='badge' cx='{at.x}' cy='{at.y}' r='14'/>"
-  "{ring}<circle cx='{at.x}' cy='{at.y}' r='7' fill='white'/>\n"
+// On a screen, a long number is set smaller to fit its disc. On paper, the disc grows to fit it.
+fn number_size(number: Int, medium: Medium) -> Int {
+  medium.size_for(if number < 100 { 17 } else { 12 })
 }
 
-pub fn number_badge(at: Point, number: Int) -> Html {
-  disc: Html = "<circle class='badge' cx='{at.x}' cy='{at.y}' r='14'/>"
-  size = if number < 100 { 17 } else { 12 }
+pub fn badge_radius(medium: Medium, number: Int = 1) -> Int {
+  digits = max("{number}".size, 2)
+  if medium is :screen { 14 } else { max(14, number_size(number, medium) * (digits + 1) / 4) }
+}
+
+// These two take the color of the route that they're drawn in.
+pub fn start_badge(at: Point, medium: Medium = :screen) -> Html {
+  radius = badge_radius(medium)
+  ring: Html = "<circle class='badge' cx='{at.x}' cy='{at.y}' r='{radius}'/>"
+  "{ring}<circle cx='{at.x}' cy='{at.y}' r='{radius / 2}' fill='white'/>\n"
+}
+
+pub fn number_badge(at: Point, number: Int, medium: Medium = :screen) -> Html {
+  disc: Html = "<circle class='badge' cx='{at.x}' cy='{at.y}' r='{badge_radius(medium, number)}'/>"
+  size = number_size(number, medium)
   "{disc}<text class='number' x='{at.x}' y='{at.y}' dy='0.35em' font-size='{size}'>{number}</text>\n"
 }
 
