@@ -30,6 +30,10 @@ pub fn Rect.height(self) -> Int { @bottom - @top }
 
 pub fn Rect.center(self) -> Point { Point { x: (@left + @right) / 2, y: (@top + @bottom) / 2 } }
 
+pub fn Rect.nearest_to(self, point: Point) -> Point {
+  Point { x: point.x.clamp(@left, @right), y: point.y.clamp(@top, @bottom) }
+}
+
 pub fn Rect.grown(self, margin: Int) -> Rect {
   Rect {
     left: @left - margin,

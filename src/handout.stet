@@ -20,13 +20,7 @@ const min_column_width = 640
 pub type Template { scene: Scene, labels: List<Label>, map_area: Rect }
 
 pub fn Template.new(take scene: Scene) -> Template {
-  var map_area = Rect {
-    left: 0,
-    top: 0,
-    right: scene.view.grid_corner(scene.view.columns, 0, 0).x,
-    bottom: scene.view.grid_corner(0, scene.view.rows, scene.station.floors.size - 1).y,
-  }
-
+  var map_area = scene.plates_area()
   placed = labels.place_all(scene)
   for label in placed { map_area = map_area.including(label.area) }
 

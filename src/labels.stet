@@ -1,7 +1,7 @@
 // Puts the names of floors, places and equipment where they hide the least.
 import markup
 import ./geometry { Point, Rect, Segment }
-import ./lettering { Anchor, Block, Font }
+import ./lettering { Anchor, Block, Font, Medium }
 import ./scene { Scene }
 import ./signage
 import ./station { Floor }
@@ -42,11 +42,11 @@ pub fn place_all(scene: Scene) -> List<Label> {
 }
 
 // These are level with each plate's back edge, and end at `right`.
-fn floor_labels(scene: Scene, right: Int) -> List<Label> {
+pub fn floor_labels(scene: Scene, right: Int, medium: Medium = :screen) -> List<Label> {
   var labels = List<Label>()
   for id, floor in scene.station.floors {
     var top = scene.view.grid_corner(0, 0, id).y
-    for block in floor_blocks(floor, scene.view.floor_pitch() - 12) {
+    for block in floor_blocks(floor, scene.view.floor_pitch() - 12, medium) {
       area = Rect { left: right - block.width(), top, right, bottom: top + block.height() }
       labels.push(Label { block, area, anchor: :end })
       top = area.bottom
@@ -57,22 +57,24 @@ fn floor_labels(scene: Scene, right: Int) -> List<Label> {
 }
 
 // A floor's name and caption, in lines that are made longer until both fit in `max_height`.
-fn floor_blocks(floor: Floor, max_height: Int) -> List<Block> {
+fn floor_blocks(floor: Floor, max_height: Int, medium: Medium) -> List<Block> {
+  // On paper, the name still has to stand out from the caption.
+  larger: Medium = if medium is :paper(size) { :paper(size * 4 / 3) } else { medium }
   var extra = 0
   loop {
-    name = Block(floor.name, :heading, 200 + extra)
-    caption = Block(floor.caption, :place, 140 + extra)
+    name = Block(floor.name, :heading, 200 + extra, larger)
+    caption = Block(floor.caption, :place, 140 + extra, medium)
     if name.height() + caption.height() <= max_height { return [name, caption] }
     extra += 20 + extra / 4
   }
 }
 
 // Something that needs a label.
-type Subject { text: Text, font: Font, area: Rect }
+pub data Subject { text: Text, font: Font, area: Rect }
 
-fn tile_area(center: Point) -> Rect { Rect.around(center, tile_width + 10, tile_depth) }
+pub fn tile_area(center: Point) -> Rect { Rect.around(center, tile_width + 10, tile_depth) }
 
-fn sign_area(sign: signage.Sign) -> Rect { Rect.around(sign.at, symbol_size + 4, symbol_size) }
+pub fn sign_area(sign: signage.Sign) -> Rect { Rect.around(sign.at, symbol_size + 4, symbol_size) }
 
 fn subjects(scene: Scene) -> List<Subject> {
   var all = List<Subject>()
@@ -93,17 +95,17 @@ fn subjects(scene: Scene) -> List<Subject> {
 type Choice { label: Label, cost: Int }
 
 // A way from a subject to its label, in halves of the distance at which the two are clear.
-type Side { right: Int, down: Int }
+pub data Side { right: Int, down: Int }
 
 // Straight above, below or beside is best, and a corner is worst.
-fn Side.cost(self) -> Int { 60 * min(@right.abs(), @down.abs()) + 10 * @right.abs() }
+pub fn Side.cost(self) -> Int { 60 * min(@right.abs(), @down.abs()) + 10 * @right.abs() }
 
-fn all_sides() -> List<Side> {
+pub fn all_sides() -> List<Side> {
   square = List.filled_by(25, at => Side { right: at % 5 - 2, down: at / 5 - 2 })
   square.filter(side => side.right.abs() == 2 or side.down.abs() == 2)
 }
 
-fn Subject.label(self, block: Block, side: Side, gap: Int) -> Label {
+pub fn Subject.label(self, block: Block, side: Side, gap: Int) -> Label {
   clear_x = (@area.width() + block.width()) / 2 + gap
   clear_y = (@area.height() + block.height()) / 2 + gap
   center = @area.center().moved(side.right * clear_x / 2, side.down * clear_y / 2)
@@ -129,7 +131,7 @@ fn Subject.choices(self, obstacles: Obstacles) -> List<Choice> {
   choices
 }
 
-type Obstacles { areas: List<Rect>, lines: List<Segment> = [] }
+pub data Obstacles { areas: List<Rect>, lines: List<Segment> = [] }
 
 fn Obstacles.of(scene: Scene) -> Obstacles {
   var obstacles = Obstacles { areas: scene.places.map(tile_area) }
@@ -148,7 +150,7 @@ fn hiding_cost(label: Rect, other: Rect) -> Int {
 }
 
 // A label that's merely close to something else could be taken for its name, so that costs too.
-fn Obstacles.cost(self, label: Rect, subject: Rect) -> Int {
+pub fn Obstacles.cost(self, label: Rect, subject: Rect) -> Int {
   close_by = @areas.sum(area => if area == subject { 0 } else { label.grown(14).shared_area(area) })
   crossed = @lines.count(line => line.meets(label.grown(6)))
   @areas.sum(area => hiding_cost(label, area)) + close_by / 2 + 400 * crossed

@@ -70,6 +70,19 @@ pub fn Scene.shows(self, point: Point, level_with: PlaceId) -> Bool {
 
 pub fn Scene.shows_place(self, place: PlaceId) -> Bool { @shows(@places[place], place) }
 
+pub fn Scene.shown_places(self) -> List<PlaceId> {
+  List.filled_by(@places.size, id => PlaceId(id)).filter(id => @shows_place(id))
+}
+
+pub fn Scene.plates_area(self) -> Rect {
+  Rect {
+    left: 0,
+    top: 0,
+    right: @view.grid_corner(@view.columns, 0, 0).x,
+    bottom: @view.grid_corner(0, @view.rows, @station.floors.size - 1).y,
+  }
+}
+
 pub fn Scene.corridor(self, arm: Arm) -> List<List<Point>> {
   @view.parts_on_plate(arm.path, @station.floor_of(arm.stop))
 }
@@ -77,7 +90,9 @@ pub fn Scene.corridor(self, arm: Arm) -> List<List<Point>> {
 // The center lines of a link's corridors, and of its flight or shaft.
 pub fn Scene.lines(self, link: LinkId) -> List<Segment> {
   arms = @arms[link]
-  arms.flat_map(arm => geometry.segments(arm.path)) + geometry.segments(arms.map(arm => arm.end()))
+  corridors = arms.flat_map(arm => @corridor(arm))
+  corridors.flat_map(path => geometry.segments(path))
+    + geometry.segments(arms.map(arm => arm.end()))
 }
 
 // The station as seen from above. Its plates cover just the cells that are used, from `origin` on.

@@ -6,13 +6,13 @@ import ./station { LinkId }
 import ./symbols { Symbol, symbol_for, symbol_size }
 import ./view { plate_thickness, tile_depth, tile_width }
 
-pub data Sign { symbol: Symbol, at: Point }
+pub data Sign { link: LinkId, symbol: Symbol, at: Point }
 
 // All the signs on one route's map, in the order to paint them. A sign on the line looks like part
 // of the route, so any other makes way, and tries not to end up under one of the `labels`.
 pub fn for_route(scene: Scene, route: [Leg], labels: [Rect]) -> List<Sign> {
   line = route.flat_map(leg => geometry.segments(scene.path(leg)))
-  var passed = List<Sign>(), others = List<Sign>(), in_the_way = List<(LinkId, Sign)>()
+  var passed = List<Sign>(), others = List<Sign>(), in_the_way = List<Sign>()
   for id in 0..scene.station.links.size {
     leg = route.first_where(each => each.link == id)  // The best route takes no link twice.
     used_part = leg.map(each => geometry.segments(scene.path(each))) else []
@@ -20,7 +20,7 @@ pub fn for_route(scene: Scene, route: [Leg], labels: [Rect]) -> List<Sign> {
       if comes_within(used_part, sign.at, reach: 1) {
         passed.push(sign)
       } else if comes_within(line, sign.at, reach: symbol_size / 2) {
-        in_the_way.push((id, sign))
+        in_the_way.push(sign)
       } else {
         others.push(sign)
       }
@@ -28,10 +28,10 @@ pub fn for_route(scene: Scene, route: [Leg], labels: [Rect]) -> List<Sign> {
   }
 
   var occupied = (others + passed).map(sign => square_at(sign.at))
-  occupied += scene.places.map(center => Rect.around(center, tile_width, tile_depth))
+  occupied += scene.shown_places().map(id => Rect.around(scene.places[id], tile_width, tile_depth))
   occupied.extend(labels)
-  for (id, sign) in in_the_way {
-    at = spot_clear_of(line, sign.at, scene.lines(id), occupied)
+  for sign in in_the_way {
+    at = spot_clear_of(line, sign.at, scene.lines(sign.link), occupied)
     others.push(Sign { ..sign, at })
     occupied.push(square_at(at))
   }
@@ -80,10 +80,10 @@ pub fn signs(scene: Scene, id: LinkId) -> List<Sign> {
   }
 
   if link.kind is :elevator {
-    return arms.map(arm => Sign { symbol, at: arm.end() })
+    return arms.map(arm => Sign { link: id, symbol, at: arm.end() })
       + gated
         .filter(arm => scene.shows(middle_of(arm), arm.stop))
-        .map(arm => Sign { symbol: :gate, at: middle_of(arm) })
+        .map(arm => Sign { link: id, symbol: :gate, at: middle_of(arm) })
   }
 
   (head, foot) = (arms[0].end(), arms[1].end())
@@ -93,19 +93,22 @@ pub fn signs(scene: Scene, id: LinkId) -> List<Sign> {
     // Steps across the fare line need two signs, which stand either side of it.
     if symbol is :stairs | :escalator and not gated.is_empty() {
       return [
-        Sign { symbol, at: beside_end(arms[0]) },
-        Sign { symbol: :gate, at: beside_end(arms[1]) },
+        Sign { link: id, symbol, at: beside_end(arms[0]) },
+        Sign { link: id, symbol: :gate, at: beside_end(arms[1]) },
       ]
     }
 
-    return [Sign { symbol, at: head }]
+    return [Sign { link: id, symbol, at: head }]
   }
 
   // A flight's sign hangs in the gap under its upper plate, where it hides nothing.
   edge = scene.view.grid_corner(0, scene.view.rows, scene.station.floor_of(arms[0].stop)).y
   (drop, height) = (edge + (plate_thickness + scene.view.gap) / 2 - head.y, foot.y - head.y)
-  [Sign { symbol, at: head.toward(foot, drop, height) }]
-    + gated.map(_ => Sign { symbol: :gate, at: head.toward(foot, drop + symbol_size, height) })
+  [Sign { link: id, symbol, at: head.toward(foot, drop, height) }] + gated.map(_ => Sign {
+    link: id,
+    symbol: :gate,
+    at: head.toward(foot, drop + symbol_size, height),
+  })
 }
 
 // Half a sign short of an arm's end.

@@ -1,0 +1,205 @@
+// Puts the names on one page's map. A page has just one route, and its names are large for its
+// map, so no name is ever put on another or on that route.
+import ./excerpt { Excerpt }
+import ./geometry { Point, Rect, Segment }
+import ./labels { Label, Obstacles, Side, Subject, sign_area, tile_area }
+import ./lettering { Block, Medium }
+import ./scene { Scene }
+import ./signage { Sign }
+import ./station { LinkId, PlaceId }
+import ./symbols { symbol_size }
+import ./view { plate_thickness, tile_depth }
+
+// A name this close to its subject needs no line to lead to it.
+const near_gaps = [3, 8]
+const far_gaps = [24, 48, 80]
+
+// This clears the route's arrowheads.
+const line_clearance = 9
+
+pub type PageLabels {
+  pub readonly labels: List<Label> = [],
+  pub readonly leaders: List<Segment> = [],
+  pub readonly area: Rect,  // of the whole map, with its labels
+  excerpt: Excerpt,
+  medium: Medium,
+  badge_radius: Int,
+  signs: List<Sign>,
+  line: List<Segment>,
+  obstacles: Obstacles,
+  on_route: List<Rect> = [],  // its places and signs
+}
+
+// It has the labels that have to show. `notes` has a block, which may be empty, for each gap
+// between two plates.
+pub fn PageLabels.new(
+  take excerpt: Excerpt,
+  notes: [Block],
+  medium: Medium,
+  badge_radius: Int,
+) -> PageLabels {
+  Excerpt { scene, route } = copy excerpt
+  signs = signage.for_route(scene, route, [])
+  line = route.flat_map(leg => geometry.segments(scene.path(leg)))
+  obstacles = Obstacles {
+    areas: scene.shown_places().map(id => tile_area(scene.places[id])) + signs.map(sign_area),
+    lines: List.filled_by(scene.arms.size, id => scene.lines(id)).join([]),
+  }
+
+  var area = scene.plates_area().grown(symbol_size / 2 + 1)
+  for sign in signs { area = area.including(sign_area(sign)) }
+
+  var page = PageLabels { area, excerpt, medium, badge_radius, signs, line, obstacles }
+  places = page.route_places().map(id => page.place_subject(id))
+  page.on_route = places.map(place => place.area)
+    + signs.map(sign_area).filter(square => line.any(part => part.meets(square)))
+
+  for label in labels.floor_labels(scene, -20, medium) { page.add(label) }
+  for above, note in notes {
+    if not note.lines.is_empty() { page.add_note(note, above) }
+  }
+
+  for subject in places + route.filter_map(leg => page.link_subject(leg.link)) {
+    page.add_needed(subject)
+  }
+
+  page
+}
+
+// Names whatever else has room beside it, without making the map any larger.
+pub fn PageLabels.add_others(edit self) {
+  var subjects = @excerpt.scene.shown_places()
+    .filter(id => not @route_places().has(id))
+    .map(id => @place_subject(id))
+  for id in 0..@excerpt.scene.arms.size {
+    if @excerpt.route.any(leg => leg.link == id) { continue }
+    if @link_subject(id) is some(subject) { subjects.push(subject) }
+  }
+
+  for subject in subjects {
+    best = @choices(subject, near_gaps)
+      .filter(choice => @has_room(choice.label.area))
+      .min_by(choice => choice.cost)
+    if best is some(choice) { @add(choice.label) }
+  }
+}
+
+fn PageLabels.route_places(self) -> List<PlaceId> {
+  [@excerpt.route[0].from] + @excerpt.route.map(leg => leg.to)
+}
+
+fn PageLabels.place_subject(self, id: PlaceId) -> Subject {
+  var area = tile_area(@excerpt.scene.places[id])
+  if @route_places().has(id) {
+    area = Rect.around(area.center(), area.width(), max(tile_depth, 2 * @badge_radius))
+  }
+
+  Subject { text: @excerpt.scene.station.places[id].name, font: :place, area }
+}
+
+// An elevator's name goes by a landing that the route passes, as those signs are painted last.
+fn PageLabels.link_subject(self, id: LinkId) -> Subject? {
+  scene = @excerpt.scene
+  (text, arm) = (try scene.station.links[id].name, scene.arms[id][0])
+  if not scene.shows(arm.end(), arm.stop) { return none }
+
+  symbol = signage.signs(scene, id).first()?.symbol
+  sign = @signs.last_where(each => each.link == id and each.symbol == symbol)
+  Subject { text, font: :equipment, area: sign.map(sign_area) else Rect.around(arm.end(), 20, 20) }
+}
+
+fn PageLabels.add(edit self, take label: Label) {
+  @area = @area.including(label.area.grown(2))
+  @labels.push(label)
+}
+
+fn PageLabels.is_clear(self, area: Rect) -> Bool {
+  not @line.any(part => part.meets(area.grown(line_clearance)))
+    and not @leaders.any(leader => leader.meets(area))
+    and not @on_route.any(other => other.meets(area))
+    and not @labels.any(other => other.area.meets(area.grown(3)))
+}
+
+fn PageLabels.has_room(self, area: Rect) -> Bool {
+  @area.including(area.grown(2)) == @area and not @obstacles.areas.any(other => other.meets(area))
+}
+
+// Making the map larger makes it print smaller.
+fn PageLabels.growth_cost(self, area: Rect) -> Int {
+  grown = @area.including(area)
+  8 * (grown.width() - @area.width() + grown.height() - @area.height())
+}
+
+// It goes in the gap under a plate, toward the left.
+fn PageLabels.add_note(edit self, note: Block, above: Size) {
+  view = @excerpt.scene.view
+  middle = view.grid_corner(0, view.rows, above).y + (plate_thickness + view.gap) / 2
+  var spots = List<Rect>()
+  for x in -note.width()..@area.right + note.width() by 8 {
+    spots.push(Rect.around(Point { x, y: middle }, note.width(), note.height()))
+  }
+
+  area = spots
+      .filter(spot => @is_clear(spot))
+      .min_by(spot => spot.left.abs() + @growth_cost(spot) + @obstacles.cost(spot, spot))
+    else panic("there's always room beyond the plates")
+  @add(Label { block: note, area, anchor: :start })
+}
+
+// It looks further and further off until it finds room.
+fn PageLabels.add_needed(edit self, subject: Subject) {
+  var gaps: List<Int> = near_gaps[..] + far_gaps[..]
+  loop {
+    if @choices(subject, gaps).min_by(choice => choice.cost) is some(best) {
+      if best.leader is some(leader) { @leaders.push(leader) }
+      return @add(best.label)
+    }
+
+    gaps = gaps.map(gap => 2 * gap + 100)
+  }
+}
+
+type Choice { label: Label, leader: Segment?, cost: Int }
+
+// The clear positions that are one of these gaps away from a subject.
+fn PageLabels.choices(self, subject: Subject, gaps: [Int]) -> List<Choice> {
+  var choices = List<Choice>()
+  for block in shapes(subject, @medium) {
+    for gap in gaps {
+      for side in labels.all_sides() {
+        label = subject.label(block, side, gap)
+        if @is_clear(label.area) { choices.push(@choice(subject, label, side, gap)) }
+      }
+    }
+  }
+
+  choices
+}
+
+fn PageLabels.choice(self, subject: Subject, take label: Label, side: Side, gap: Int) -> Choice {
+  var cost = side.cost() + 20 * gap + 40 * label.block.lines.size
+  cost += @obstacles.cost(label.area, tile_or_sign(subject)) + @growth_cost(label.area)
+  if near_gaps.has(gap) { return Choice { label, leader: none, cost } }
+
+  to = label.area.nearest_to(subject.area.center())
+  leader = Segment { from: subject.area.grown(-3).nearest_to(to), to }
+  crossed = @labels.count(other => leader.meets(other.area))
+    + @obstacles.areas.count(other => leader.meets(other) and not other.meets(subject.area))
+  Choice { label, leader, cost: cost + 800 + 4000 * crossed }
+}
+
+fn tile_or_sign(subject: Subject) -> Rect {
+  if subject.font is :place { tile_area(subject.area.center()) } else { subject.area }
+}
+
+// The ways to wrap a name. A very long one is set wider, so that it doesn't make a tall column.
+fn shapes(subject: Subject, medium: Medium) -> List<Block> {
+  em = medium.size_for(subject.font.size)
+  widest =
+    Block(subject.text, subject.font, max(16, subject.text.char_count().isqrt()) * em, medium)
+  narrower = [10, 7, 5].map(ems => Block(subject.text, subject.font, ems * em, medium))
+  var all: List<Block> = [widest]
+  all += narrower.filter(block => block.lines.size <= 4 and block.lines.join(" ") == subject.text)
+  all.dedup()
+  all
+}

@@ -1,0 +1,53 @@
+import ./layout
+import ./paging
+import ./samples
+import ./station { Station }
+import ./view { plate_gap }
+
+// At the size for the smallest map, where there's the least room.
+fn labelled_pages(station: Station) -> List<PageLabels> {
+  whole = Scene(station, layout.arrange(station, swaps_per_piece: 1))
+  paging.booklet(station, station.journeys[0], :main).pages.map(page => {
+    notes =
+      excerpt.skipped_floors(station, page.legs).map(_ => Block("Gap", :place, 200, :paper(28)))
+    var labelled = PageLabels(Excerpt(whole, page.legs, 1, plate_gap), notes, :paper(28), 21)
+    labelled.add_others()
+    labelled
+  })
+}
+
+test "the steps' names all show, and no name is on another, on the line or off the map" (
+  seed: u32,
+) {
+  for page in labelled_pages(samples.winding_station(seed, max_steps: 10)) {
+    (station, texts) =
+      (page.excerpt.scene.station, page.labels.map(label => label.block.lines.join(" ")))
+    for leg in page.excerpt.route {
+      ends = [leg.from, leg.to].map(place => station.places[place].name)
+      for name in ends[..] + [station.links[leg.link].name].filter_map(name => name) {
+        expect texts.count(text => text == name) == 1
+      }
+    }
+
+    for at, label in page.labels {
+      if label.block.lines.is_empty() { continue }
+      expect page.labels[..at].all(other => other.area.shared_area(label.area) == 0)
+      expect not page.line.any(part => part.meets(label.area.grown(3)))
+      expect page.area.including(label.area) == page.area
+    }
+  }
+}
+
+test "a name is beside its place, or a line leads from the place to it" (seed: u32) {
+  for page in labelled_pages(samples.winding_station(seed, max_steps: 10)) {
+    scene = page.excerpt.scene
+    for id, place in scene.station.places {
+      label =
+        page.labels.first_where(each => each.block.lines.join(" ") == place.name) else continue
+      tile = Rect.around(scene.places[id], 86, 42)
+      expect scene.shows_place(id)
+      expect label.area.meets(tile.grown(9))
+        or page.leaders.any(leader => tile.has(leader.from) and label.area.has(leader.to))
+    }
+  }
+}
