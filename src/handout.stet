@@ -1,15 +1,15 @@
 // The sheet for one journey: its two routes side by side, each as a map and in words.
 import markup
+import ./column { Column }
 import ./directions { Advice, Warning, is_true_warning }
 import ./drawing
-import ./geometry { Point, Rect }
+import ./geometry { Rect }
 import ./labels { Label }
 import ./lettering { Block }
 import ./routes { Mode }
 import ./scene { Scene }
-import ./signage
 import ./station { Journey, Station }
-import ./symbols { Symbol }
+import ./symbols
 import ./view { plate_thickness }
 
 const style: Html = embed "style.html"
@@ -69,119 +69,60 @@ pub fn Template.handout(self, journey: Journey) -> Handout {
     }
 
     column.add_box("banner", Block(heading(mode), :heading, column_width))
-    column.add_map(self, route else [])
+    add_map(edit column, self, route else [])
     if warning is some(given) {
-      column.add_notice("warning", "{given.text} Please ask our staff for help.")
+      column.add_warning(given)
       warnings.push((mode, given))
     }
 
-    if route is some(legs) { column.add_directions(station, journey, legs) }
+    if route is some(legs) { add_directions(edit column, station, journey, legs) }
     page.parts.push("<g class='{mode.name}'>\n{column.parts}</g>\n")
     page.bottom = max(page.bottom, column.bottom + 16)
   }
 
-  closed = station.links.filter(link => link.is_closed).filter_map(link => link.name)
-  if not closed.is_empty() { page.add_notice("closures", "Closed: {closed.join(", ")}") }
+  page.add_closures(station)
   page.add_key(@scene)
 
-  Handout { svg: page.document("{station.name}: {title}"), warnings }
+  Handout { svg: document(page, "{station.name}: {title}"), warnings }
 }
 
-// A part of the page that's filled from the top down.
-type Column { left: Int, width: Int, bottom: Int, parts: List<Html> = [] }
-
-fn Column.next_point(self) -> Point { Point { x: @left, y: @bottom } }
-
-fn Column.add_text(edit self, block: Block, gap: Int, indent: Int = 0) {
-  @parts.push(block.draw(@next_point().moved(indent, 0)))
-  @bottom += block.height() + gap
-}
-
-const box_padding = 14
-
-fn Column.add_box(edit self, class: Str, block: Block) {
-  height = block.height() + 2 * box_padding
-  back: Html = "<rect x='{@left}' y='{@bottom}' width='{@width}' height='{height}' rx='8'/>"
-  text = block.draw(@next_point().moved(box_padding, box_padding))
-  @parts.push("<g class='{class}'>{back}{text}</g>\n")
-  @bottom += height + 24
-}
-
-fn Column.add_notice(edit self, class: Str, text: Str) {
-  @add_box(class, Block(text, :body, @width - 2 * box_padding))
-}
-
-fn Column.add_map(edit self, template: Template, route: [routes.Leg]) {
+fn add_map(edit column: Column, template: Template, route: [routes.Leg]) {
   area = template.map_area
-  origin = @next_point().moved((@width - area.width()) / 2 - area.left, -area.top)
+  origin = column.next_point().moved((column.width - area.width()) / 2 - area.left, -area.top)
   map = drawing.draw(template.scene, route, template.labels.map(label => label.area))
   names = template.labels.map(label => label.draw())
-  @parts.push("<g class='map' transform='translate({origin.x} {origin.y})'>\n{map}{names}</g>\n")
-  @bottom += area.height() + 32
+  column.parts.push(
+    "<g class='map' transform='translate({origin.x} {origin.y})'>\n{map}{names}</g>\n"
+  )
+  column.bottom += area.height() + 32
 }
 
-fn Column.add_directions(edit self, station: Station, journey: Journey, route: [routes.Leg]) {
+fn add_directions(edit column: Column, station: Station, journey: Journey, route: [routes.Leg]) {
   start = "Start at {station.places[journey.from].name}."
-  @add_direction(symbols.start_badge(@bullet_point()), start)
+  add_direction(edit column, symbols.start_badge(column.bullet_point()), start)
   for index, leg in route {
-    @add_direction(
-      symbols.number_badge(@bullet_point(), index + 1),
+    add_direction(
+      edit column,
+      symbols.number_badge(column.bullet_point(), index + 1),
       directions.instruction(station, leg),
     )
   }
 }
 
-fn Column.bullet_point(self) -> Point { @next_point().moved(16, 12) }
-
-fn Column.add_direction(edit self, badge: Html, text: Str) {
+fn add_direction(edit column: Column, badge: Html, text: Str) {
   indent = 44
-  @parts.push(badge)
-  @add_text(Block(text, :body, @width - indent), gap: 12, indent: indent)
-}
-
-// The key explains just the symbols that this station's map has.
-fn Column.add_key(edit self, scene: Scene) {
-  origin = Point { x: 0, y: 0 }
-  var entries: List<(Html, Text)> = [
-    (drawing.tile(origin, is_inside: true, width: 24, depth: 16), "Inside the fare gates"),
-    (drawing.tile(origin, is_inside: false, width: 24, depth: 16), "Outside"),
-  ]
-  signs = List.filled_by(scene.arms.size, id => signage.signs(scene, id)).join([])
-  for symbol in Symbol.all {
-    if signs.any(sign => sign.symbol == symbol) {
-      entries.push((symbol.draw(origin), symbol.meaning))
-    }
-  }
-
-  entries.push(("", "Not to scale"))
-
-  var used = 0
-  for (picture, meaning) in entries {
-    block = Block(meaning, :body, @width)
-    width = block.width() + 54
-    if used + width > @width {
-      used = 0
-      @bottom += 36
-    }
-
-    at = @bullet_point().moved(used, 0)
-    @parts.push(
-      "<g transform='translate({at.x} {at.y})'>{picture}{block.draw(origin.moved(24, -12))}</g>"
-    )
-    used += width
-  }
-
-  @bottom += 24
+  column.parts.push(badge)
+  column.add_text(Block(text, :body, column.width - indent), gap: 12, indent: indent)
 }
 
 // It has no fixed size, so that it fits the window or the paper.
-fn Column.document(self, title: Str) -> Text {
-  (width, height) = (@width + 2 * margin, @bottom + margin)
+fn document(column: Column, title: Str) -> Text {
+  (width, height) = (column.width + 2 * margin, column.bottom + margin)
   svg: Html = """
     <svg xmlns='http://www.w3.org/2000/svg' viewBox='0 0 {width} {height}'>
     <title>{title}</title>
     {style}<rect width='{width}' height='{height}' fill='white'/>
-    {@parts}</svg>
+    {column.parts}</svg>
     """
   svg.xml() + "\n"
 }

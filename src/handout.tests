@@ -1,4 +1,5 @@
 import random
+import ./geometry { Point }
 import ./layout
 import ./phrasebook
 import ./picture { Element }
@@ -6,6 +7,7 @@ import ./routes { Leg, Route }
 import ./samples
 import ./station { Floor, Link, Place }
 import ./station_file
+import ./symbols { Symbol }
 
 fn first_handout(station: Station) -> Handout {
   Template(Scene(station, layout.arrange(station, swaps_per_piece: 1))).handout(station.journeys[0])
