@@ -4,12 +4,13 @@ import unicode
 import unicode/wrapping
 import ./geometry { Point }
 
-// Each has a class of the same name in style.html.
+// Each is drawn with a class of the same name, which style.html may use.
 pub table Font | size: Int {
   title        | 46
   heading      | 28
   body         | 22
   place        | 16
+  note         | 15
   equipment    | 13
 }
 

@@ -3,7 +3,7 @@
 import ./excerpt { Excerpt }
 import ./geometry { Point, Rect, Segment }
 import ./labels { Label, Obstacles, Side, Subject, sign_area, tile_area }
-import ./lettering { Block, Medium }
+import ./lettering { Block, Font, Medium }
 import ./scene { Scene }
 import ./signage { Sign }
 import ./station { LinkId, PlaceId }
@@ -21,7 +21,7 @@ pub type PageLabels {
   pub readonly labels: List<Label> = [],
   pub readonly leaders: List<Segment> = [],
   pub readonly area: Rect,  // of the whole map, with its labels
-  excerpt: Excerpt,
+  pub readonly excerpt: Excerpt,
   medium: Medium,
   badge_radius: Int,
   signs: List<Sign>,
@@ -192,13 +192,16 @@ fn tile_or_sign(subject: Subject) -> Rect {
   if subject.font is :place { tile_area(subject.area.center()) } else { subject.area }
 }
 
-// The ways to wrap a name. A very long one is set wider, so that it doesn't make a tall column.
+// A very long text is set wider, so that it doesn't make a tall column.
+pub fn widest_block(text: Str, font: Font, medium: Medium) -> Block {
+  Block(text, font, max(16, text.char_count().isqrt()) * medium.size_for(font.size), medium)
+}
+
+// The ways to wrap a name.
 fn shapes(subject: Subject, medium: Medium) -> List<Block> {
   em = medium.size_for(subject.font.size)
-  widest =
-    Block(subject.text, subject.font, max(16, subject.text.char_count().isqrt()) * em, medium)
   narrower = [10, 7, 5].map(ems => Block(subject.text, subject.font, ems * em, medium))
-  var all: List<Block> = [widest]
+  var all: List<Block> = [widest_block(subject.text, subject.font, medium)]
   all += narrower.filter(block => block.lines.size <= 4 and block.lines.join(" ") == subject.text)
   all.dedup()
   all

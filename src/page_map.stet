@@ -1,0 +1,113 @@
+// Chooses how much of the station a page's map shows, and how large.
+import markup
+import ./drawing
+import ./excerpt { Excerpt }
+import ./geometry { Point }
+import ./lettering { Block, Font, Medium }
+import ./page_labels { PageLabels }
+import ./paging { Stretch }
+import ./paper { min_map_percent }
+import ./scene { Scene }
+import ./station { Floor }
+import ./symbols
+import ./view { plate_gap, plate_thickness }
+
+// A larger map is better than one that shows more cells around the steps.
+const percents = [90, 80, 70, 62, min_map_percent]
+const borders: List<Size> = [3, 2, 1, 0]
+
+// Its pixels are `percent` of the size of the page's.
+pub type PageMap { labelled: PageLabels, percent: Int, steps_before: Size }
+
+pub fn smallest(whole: Scene, steps: Stretch) -> PageMap {
+  draft(whole, steps, min_map_percent, border: 0).labelled()
+}
+
+pub fn best_within(whole: Scene, steps: Stretch, width: Int, height: Int) -> PageMap? {
+  claim if result is some(map) { map.percent >= min_map_percent and map.fits(width, height) }
+
+  for percent in percents {
+    for border in borders {
+      plates = draft(whole, steps, percent, border)
+      area = plates.excerpt.scene.plates_area()
+      if scaled(area.width(), percent) > width or scaled(area.height(), percent) > height {
+        continue
+      }
+
+      map = plates.labelled()
+      if map.fits(width, height) { return map }
+    }
+  }
+
+  none
+}
+
+fn scaled(length: Int, percent: Int) -> Int { (length * percent).ceil_div(100) }
+
+// However small a map is drawn, its text prints no smaller than the page's notes.
+fn medium_at(percent: Int) -> Medium {
+  claim if percent > 0 { result.size_for(0) * percent >= 100 * Font.note.size }
+
+  :paper((100 * Font.note.size).ceil_div(percent))
+}
+
+// A map that has no labels yet.
+type Draft { excerpt: Excerpt, notes: List<Block>, percent: Int, steps_before: Size }
+
+fn draft(whole: Scene, steps: Stretch, percent: Int, border: Size) -> Draft {
+  notes = excerpt.skipped_floors(whole.station, steps.legs)
+    .map(floors => note(floors, medium_at(percent)))
+  var gap = plate_gap
+  for each in notes { gap = max(gap, each.height() + plate_thickness + 12) }
+
+  Draft {
+    excerpt: Excerpt(whole, steps.legs, border, gap),
+    notes,
+    percent,
+    steps_before: steps.steps_before,
+  }
+}
+
+fn note(skipped: [Floor], medium: Medium) -> Block {
+  text = if skipped.is_empty() {
+    ""
+  } else {
+    "Not shown: {skipped.map(floor => floor.name).join(", ")}"
+  }
+
+  page_labels.widest_block(text, :note, medium)
+}
+
+fn Draft.labelled(self) -> PageMap {
+  medium = medium_at(@percent)
+  radius = symbols.badge_radius(medium, @steps_before + @excerpt.route.size)
+  PageMap {
+    labelled: PageLabels(@excerpt, @notes, medium, radius),
+    percent: @percent,
+    steps_before: @steps_before,
+  }
+}
+
+pub fn PageMap.width(self) -> Int { scaled(@labelled.area.width(), @percent) }
+
+pub fn PageMap.height(self) -> Int { scaled(@labelled.area.height(), @percent) }
+
+pub fn PageMap.fits(self, width: Int, height: Int) -> Bool {
+  @width() <= width and @height() <= height
+}
+
+pub fn PageMap.draw(self, top_left: Point) -> Html {
+  var all = copy @labelled
+  all.add_others()
+
+  Excerpt { scene, route } = all.excerpt
+  map = drawing.draw(scene, route, steps_before: @steps_before, medium: medium_at(@percent))
+  leaders = all.leaders.map(line => leader(line.from, line.to))
+  names = all.labels.map(label => label.draw())
+  position = "translate({top_left.x} {top_left.y}) scale({F64(@percent) / 100.0}) translate({-all.area.left} {-all.area.top})"
+  "<g class='map' transform='{position}'>\n{map}{leaders}{names}</g>\n"
+}
+
+fn leader(from: Point, to: Point) -> Html {
+  "<polyline class='leader' points='{from.x},{from.y} {to.x},{to.y}' stroke='#1d2733' stroke-width='1.5'/>\n"
+}
