@@ -3,14 +3,32 @@ import markup
 import ./directions { Warning }
 import ./drawing
 import ./geometry { Point }
-import ./lettering { Block }
+import ./lettering { Block, Font, Medium }
 import ./scene { Scene }
 import ./signage
 import ./station { Station }
 import ./symbols { Symbol }
 
+pub const style: Html = embed "style.html"
+
+// Paper is short of room, so there the closures and the key are set smaller.
+pub table Spacing | padding: Int | box_gap: Int | key_row: Int | small_font: Font {
+  loose           | 14           | 24           | 36           | :body
+  tight           | 7            | 8            | 26           | :note
+}
+
 // A part of the page that's filled from the top down.
-pub data Column { left: Int, width: Int, bottom: Int, parts: List<Html> = [] }
+pub data Column {
+  left: Int,
+  width: Int,
+  bottom: Int,
+  parts: List<Html> = [],
+  medium: Medium = :screen,
+}
+
+pub fn Column.spacing(self) -> Spacing {
+  if @medium is :screen { :loose } else { :tight }
+}
 
 pub fn Column.next_point(self) -> Point { Point { x: @left, y: @bottom } }
 
@@ -19,27 +37,28 @@ pub fn Column.add_text(edit self, block: Block, gap: Int, indent: Int = 0) {
   @bottom += block.height() + gap
 }
 
-const box_padding = 14
-
 pub fn Column.add_box(edit self, class: Str, block: Block) {
-  height = block.height() + 2 * box_padding
+  padding = @spacing().padding
+  height = block.height() + 2 * padding
   back: Html = "<rect x='{@left}' y='{@bottom}' width='{@width}' height='{height}' rx='8'/>"
-  text = block.draw(@next_point().moved(box_padding, box_padding))
+  text = block.draw(@next_point().moved(padding, padding))
   @parts.push("<g class='{class}'>{back}{text}</g>\n")
-  @bottom += height + 24
+  @bottom += height + @spacing().box_gap
 }
 
-fn Column.add_notice(edit self, class: Str, text: Str) {
-  @add_box(class, Block(text, :body, @width - 2 * box_padding))
+fn Column.add_notice(edit self, class: Str, text: Str, font: Font) {
+  @add_box(class, Block(text, font, @width - 2 * @spacing().padding, @medium))
 }
 
 pub fn Column.add_warning(edit self, warning: Warning) {
-  @add_notice("warning", "{warning.text} Please ask our staff for help.")
+  @add_notice("warning", "{warning.text} Please ask our staff for help.", :body)
 }
 
 pub fn Column.add_closures(edit self, station: Station) {
   closed = station.links.filter(link => link.is_closed).filter_map(link => link.name)
-  if not closed.is_empty() { @add_notice("closures", "Closed: {closed.join(", ")}") }
+  if not closed.is_empty() {
+    @add_notice("closures", "Closed: {closed.join(", ")}", @spacing().small_font)
+  }
 }
 
 pub fn Column.bullet_point(self) -> Point { @next_point().moved(16, 12) }
@@ -62,16 +81,16 @@ pub fn Column.add_key(edit self, scene: Scene) {
 
   var used = 0
   for (picture, meaning) in entries {
-    block = Block(meaning, :body, @width)
+    block = Block(meaning, @spacing().small_font, @width, @medium)
     width = block.width() + 54
     if used + width > @width {
       used = 0
-      @bottom += 36
+      @bottom += @spacing().key_row
     }
 
     at = @bullet_point().moved(used, 0)
     @parts.push(
-      "<g transform='translate({at.x} {at.y})'>{picture}{block.draw(origin.moved(24, -12))}</g>"
+      "<g transform='translate({at.x} {at.y})'>{picture}{block.draw(origin.moved(24, -block.height() / 2))}</g>"
     )
     used += width
   }

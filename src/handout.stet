@@ -1,6 +1,6 @@
 // The sheet for one journey: its two routes side by side, each as a map and in words.
 import markup
-import ./column { Column }
+import ./column { Column, style }
 import ./directions { Advice, Warning, is_true_warning }
 import ./drawing
 import ./geometry { Rect }
@@ -12,7 +12,6 @@ import ./station { Journey, Station }
 import ./symbols
 import ./view { plate_thickness }
 
-const style: Html = embed "style.html"
 const margin = 48
 const min_column_width = 640
 
@@ -34,6 +33,10 @@ pub table heading(mode: Mode) -> Str {
   :step_free => "Step-free route"
 }
 
+pub fn title(station: Station, journey: Journey) -> Text {
+  "{station.places[journey.from].name} to {station.places[journey.to].name}"
+}
+
 pub fn Template.handout(self, journey: Journey) -> Handout {
   // Each warning that staff get is true, and none is left out.
   claim every (mode, given) in result.warnings {
@@ -46,11 +49,10 @@ pub fn Template.handout(self, journey: Journey) -> Handout {
   }
 
   station = @scene.station
-  title = "{station.places[journey.from].name} to {station.places[journey.to].name}"
   column_width = max(@map_area.width(), min_column_width)
   var page = Column { left: margin, width: 2 * column_width + margin, bottom: margin }
   page.add_text(Block(station.name, :heading, page.width), gap: 6)
-  page.add_text(Block(title, :title, page.width), gap: 24)
+  page.add_text(Block(title(station, journey), :title, page.width), gap: 24)
 
   var warnings = List<(Mode, Warning)>()
   top = page.bottom
@@ -83,7 +85,7 @@ pub fn Template.handout(self, journey: Journey) -> Handout {
   page.add_closures(station)
   page.add_key(@scene)
 
-  Handout { svg: document(page, "{station.name}: {title}"), warnings }
+  Handout { svg: document(page, "{station.name}: {title(station, journey)}"), warnings }
 }
 
 fn add_map(edit column: Column, template: Template, route: [routes.Leg]) {
@@ -116,11 +118,11 @@ fn add_direction(edit column: Column, badge: Html, text: Str) {
 }
 
 // It has no fixed size, so that it fits the window or the paper.
-fn document(column: Column, title: Str) -> Text {
+fn document(column: Column, name: Str) -> Text {
   (width, height) = (column.width + 2 * margin, column.bottom + margin)
   svg: Html = """
     <svg xmlns='http://www.w3.org/2000/svg' viewBox='0 0 {width} {height}'>
-    <title>{title}</title>
+    <title>{name}</title>
     {style}<rect width='{width}' height='{height}' fill='white'/>
     {column.parts}</svg>
     """

@@ -69,10 +69,10 @@ fn halves_of(station: Station, swaps_per_piece: Int) -> List<Half> {
   var all = List<Half>()
   for journey in station.journeys {
     page = picture.open(template.handout(journey).svg)
-    for (title, mode) in [("Main route", Mode.main), ("Step-free route", Mode.step_free)] {
+    for (name, mode) in [("Main route", Mode.main), ("Step-free route", Mode.step_free)] {
       [column] = page.children.filter(
-        part => part.parts(["banner"]).any(box => box.words() == title)
-      ) else panic("one column should be headed {title}")
+        part => part.parts(["banner"]).any(box => box.words() == name)
+      ) else panic("one column should be headed {name}")
       all.push(Half { scene, journey, mode, route: routes.find(station, journey, mode), column })
     }
   }
