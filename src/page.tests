@@ -1,5 +1,4 @@
 // These read finished pages back.
-import ./geometry { Point, Rect }
 import ./layout
 import ./paging
 import ./phrasebook

@@ -77,10 +77,8 @@ pub fn PageLabels.add_others(edit self) {
   }
 
   for subject in subjects {
-    best = @choices(subject, near_gaps)
-      .filter(choice => @has_room(choice.label.area))
-      .min_by(choice => choice.cost)
-    if best is some(choice) { @add(choice.label) }
+    choices = @choices(subject, near_gaps).filter(choice => @has_room(choice.label.area))
+    if choices.min_by(choice => choice.cost) is some(best) { @add(best.label) }
   }
 }
 
