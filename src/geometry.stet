@@ -34,6 +34,10 @@ pub fn Rect.nearest_to(self, point: Point) -> Point {
   Point { x: point.x.clamp(@left, @right), y: point.y.clamp(@top, @bottom) }
 }
 
+pub fn Rect.moved(self, right: Int, down: Int) -> Rect {
+  Rect { left: @left + right, top: @top + down, right: @right + right, bottom: @bottom + down }
+}
+
 pub fn Rect.grown(self, margin: Int) -> Rect {
   Rect {
     left: @left - margin,

@@ -60,13 +60,22 @@ pub fn floor_labels(scene: Scene, right: Int, medium: Medium = :screen) -> List<
 fn floor_blocks(floor: Floor, max_height: Int, medium: Medium) -> List<Block> {
   // On paper, the name still has to stand out from the caption.
   larger: Medium = if medium is :paper(size) { :paper(size * 4 / 3) } else { medium }
+  name_width = max(200, room_for_words(floor.name, :heading, larger))
+  caption_width = max(140, room_for_words(floor.caption, :place, medium))
   var extra = 0
   loop {
-    name = Block(floor.name, :heading, 200 + extra, larger)
-    caption = Block(floor.caption, :place, 140 + extra, medium)
+    name = Block(floor.name, :heading, name_width + extra, larger)
+    caption = Block(floor.caption, :place, caption_width + extra, medium)
     if name.height() + caption.height() <= max_height { return [name, caption] }
     extra += 20 + extra / 4
   }
+}
+
+// Text that's enlarged for paper needs longer lines, or ordinary words would be split.
+fn room_for_words(text: Str, font: Font, medium: Medium) -> Int {
+  if medium is :screen { return 0 }
+  em = medium.size_for(font.size)
+  max(7 * em, text.words().map(word => Block(word, font, 12 * em, medium).width()).max() else 0)
 }
 
 // Something that needs a label.

@@ -54,7 +54,7 @@ pub fn PageLabels.new(
   page.on_route = places.map(place => place.area)
     + signs.map(sign_area).filter(square => line.any(part => part.meets(square)))
 
-  for label in labels.floor_labels(scene, -20, medium) { page.add(label) }
+  for pair in labels.floor_labels(scene, -20, medium).chunks(2) { page.add_floor_name(pair) }
   for above, note in notes {
     if not note.lines.is_empty() { page.add_note(note, above) }
   }
@@ -126,6 +126,24 @@ fn PageLabels.has_room(self, area: Rect) -> Bool {
 fn PageLabels.growth_cost(self, area: Rect) -> Int {
   grown = @area.including(area)
   8 * (grown.width() - @area.width() + grown.height() - @area.height())
+}
+
+// Width is what a map runs out of first, so a floor's name and caption move into the corner that
+// the slant leaves beside their plate, as far as there's room.
+fn PageLabels.add_floor_name(edit self, pair: [Label]) {
+  view = @excerpt.scene.view
+  floor = pair[0].area.top / view.floor_pitch()
+  var area = pair[0].area.including(pair[1].area)
+  while view.on_plan(Point { x: area.right + 28, y: area.bottom }, floor).x < 0 {
+    next = area.moved(8, 0)
+    if not @is_clear(next) or @obstacles.lines.any(line => line.meets(next.grown(20))) { break }
+    if @obstacles.areas.any(other => other.meets(next)) { break }
+    area = next
+  }
+
+  for label in pair {
+    @add(Label { ..label, area: label.area.moved(area.right - label.area.right, 0) })
+  }
 }
 
 // It goes in the gap under a plate, toward the left.

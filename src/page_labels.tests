@@ -1,7 +1,7 @@
 import ./layout
 import ./paging
 import ./samples
-import ./station { Station }
+import ./station { Floor, Station }
 import ./view { plate_gap }
 
 // At the size for the smallest map, where there's the least room.
@@ -48,6 +48,27 @@ test "a name is beside its place, or a line leads from the place to it" (seed: u
       expect scene.shows_place(id)
       expect label.area.meets(tile.grown(9))
         or page.leaders.any(leader => tile.has(leader.from) and label.area.has(leader.to))
+    }
+  }
+}
+
+test "a floor's name and caption have no word split, and stand beside their plate" (seed: u32) {
+  var station = samples.winding_station(seed, max_steps: 4)
+  for id in 0..station.floors.size {
+    station.floors[id] = Floor {
+      name: "Intermediate {id}",
+      caption: "Zwischengeschoss and interchange",
+    }
+  }
+
+  for page in labelled_pages(station) {
+    scene = page.excerpt.scene
+    for id, floor in scene.station.floors {
+      (name, caption) = (page.labels[2 * id], page.labels[2 * id + 1])
+      expect [name, caption].map(label => label.block.lines.join(" "))
+        == [floor.name, floor.caption]
+      expect name.area.top == scene.view.grid_corner(0, 0, id).y
+      expect not scene.view.is_on_plate(Point { x: caption.area.right, y: caption.area.bottom }, id)
     }
   }
 }
