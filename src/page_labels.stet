@@ -43,7 +43,7 @@ pub fn PageLabels.new(
   line = route.flat_map(leg => geometry.segments(scene.path(leg)))
   obstacles = Obstacles {
     areas: scene.shown_places().map(id => tile_area(scene.places[id])) + signs.map(sign_area),
-    lines: List.filled_by(scene.arms.size, id => scene.lines(id)).join([]),
+    lines: List.filled_by(scene.arms.size, id => scene.lines(id)).join([]) + front_edges(scene),
   }
 
   var area = scene.plates_area().grown(symbol_size / 2 + 1)
@@ -64,6 +64,15 @@ pub fn PageLabels.new(
   }
 
   page
+}
+
+// A name is hard to read across one of these.
+fn front_edges(scene: Scene) -> List<Segment> {
+  view = scene.view
+  List.filled_by(scene.station.floors.size, floor => Segment {
+    from: view.grid_corner(0, view.rows, floor).moved(0, plate_thickness / 2),
+    to: view.grid_corner(view.columns, view.rows, floor).moved(0, plate_thickness / 2),
+  })
 }
 
 // Names whatever else has room beside it, without making the map any larger.
