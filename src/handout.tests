@@ -1,8 +1,8 @@
 import random
 import ./geometry { Point }
 import ./layout
-import ./phrasebook
-import ./picture { Element }
+import ./phrasebook { signs_along }
+import ./picture { Element, sign_areas }
 import ./routes { Leg, Route }
 import ./samples
 import ./station { Floor, Link, Place }
@@ -261,16 +261,6 @@ test "everything that's closed is listed, and nothing else" (seed: u32) {
     == if closed.is_empty() { [] } else { ["Closed: {closed.join(", ")}"] }
 }
 
-// The square that each sign with this symbol covers.
-fn sign_areas(map: Element, symbol: Symbol) -> List<Rect> {
-  map.children
-    .filter(sign => sign.parts(["glyph"]).any(glyph => glyph.tag.get("d") == symbol.strokes))
-    .map(sign => {
-      back = sign.children[0]
-      Rect.around(sign.position(), back.number("width"), back.number("height"))
-    })
-}
-
 // How many such signs the route's line runs through.
 fn Half.signs_passed(self, symbol: Symbol) -> Int {
   map = @map()
@@ -285,24 +275,6 @@ test "a step-free line doesn't run through the sign of stairs that it only cross
   step_free = halves_of(station, swaps_per_piece: 0)[1]
   expect sign_areas(step_free.map(), :stairs).size == 1
   expect step_free.signs_passed(:stairs) == 0
-}
-
-// The signs that a passenger should pass. A ride passes one at each landing on its way.
-fn signs_along(station: Station, leg: Leg) -> List<Symbol> {
-  link = station.links[leg.link]
-  floors = [leg.from, leg.to].map(place => station.floor_of(place)).sorted()
-  is_crossing = station.places[leg.from].is_inside != station.places[leg.to].is_inside
-  gate: List<Symbol> = if is_crossing { [:gate] } else { [] }
-  match link.kind {
-    :passage | :gate => gate
-    :turnstile => [:turnstile]
-    :stairs => gate + [:stairs]
-    :escalator => gate + [:escalator]
-    :elevator => gate + List.filled(
-      link.stops.count(stop => floors[0] <= station.floor_of(stop) <= floors[1]),
-      Symbol.elevator,
-    )
-  }
 }
 
 fn expect_right_signs_passed(all: [Half]) {

@@ -1,6 +1,7 @@
 // What a passenger should read, for the other tests. It shares no code with directions.stet.
 import ./routes { Leg }
 import ./station { Kind, Station }
+import ./symbols { Symbol }
 
 table pattern(kind: Kind, has_name: Bool) -> Str {
   :passage                           | false => "Go to GOAL"
@@ -29,4 +30,22 @@ pub fn sentence(station: Station, leg: Leg) -> Text {
     .replace("SLOPE", slope)
     .replace("NAME", link.name else "")
     .replace("GOAL", to.name + floor)
+}
+
+// The signs that a passenger should pass. A ride passes one at each landing on its way.
+pub fn signs_along(station: Station, leg: Leg) -> List<Symbol> {
+  link = station.links[leg.link]
+  floors = [leg.from, leg.to].map(place => station.floor_of(place)).sorted()
+  is_crossing = station.places[leg.from].is_inside != station.places[leg.to].is_inside
+  gate: List<Symbol> = if is_crossing { [:gate] } else { [] }
+  match link.kind {
+    :passage | :gate => gate
+    :turnstile => [:turnstile]
+    :stairs => gate + [:stairs]
+    :escalator => gate + [:escalator]
+    :elevator => gate + List.filled(
+      link.stops.count(stop => floors[0] <= station.floor_of(stop) <= floors[1]),
+      Symbol.elevator,
+    )
+  }
 }

@@ -1,6 +1,7 @@
 // Reads an SVG back, so that other tests can look at what a passenger sees.
 import html
-import ./geometry { Point }
+import ./geometry { Point, Rect }
+import ./symbols { Symbol }
 
 pub data Element { tag: html.Tag, text: Text = "", children: List<Element> = [] }
 
@@ -62,4 +63,14 @@ pub fn Element.position(self) -> Point {
     }
     else => Point { x: @numbers("transform")[0], y: @numbers("transform")[1] }
   }
+}
+
+// The square that each sign with this symbol covers.
+pub fn sign_areas(map: Element, symbol: Symbol) -> List<Rect> {
+  map.children
+    .filter(sign => sign.parts(["glyph"]).any(glyph => glyph.tag.get("d") == symbol.strokes))
+    .map(sign => {
+      back = sign.children[0]
+      Rect.around(sign.position(), back.number("width"), back.number("height"))
+    })
 }
