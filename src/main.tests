@@ -568,3 +568,42 @@ test "staff are told of a page that had to be shrunk" with scenarios {
     expect read_file("out/hall-to-platform-1.main-1.svg")?.count("Wide") == 2 * 1600
   })
 }
+
+const halt_pages: List<Text> = [
+  "out/street-to-platform.main-1.svg", "out/street-to-platform.step-free-1.svg",
+]
+
+test "whatever fails, a page is never left half written" with scenarios {
+  set_time_limit(120s)
+  other = each(halt_pages)  // Pages are saved one at a time, so they're judged one at a time.
+  with_station(halt, () => check_all_or_nothing("--paper a4 in out", ignored_files: [other]))
+}
+
+test "two runs at once both save whole pages, and name neither's as old" with scenarios {
+  set_time_limit(120s)
+  with_station(halt, () => {
+    write_file("out/old.svg", "old")
+    check_concurrent("--paper a4 in out", "--paper a4 in out")
+  })
+}
+
+test "if one page can't be saved, those saved before it are still listed" with scenarios {
+  with_station(halt, () => {
+    write_file("{halt_pages[1]}/in-the-way", "")
+    expect run_command("--paper a4 in out") == CommandResult {
+      exit_code: 3,
+      stdout: "street-to-platform.main-1.svg\n",
+      stderr: "floors: \"{halt_pages[1]}\": it's a folder\n",
+    }
+  })
+}
+
+test "a run without --paper names the pages as old, and leaves them" with scenarios {
+  with_station(halt, () => {
+    expect run_command("--paper letter in out").exit_code == 0
+    stdout = "street-to-platform.svg\n"
+      + not_from_this_run(halt_pages.map(path => path.trim_prefix("out/")))
+    expect run_command("in out") == CommandResult { stdout }
+    expect page_says("street-to-platform.main-1", "Page 1 of 1")
+  })
+}

@@ -44,3 +44,13 @@ mkfifo pipe
 exec 3<> pipe 4> pipe 3<&-
 exits_with 141 closed >&4
 exits_with 101 full > /dev/full
+
+# Pages are the same each time too, and are all saved even if nobody reads what's printed.
+"$PROGRAM" --paper a4 "$example" pages > /dev/null
+"$PROGRAM" --paper a4 "$example" unread-pages | true
+diff -r pages unread-pages
+
+# The longest name that a page can have is one that a real disk allows.
+long=$(printf '%0300d' 0)
+printf 'station S\nfloor G\ninside a%s\ninside b%s\njourney a%s -> b%s\n' $long $long $long $long > long
+"$PROGRAM" --paper a4 long long-names > /dev/null
