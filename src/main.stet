@@ -82,6 +82,13 @@ fn save_pages(
     }
   }
 
+  // It returns a name for each save, and among them is every name that it saved under.
+  claim if succeeds {
+    result.size == io.save.calls.size and every io.save(path, _, _) returned _ {
+      any name in result { path == path_in(folder, name) }
+    }
+  }
+
   io.make_folders(folder)
   scene = Scene(station, layout.arrange(station))
   var saved = List<Text>()
