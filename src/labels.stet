@@ -49,7 +49,7 @@ pub fn floor_labels(scene: Scene, right: Int, medium: Medium = :screen) -> List<
     for block in floor_blocks(floor, scene.view.floor_pitch() - 12, medium) {
       area = Rect { left: right - block.width(), top, right, bottom: top + block.height() }
       labels.push(Label { block, area, anchor: :end })
-      top = area.bottom
+      top = area.bottom + if medium is :screen { 0 } else { 3 }  // Large letters would just touch.
     }
   }
 

@@ -31,7 +31,7 @@ test "the steps' names all show, and no name is on another, on the line or off t
 
     for at, label in page.labels {
       if label.block.lines.is_empty() { continue }
-      expect page.labels[..at].all(other => other.area.shared_area(label.area) == 0)
+      expect page.labels[..at].all(other => other.area.shared_area(label.area.grown(2)) == 0)
       expect not page.line.any(part => part.meets(label.area.grown(3)))
       expect page.area.including(label.area) == page.area
     }
