@@ -76,3 +76,12 @@ lines = [corners_of(shape) for shape in station_map if shape.get("class") == "ke
 assert len(tiles) == floors * places and len(lines) == floors * (2 * (places - 1) + ELEVATORS)
 for line in lines:
     assert sum(is_touched(tile, line) for tile in tiles) == 1, line
+
+# Its pages have the handout's directions, in order.
+printed = subprocess.check_output([os.environ["PROGRAM"], "--paper", "a4", "large.station", "pages"], text=True)
+on_pages = []
+for name in printed.split():
+    if ".step-free-" in name:
+        directions = ElementTree.parse(f"pages/{name}").findall(f".//{SVG}g[@class='direction']")
+        on_pages += [text.text for step in directions[1:] for text in step.iter(f"{SVG}text")]
+assert words.endswith("Start at Hall 0.0. " + " ".join(on_pages)), on_pages
