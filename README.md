@@ -27,6 +27,29 @@ keeps a handout from being saved.
 
 The example takes half a second, 200 places ten seconds, and 800 a minute.
 
+## Printing
+A handout suits a screen, but its text is tiny on paper. With `--paper a4` or `--paper letter`, each
+route gets portrait pages instead:
+
+    tmp/main --paper a4 examples/central-junction.station tmp/pages
+
+    platform-3-to-platform-7-coast-line-northbound.main-1.svg
+    platform-3-to-platform-7-coast-line-northbound.main-2.svg
+    platform-3-to-platform-7-coast-line-northbound.step-free-1.svg
+    platform-3-to-platform-7-coast-line-northbound.step-free-2.svg
+      Step-free route: This transfer leaves the fare gates.
+    ...
+
+A page has up to eight steps on up to three floors, a map of just those floors, and the route's
+warning. Open it in a browser and print it at 100%. It has margins of 10 mm. Directions and warnings
+are at least 12 pt, other text 8 pt, and places 8 mm wide. A page that can't hold all that, because
+its names are very long or its steps span more than about eight columns of the grid, is shrunk, and
+this follows its name:
+
+      Small print: this page had to be shrunk.
+
+Pages and handouts may share a folder, but each kind of run names the other's files as not its own.
+
 ## The station file
 Its name can't end in `.svg`, in any case and wherever it lies, since a handout might replace it.
 That's a wrong command line, and nothing is saved. The rule goes by the name alone, so it doesn't
@@ -94,6 +117,15 @@ places a link or a journey joins and in what order.
   one, and neither on the level. Every direction that crosses the fare line says "in" or "out",
   whichever is true.
 
+**Pages.** Drawing them, and printing the lines for staff, is only tested.
+- The steps that are given to a route's pages are, in order, exactly the steps of the route that was
+  found, with the same numbers. A route that doesn't exist gets one page, with no steps.
+- Each page is given one to eight steps on at most three floors, and as many as it can take.
+- A route has one warning for all its pages, which is true just as a handout's is.
+- At the scale of a page that isn't called shrunk, the font for directions is at least 12 pt, the
+  one for notes 8 pt, and a place on the smallest map 8 mm wide. At any other scale, directions are
+  under 12 pt. That each thing is drawn in the right font and at that scale is only tested.
+
 **The arrangement.** Drawing it is only tested.
 - An elevator has one grid position on every floor from its top stop to its bottom one. No place or
   other elevator has that position on any of those floors, and no two places on a floor share one.
@@ -103,14 +135,15 @@ places a link or a journey joins and in what order.
   shaft on its floor, other than its own two ends. That it's planned for the right floor and ends,
   and that the margin is enough for the painted width once it's slanted, are only tested.
 
-**Files.** The journeys of one run get different file names. No name or warning is printed until the
-saving is over, so a closed pipe can't cut that short. No name that was just saved is among the old
-files that are found. Finding all of those, and printing them, is only tested.
+**Files.** The journeys of one run get different file names. That their pages' names differ too is
+only tested. No name or warning is printed until the saving is over, so a closed pipe can't cut that
+short. No name that was just saved is among the old files that are found. Finding all of those, and
+printing them, is only tested.
 
-A run removes no file. It saves only in the folder, and only under its handouts' names, which all
-end in `.svg`. It saves nothing if the station file's name does too. Recognizing that ending in any
-case is only tested. So is joining a name to the folder's path, and that a link with a handout's
-name can't lead a save to another file.
+A run removes no file. It saves only in the folder, and only under its handouts' names or names of
+their pages, which all end in `.svg`. It saves nothing if the station file's name does too.
+Recognizing that ending in any case is only tested. So is joining a name to the folder's path, and
+that a link with a handout's name can't lead a save to another file.
 
 ## What's only tested
 Most of these are tried on randomly drawn stations.
@@ -130,9 +163,17 @@ Most of these are tried on randomly drawn stations.
   up to 80 places, in banks of up to 40 passages, and in one handout of 200 places.
 - That each SVG file in the folder is either saved or named as not from this run, and never both,
   even on a disk that ignores case.
-- That a crash or a second run never leaves a handout half written.
+- That a crash or a second run never leaves a handout or a page half written.
+- Finished pages, which are read back. They list the handout's steps with their signs, each step is
+  drawn whole and named, every page has the warning, and the line passes the right signs. Places,
+  shafts and gates stay where the whole map has them.
+- That a page either keeps to the sizes or is reported, and never both, and that no name on it
+  overlaps another or the route's line. No page of either example is shrunk.
+- That a page prints on one sheet and within its margins. test/print.py measures this in Chromium,
+  and is skipped without it. Other browsers weren't tried, and a font that's much wider than
+  Helvetica or Arial could overrun the room that's left for it.
 
 Other tidiness is only tested on the example. In a crowded station, corridors may cross or run
-together, labels may overlap, a sign that's off the route may be hidden by another, and a flight or
-a shaft may hide part of a place behind it. In a large bank of gates or escalators, it can be hard
-to tell which name belongs to which.
+together, a handout's labels may overlap, a sign that's off the route may be hidden by another, and
+a flight or a shaft may hide part of a place behind it. In a large bank of gates or escalators, it
+can be hard to tell which name belongs to which.
