@@ -46,12 +46,18 @@ fn inventory(scene: Scene, route: [Leg]) -> List<Text> {
   items
 }
 
-test "places, shafts, corridors and gates stay where the whole map has them" (seed: u32) {
+fn expect_nothing_moved(seed: u32) {
   for Case { whole, legs, excerpt } in cases(seed) {
     all = inventory(whole, legs)
     for item in inventory(excerpt.scene, excerpt.route) { expect all.has(item) }
   }
 }
+
+test "places, shafts, corridors and gates stay where the whole map has them" (seed: u32) {
+  expect_nothing_moved(seed)
+}
+
+test "so does a corridor that's in front of the crop" { expect_nothing_moved(7864400) }
 
 test "it has just its steps' floors, in order, and the others between them are skipped" (
   seed: u32,

@@ -30,15 +30,18 @@ pub fn View.floor_pitch(self) -> Int { @plate_depth() + @gap }
 // How far to the right something is drawn for being this much further back.
 fn lean(depth: Int) -> Int { depth * 3 / 4 }
 
+// This rounds the same way in front of a plate as on it, so that cropping a plate moves nothing.
+fn View.lean_at(self, y: Int) -> Int { ((@plate_depth() - y) * 3).floor_div(4) }
+
 pub fn View.on_page(self, on_plan: Point, floor: FloorId) -> Point {
-  on_plan.moved(lean(@plate_depth() - on_plan.y), floor * @floor_pitch())
+  on_plan.moved(@lean_at(on_plan.y), floor * @floor_pitch())
 }
 
 pub fn View.on_plan(self, on_page: Point, floor: FloorId) -> Point {
   claim @on_page(result, floor) == on_page
 
   y = on_page.y - floor * @floor_pitch()
-  Point { x: on_page.x - lean(@plate_depth() - y), y }
+  Point { x: on_page.x - @lean_at(y), y }
 }
 
 fn View.plan_area(self) -> Rect {
