@@ -5,7 +5,7 @@ const place_names: List<Text> = [
   "A", "B", "B!", "B_2", "B.main", "B.main-1", "B.step-free-1.svg", "B 1",
 ]
 
-test "no two pages share a name, and none has a handout's" (goals: List<u8>) {
+test "no two pages share a name, and none has a handout's" (goals: [u8; 12]) {
   station = Station {
     name: "S",
     floors: [Floor { name: "G" }],
