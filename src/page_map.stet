@@ -104,10 +104,12 @@ pub fn PageMap.draw(self, top_left: Point) -> Html {
   map = drawing.draw(scene, route, steps_before: @steps_before, medium: medium_at(@percent))
   leaders = all.leaders.map(line => leader(line.from, line.to))
   names = all.labels.map(label => label.draw())
-  position = "translate({top_left.x} {top_left.y}) scale({F64(@percent) / 100.0}) translate({-all.area.left} {-all.area.top})"
+  position = "translate({top_left.x} {top_left.y}) scale({F64(@percent) / 100.0}) "
+    + "translate({-all.area.left} {-all.area.top})"
   "<g class='map' transform='{position}'>\n{map}{leaders}{names}</g>\n"
 }
 
 fn leader(from: Point, to: Point) -> Html {
-  "<polyline class='leader' points='{from.x},{from.y} {to.x},{to.y}' stroke='#1d2733' stroke-width='1.5'/>\n"
+  points = "{from.x},{from.y} {to.x},{to.y}"
+  "<polyline class='leader' points='{points}' stroke='#1d2733' stroke-width='1.5'/>\n"
 }
