@@ -1,7 +1,12 @@
 # Notes
 
 ## Open questions
-None.
+- A `roundtrip`'s way back is to retrace its way out, but that can break rule 3 or rule 4. There the
+  rule wins, and that whole route is planned like any journey's, with no extra line for staff.
+  Should it keep as much of the way out as it can, as where escalators come in pairs?
+- Those rules don't cover a walk between two outside places. So its way back retraces a way out
+  through the paid area, with the warning, even if a one-way link would let it keep out. Should it
+  keep out, to spare a fare?
 
 ## Rules that must always hold
 1. An elevator is at the same grid position on every floor that it serves, and nothing else stands
@@ -25,6 +30,8 @@ None.
     the same number, and each is drawn whole on the page that lists it.
 14. Every page either keeps to the printed sizes or is reported as small print, and never both.
 15. Whichever page of a route I'm holding, it has that route's warning.
+16. My way out has exactly the routes that a `journey` line would give it.
+17. No direction between two places gets two handouts, and none that I asked for is missing.
 
 ## Other rules
 - Both routes avoid what's closed.
@@ -35,10 +42,14 @@ None.
 - A handout's crowded map may have the overlaps that README.md lists, and isn't made larger to avoid
   them.
 - Every journey passes the fare gates as seldom as it can, so one between two outside places keeps
-  out of the paid area if it can.
+  out of the paid area if it can. The exception is a route that's retraced.
 - Among such routes the easiest wins. All passages count as equally long. Escalators beat stairs and
   elevators, and an elevator beats one flight of stairs over more than three floors. Over exactly
   three, the one that's listed first wins.
+- Each route of a way back retraces the same route of its way out, even if another is easier or has
+  fewer gates. It's planned like any journey's only if the way out has no such route, or uses a
+  one-way link, or is a transfer that leaves the gates while the way back can stay inside.
+- A way back's warning is about the route that it's given.
 - A journey with no route, or no step-free one, still gets its handout, which says so. The exit code
   is 0.
 - A direction's number stands on the map at the place that it reaches. A route is dotted where it
@@ -51,8 +62,11 @@ None.
   may two links or two floors.
 - A place's name can't have `:`, ` - ` or ` -> ` in it. `#` starts a comment only at a line's start.
 - A line ends at any of Unicode's line breaks, including a lone CR.
-- A journey goes one way, even if it's written with `-`, between two different places. One that's
-  listed twice gets one handout.
+- A journey goes one way, even if it's written with `-`, between two different places. A `roundtrip`
+  asks for that journey and then for its way back.
+- The first line that asks for a direction, as a journey, a way out or a way back, decides its
+  routes and its place in the list. So a way back is listed apart from a way out that an earlier
+  line asked for, and a later `journey` line doesn't make it a planned one.
 - A handout is named after its places, with `_2`, `_3` and so on if an earlier journey has that
   name. It replaces any file of that name. If a folder or a symbolic link has it, the run fails.
 - Files that aren't from this run are named in order of code point, and the exit code stays 0. A
@@ -61,6 +75,7 @@ None.
 - After a mistake in the station file, just that one is reported, and nothing is saved.
 
 With `--paper`:
+- A way back is split into pages from its own start.
 - Where a page ends depends only on its steps and floors. One that's too full is shrunk, and not
   split. All of it shrinks together, and its margins stay.
 - A map is cropped so that it can be drawn larger. A corridor that leads out of the crop runs to the
