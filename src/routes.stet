@@ -1,4 +1,5 @@
 // Finds the route of a journey: the one with the fewest fare gates, and of those the easiest.
+// A way back retraces its way out instead, where it may.
 import ./station { Journey, Kind, Link, LinkId, PlaceId, Station }
 
 pub type Mode = main | step_free
@@ -11,11 +12,12 @@ pub type Route = List<Leg>
 pub fn find(station: Station, journey: Journey, mode: Mode) -> Route? {
   require journey.from < station.places.size, journey.to < station.places.size
 
-  // The route can be walked, and no other passes the gates less often.
+  // The route can be walked. Unless it's a way back, no other passes the gates less often.
   claim if result is some(route) { is_permitted(station, journey, mode, route) }
   claim every other: Route {
     if is_permitted(station, journey, mode, other) {
-      result is some(route) and gate_count(station, route) <= gate_count(station, other)
+      result is some(route)
+        and (journey.is_way_back or gate_count(station, route) <= gate_count(station, other))
     }
   }
 
@@ -30,6 +32,53 @@ pub fn find(station: Station, journey: Journey, mode: Mode) -> Route? {
       and not stays_inside(station, route) {
     every other: Route {
       if is_permitted(station, journey, mode, other) { not stays_inside(station, other) }
+    }
+  }
+
+  // A way back retraces its way out whenever the rules above allow that. Any other route is
+  // planned.
+  claim if journey.is_way_back
+      and plan(station, Journey { from: journey.to, to: journey.from }, mode) is some(way_out)
+      and may_retrace(station, journey, mode, way_out) {
+    result is some(route) and retraces(route, way_out)
+  } else {
+    result == plan(station, Journey { from: journey.from, to: journey.to }, mode)
+  }
+
+  planned = plan(station, Journey { from: journey.from, to: journey.to }, mode)
+  if not journey.is_way_back { return planned }
+
+  way_out = plan(station, Journey { from: journey.to, to: journey.from }, mode) else return planned
+  if way_out.any(leg => station.links[leg.link].is_one_way) { return planned }
+
+  // A one-way link may let a transfer stay inside the gates in just this direction.
+  can_stay_inside = planned is some(route) and is_all_inside(station, route)
+  if can_stay_inside and not is_all_inside(station, way_out) { return planned }
+
+  way_out.reversed().map(leg => Leg { link: leg.link, from: leg.to, to: leg.from })
+}
+
+fn is_all_inside(station: Station, route: [Leg]) -> Bool {
+  route.all(leg => station.is_inside(leg.from) and station.is_inside(leg.to))
+}
+
+fn plan(station: Station, journey: Journey, mode: Mode) -> Route? {
+  require journey.from < station.places.size, journey.to < station.places.size
+
+  // The route can be walked, and no other passes the gates less often.
+  claim if result is some(route) { is_permitted(station, journey, mode, route) }
+  claim every other: Route {
+    if is_permitted(station, journey, mode, other) {
+      result is some(route) and gate_count(station, route) <= gate_count(station, other)
+    }
+  }
+
+  // So a transfer stays inside the gates if any route does.
+  claim every other: Route {
+    if is_paid_area(station, journey.from)
+        and is_permitted(station, journey, mode, other)
+        and stays_inside(station, other) {
+      result is some(route) and stays_inside(station, route)
     }
   }
 
@@ -93,6 +142,25 @@ spec fn gates_on(station: Station, leg: Leg) -> Int {
 
 pub spec fn gate_count(station: Station, route: [Leg]) -> Int {
   route.sum(leg => gates_on(station, leg))
+}
+
+// It has the same links in the opposite order, each from its other end.
+spec fn retraces(route: [Leg], way_out: [Leg]) -> Bool {
+  route.size == way_out.size and every at, leg in route {
+    earlier = way_out[way_out.size - 1 - at]
+    leg.link == earlier.link and leg.from == earlier.to and leg.to == earlier.from
+  }
+}
+
+// Each leg may be taken backward, and no transfer would leave the gates when it needn't.
+spec fn may_retrace(station: Station, way_back: Journey, mode: Mode, way_out: [Leg]) -> Bool {
+  can_stay_inside = any route: Route {
+    is_permitted(station, way_back, mode, route) and stays_inside(station, route)
+  }
+
+  (every leg in way_out {
+    may_take(station, mode, Leg { ..leg, from: leg.to, to: leg.from })
+  }) and (stays_inside(station, way_out) or not can_stay_inside)
 }
 
 // The search.

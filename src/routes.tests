@@ -22,7 +22,11 @@ const interchange = """
 // The names of the links on the route of the journey that `lines` asks for.
 fn taken(lines: Str, mode: Mode) -> Text? {
   station = station_file.parse("{interchange}\n{lines}")
-  route = try find(station, station.journeys[0], mode)
+  links_taken(station, station.journeys[0], mode)
+}
+
+fn links_taken(station: Station, journey: Journey, mode: Mode) -> Text? {
+  route = try find(station, journey, mode)
   route.filter_map(leg => station.links[leg.link].name).join(", ")
 }
 
@@ -39,6 +43,42 @@ test "a closed elevator sends only the step-free route outside, by the wide gate
 
 test "nobody is sent down an up escalator" {
   expect taken("journey East -> East Tunnel", :main) == "East Lift"
+}
+
+// The same, for that journey's way back.
+fn taken_back(lines: Str, mode: Mode) -> Text? {
+  station = station_file.parse("{interchange}\n{lines}")
+  links_taken(station, samples.way_back(station.journeys[0]), mode)
+}
+
+test "a way back retraces the way out, though an escalator would be easier" {
+  expect taken("journey East -> West", :main) == "East Lift, Tunnel, West Lift"
+  expect taken_back("journey East -> West", :main) == "West Lift, Tunnel, East Lift"
+}
+
+test "nobody is sent back down an up escalator, and the other route is still retraced" {
+  lines = "passage Subway: East -> West\njourney West -> East"
+  expect taken(lines, :main) == "West Lift, Tunnel, Up"
+  expect taken_back(lines, :main) == "Subway"
+  expect taken_back(lines, :step_free) == "East Lift, Tunnel, West Lift"
+}
+
+test "nor back through a one-way gate, even if that leaves no route" {
+  lines = "closed Wide\nclosed East Gate\ngate Exit: West -> Street\njourney West -> Street"
+  expect taken(lines, :step_free) == "Exit"
+  expect taken_back(lines, :step_free) is none
+}
+
+test "a transfer that had to leave the gates comes back inside them if it can" {
+  lines = "closed East Lift\njourney East -> West"
+  expect taken(lines, :main) == "East Gate, Narrow"
+  expect taken_back(lines, :main) == "West Lift, Tunnel, Up"
+}
+
+test "a way back with nothing to retrace is planned" {
+  lines = "closed East Lift\nclosed East Gate\njourney East -> West"
+  expect taken(lines, :main) is none
+  expect taken_back(lines, :main) == "West Lift, Tunnel, Up"
 }
 
 // The model tries every route that visits no place twice.
@@ -87,6 +127,30 @@ test "the route is as good as the best of all routes" (seed: u32, mode: Mode) {
     if found is some(route) {
       expect routes.has(route)
       expect routes.all(other => model_cost(station, route) <= model_cost(station, other))
+    }
+  }
+}
+
+test "a way back retraces if that can be walked and keeps a transfer inside, or else is planned" (
+  seed: u32,
+  mode: Mode,
+) {
+  station = samples.random_station(seed)
+  for journey in samples.all_journeys(station) {
+    var retraced = List<Leg>()
+    for leg in find(station, journey, mode) else [] {
+      retraced.insert(0, Leg { link: leg.link, from: leg.to, to: leg.from })
+    }
+
+    routes = all_routes(station, mode, [journey.to], journey.from)
+    leaves_needlessly = station.places[journey.to].is_inside
+      and model_cost(station, retraced).0 > 0
+      and routes.any(route => model_cost(station, route).0 == 0)
+    found = find(station, samples.way_back(journey), mode)
+    if routes.has(retraced) and not leaves_needlessly {
+      expect found == retraced
+    } else {
+      expect found == find(station, Journey { from: journey.to, to: journey.from }, mode)
     }
   }
 }

@@ -120,3 +120,7 @@ pub fn all_journeys(station: Station) -> List<Journey> {
 
   journeys
 }
+
+pub fn way_back(way_out: Journey) -> Journey {
+  Journey { from: way_out.to, to: way_out.from, is_way_back: true }
+}

@@ -25,7 +25,11 @@ pub data Link {
   is_closed: Bool = false,
 } where stops.size >= 2
 
-pub data Journey { from: PlaceId, to: PlaceId }
+pub data Journey {
+  from: PlaceId,
+  to: PlaceId,
+  is_way_back: Bool = false,  // of a round trip, so it retraces the opposite journey
+}
 
 pub data Station {
   name: Text,
