@@ -607,3 +607,109 @@ test "a run without --paper names the pages as old, and leaves them" with scenar
     expect page_says("street-to-platform.main-1", "Page 1 of 1")
   })
 }
+
+const two_flights = """
+  station Mill Road
+  floor G
+    outside Street
+  floor B1
+    outside East Landing
+    outside West Landing
+    outside Hall
+  stairs East Stairs: Street - East Landing
+  passage East Landing - Hall
+  passage West Landing - Hall
+  stairs West Stairs: Street - West Landing
+  """
+
+const no_step_free: Str = "  Step-free route: There is no step-free route."
+
+test "a round trip comes back by the stairs that it went by" with scenarios {
+  with_station("{two_flights}\nroundtrip Street -> Hall", () => {
+    expect run_command("in out")
+      == printed(["street-to-hall.svg", no_step_free, "hall-to-street.svg", no_step_free])
+    for words in [
+      "Mill Road: Hall to Street</title>",
+      "Go to East Landing.",
+      "Take East Stairs up to Street (G).",
+    ] {
+      expect page_says("hall-to-street", words)
+    }
+
+    // Two journey lines give the same way out, and come back by the other stairs.
+    write_file("journeys", "{two_flights}\njourney Street -> Hall\njourney Hall -> Street")
+    expect run_command("journeys planned").exit_code == 0
+    expect read_file("planned/street-to-hall.svg") == read_file("out/street-to-hall.svg")
+    expect read_file("planned/hall-to-street.svg")?.contains("Take West Stairs up") == true
+  })
+}
+
+test "a mistake in a roundtrip line is reported, and nothing is saved" with scenarios {
+  (lines, message) = each(
+    ("journey Street -> Hall\nroundtrip Hall -> Hall", "'Hall' is named twice"),
+    (
+      "roundtrip Street -> Hall\nroundtrip Street -> Car Park",
+      "there's no place called 'Car Park'",
+    ),
+  )
+  with_station("{two_flights}\n{lines}", () => {
+    expect run_command("in out")
+      == CommandResult { exit_code: 1, stderr: "floors: line 13: {message}\n" }
+    expect read_file("out/street-to-hall.svg") is none
+  })
+}
+
+const linked_platforms = """
+  station Quay
+  floor G
+    outside Street
+  floor B1
+    outside Lobby 1
+    inside Platform 1
+  floor B2
+    outside Lobby 2
+    inside Platform 2
+  elevator Lift A: Street - Lobby 1 - Lobby 2
+  gate Lobby 1 - Platform 1
+  gate Lobby 2 - Platform 2
+  stairs Link Stairs: Platform 1 - Platform 2
+  """
+
+test "a way back is listed at the line that first asks for it, with its warning" with scenarios {
+  station = """
+    {linked_platforms}
+    journey Street -> Platform 1
+    roundtrip Platform 1 -> Platform 2
+    journey Street -> Platform 2
+    roundtrip Street -> Platform 1
+    """
+  with_station(station, () => {
+    expect run_command("in out") == printed([
+      "street-to-platform-1.svg",
+      "platform-1-to-platform-2.svg",
+      "  Step-free route: This transfer leaves the fare gates.",
+      "platform-2-to-platform-1.svg",
+      "  Step-free route: This transfer leaves the fare gates.",
+      "street-to-platform-2.svg",
+      "platform-1-to-street.svg",
+    ])
+  })
+}
+
+test "a round trip with no route still gets both handouts" with scenarios {
+  trips = "roundtrip Street -> Platform 2\nroundtrip Platform 2 -> Platform 1"
+  with_station("{linked_platforms}\nclosed Lift A\n{trips}", () => {
+    expect run_command("in out") == printed([
+      "street-to-platform-2.svg",
+      "  Main route: There is no open route.",
+      no_step_free,
+      "platform-2-to-street.svg",
+      "  Main route: There is no open route.",
+      no_step_free,
+      "platform-2-to-platform-1.svg",
+      no_step_free,
+      "platform-1-to-platform-2.svg",
+      no_step_free,
+    ])
+  })
+}

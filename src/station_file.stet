@@ -1,6 +1,7 @@
 // Reads a station file, whose format is in README.md.
 import unicode
-import ./station { Floor, Journey, Kind, Link, LinkId, Place, PlaceId, Station }
+import ./requests { Request, has_no_direction_twice, journeys_for }
+import ./station { Floor, Kind, Link, LinkId, Place, PlaceId, Station }
 
 // A mistake with no line is about the whole file.
 pub data Mistake { line: Int?, message: Text }
@@ -35,6 +36,9 @@ pub fn parse(text: Str) -> Station {
     every link in result.links { not has_two_stops_on_each_side(result.places, link.stops) }
   }
 
+  // No direction between two places gets two handouts.
+  claim if succeeds { has_no_direction_twice(result.journeys) }
+
   var reader = Reader {}
   var links = List<(Kind, Line)>(), closures = List<Line>(), journeys = List<Line>()
 
@@ -52,14 +56,14 @@ pub fn parse(text: Str) -> Station {
       "inside" => reader.add_place(line, is_inside: true)
       "outside" => reader.add_place(line, is_inside: false)
       "closed" => closures.push(line)
-      "journey" => journeys.push(line)
+      "journey" | "roundtrip" => journeys.push(line)
       else => links.push((link_kind(line), line))
     }
   }
 
   for (kind, line) in links { reader.add_link(kind, line) }
   for line in closures { reader.close(line) }
-  for line in journeys { reader.add_journey(line) }
+  reader.station.journeys = journeys_for(journeys.map(line => reader.request(line)))
 
   if reader.station.name.is_empty() { fail missing_line("station NAME") }
   if reader.station.journeys.is_empty() { fail missing_line("journey PLACE -> PLACE") }
@@ -93,7 +97,8 @@ fn meaningful_lines(text: Str) -> List<Line> {
 fn link_kind(line: Line) -> Kind {
   kinds = Kind.all.map(kind => kind.name).join(", ")
   Kind.from_name(line.keyword) else fail line.mistake(
-    "'{line.keyword}' isn't one of station, floor, inside, outside, {kinds}, closed, journey"
+    "'{line.keyword}' isn't one of station, floor, inside, outside, {kinds}, closed, journey, "
+      + "roundtrip"
   )
 }
 
@@ -215,9 +220,9 @@ fn Reader.close(edit self, line: Line) {
   @station.links[link].is_closed = true
 }
 
-fn Reader.add_journey(edit self, line: Line) {
+fn Reader.request(self, line: Line) -> Request {
   [from, to] = @stops(line, line.rest) else fail line.mistake("a journey has just two places")
-  @station.journeys.push_unique(Journey { from, to })
+  Request { from, to, is_round_trip: line.keyword == "roundtrip" }
 }
 
 // What the claims take a file's lines to mean.

@@ -1,5 +1,6 @@
 import random
 import ./samples
+import ./station { Journey }
 
 const small = """
   station Mill Road
@@ -61,6 +62,23 @@ test "a mistake is reported with its line" {
     ("journey Street -> Hall -> Platform #1", "a journey has just two places"),
   )
   expect mistake_in("{small}\n{line}") == Mistake { line: 9, message }
+}
+
+test "a roundtrip line has a journey line's mistakes" {
+  rest = each("", "Hall", "Hall ->", "Hall -> Cafe", "Hall - HALL", "Street -> Hall -> Platform #1")
+  mistake = mistake_in("{small}\nroundtrip {rest}")
+  expect mistake?.line == 9 and mistake == mistake_in("{small}\njourney {rest}")
+}
+
+test "a word that begins no line is reported with those that do" {
+  message = "'round' isn't one of station, floor, inside, outside, passage, gate, turnstile, "
+    + "stairs, escalator, elevator, closed, journey, roundtrip"
+  expect mistake_in("{small}\nround trip Street -> Hall") == Mistake { line: 9, message }
+}
+
+test "a round trip counts as a file's one journey" {
+  expect parse(small.replace("journey", "roundtrip")).journeys
+    == [Journey { from: 0, to: 2 }, Journey { from: 2, to: 0, is_way_back: true }]
 }
 
 test "no name can be used twice, however its accents are typed" {
@@ -180,6 +198,23 @@ test "a station reads back as it was written" (seed: u32, style: u32) {
   station = samples.random_station(seed, max_places: 12)
   var writer = Writer { station, rng: random.new(style) }
   expect parse(writer.file(all_line_ends)) == station
+}
+
+test "each direction is listed once, where and as the first line asks for it" (seed: u32) {
+  station = samples.random_station(seed, max_places: 4)
+  var writer = Writer { station, rng: random.new(seed) }, rng = random.stream(seed, 1)
+  var text = writer.file(["\n"]), asked = copy station.journeys
+  choices = samples.all_journeys(station)
+  for _ in 0..rng.between(1, 8) {
+    (journey, is_round_trip) = (choices[rng.below(choices.size)], rng.chance(0.6))
+    places = writer.joined([journey.from, journey.to], has_arrow: rng.chance(0.5))
+    text.add(writer.line(if is_round_trip { "roundtrip" } else { "journey" }, places) + "\n")
+    asked.push(journey)
+    if is_round_trip { asked.push(samples.way_back(journey)) }
+  }
+
+  by_direction = asked.group_by(journey => (journey.from, journey.to))
+  expect parse(text).journeys == by_direction.values().map(repeats => repeats[0])
 }
 
 test "a link is refused, at its own line, exactly when it can't be built" (seed: u32) {
