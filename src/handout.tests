@@ -59,8 +59,11 @@ test "a name can't add markup" {
 // What stands under one heading of a finished handout, and the route that belongs there.
 type Half { scene: Scene, journey: Journey, mode: Mode, route: Route?, column: Element }
 
+// The last two are a way back's.
 fn halves(seed: u32) -> List<Half> {
-  halves_of(samples.random_station(seed, max_places: 10), swaps_per_piece: 1)
+  var station = samples.random_station(seed, max_places: 10)
+  station.journeys.push(samples.way_back(station.journeys[0]))
+  halves_of(station, swaps_per_piece: 1)
 }
 
 fn halves_of(station: Station, swaps_per_piece: Int) -> List<Half> {

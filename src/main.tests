@@ -6,6 +6,7 @@ import server/scenarios {
   write_file,
 }
 import shlex
+import ./picture
 import ./samples
 
 const halt = """
@@ -711,5 +712,92 @@ test "a round trip with no route still gets both handouts" with scenarios {
       "platform-1-to-platform-2.svg",
       no_step_free,
     ])
+  })
+}
+
+const deep_lane = """
+  station Deep Lane
+  floor G
+    inside Hall
+    inside Gallery
+    inside Bridge
+  floor B1
+    inside Upper Landing
+  floor B2
+    inside Lower Landing
+  floor B3
+    inside Tunnel
+    inside Platform 1
+  stairs Hall - Upper Landing
+  stairs Upper Landing - Lower Landing
+  stairs Lower Landing - Platform 1
+  passage Tunnel - Platform 1
+  stairs Long Stairs: Bridge - Tunnel
+  passage Gallery - Bridge
+  passage Hall - Gallery
+  """
+
+// The floors on a main route's page, and then its directions.
+fn page_outline(name: Str) -> List<Text> {
+  body = picture.open(read_file("out/{name}.svg") else "").only("sheet").only("main")
+  parts = body.only("map").parts(["heading"]) + body.only("foot").parts(["direction"])
+  parts.map(part => part.words())
+}
+
+test "a way back is split into pages from its own start" with scenarios {
+  with_station("{deep_lane}\nroundtrip Hall -> Platform 1", () => {
+    expect run_command("--paper a4 in out") == printed([
+      "hall-to-platform-1.main-1.svg",
+      "hall-to-platform-1.main-2.svg",
+      "hall-to-platform-1.step-free-1.svg",
+      no_step_free,
+      "platform-1-to-hall.main-1.svg",
+      "platform-1-to-hall.main-2.svg",
+      "platform-1-to-hall.step-free-1.svg",
+      no_step_free,
+    ])
+    expect page_outline("platform-1-to-hall.main-1") == [
+      "B1",
+      "B2",
+      "B3",
+      "Start at Platform 1.",
+      "1 Take the stairs up to Lower Landing (B2).",
+      "2 Take the stairs up to Upper Landing (B1).",
+    ]
+    expect page_outline("platform-1-to-hall.main-2")
+      == ["G", "B1", "Continue from Upper Landing.", "3 Take the stairs up to Hall (G)."]
+  })
+}
+
+test "an earlier journey line keeps its own route from a later way back" with scenarios {
+  with_station("{deep_lane}\nroundtrip Hall -> Platform 1", () => {
+    expect run_command("--paper a4 in out").exit_code == 0
+
+    trips = "roundtrip Hall -> Platform 1\nroundtrip Platform 1 -> Hall"
+    write_file("in", "{deep_lane}\njourney Platform 1 -> Hall\n{trips}")
+    expect run_command("--paper a4 in out") == printed([
+      "platform-1-to-hall.main-1.svg",
+      "platform-1-to-hall.step-free-1.svg",
+      no_step_free,
+      "hall-to-platform-1.main-1.svg",
+      "hall-to-platform-1.main-2.svg",
+      "hall-to-platform-1.step-free-1.svg",
+      no_step_free,
+      "Not from this run, so it may be out of date: platform-1-to-hall.main-2.svg",
+    ])
+  })
+}
+
+test "and an earlier way back keeps its route from a later journey line" with scenarios {
+  with_station("{deep_lane}\nroundtrip platform 1 - HALL\njourney Hall -> Platform 1", () => {
+    expect run_command("--paper letter in out") == printed([
+      "platform-1-to-hall.main-1.svg",
+      "platform-1-to-hall.step-free-1.svg",
+      no_step_free,
+      "hall-to-platform-1.main-1.svg",
+      "hall-to-platform-1.step-free-1.svg",
+      no_step_free,
+    ])
+    expect page_says("hall-to-platform-1.main-1", "Take Long Stairs down")
   })
 }

@@ -3,6 +3,7 @@
 import math
 import os
 import random
+import re
 import subprocess
 import sys
 import xml.etree.ElementTree as ElementTree
@@ -26,7 +27,7 @@ for floor in range(floors):
 for number in range(ELEVATORS):
     stops = " - ".join(f"Hall {floor}.{rng.randrange(places)}" for floor in range(floors))
     lines.append(f"elevator Elevator {number}: {stops}")
-lines.append(f"journey Hall 0.0 -> Hall {floors - 1}.{places - 1}")
+lines.append(f"roundtrip Hall 0.0 -> Hall {floors - 1}.{places - 1}")
 
 with open("large.station", "w") as file:
     file.write("\n".join(lines))
@@ -36,6 +37,11 @@ page = ElementTree.parse(f"handouts/hall-0-0-to-hall-{floors - 1}-{places - 1}.s
 step_free = page.find(f"{SVG}g[@class='step_free']")
 words = " ".join(text.text for text in step_free.iter(f"{SVG}text"))
 assert "Take Elevator" in words and "stairs" not in words and "escalator" not in words, words
+
+# The way back takes the same elevators in the opposite order.
+back = ElementTree.parse(f"handouts/hall-{floors - 1}-{places - 1}-to-hall-0-0.svg")
+words_back = " ".join(text.text for text in back.find(f"{SVG}g[@class='step_free']").iter(f"{SVG}text"))
+assert re.findall(r"Take Elevator \d", words_back) == re.findall(r"Take Elevator \d", words)[::-1], words_back
 
 # Each elevator's shaft is drawn from the same x coordinates on every floor.
 bases = [
@@ -77,11 +83,12 @@ assert len(tiles) == floors * places and len(lines) == floors * (2 * (places - 1
 for line in lines:
     assert sum(is_touched(tile, line) for tile in tiles) == 1, line
 
-# Its pages have the handout's directions, in order.
+# Each way's pages have its handout's directions, in order.
 printed = subprocess.check_output([os.environ["PROGRAM"], "--paper", "a4", "large.station", "pages"], text=True)
-on_pages = []
-for name in printed.split():
-    if ".step-free-" in name:
-        directions = ElementTree.parse(f"pages/{name}").findall(f".//{SVG}g[@class='direction']")
-        on_pages += [text.text for step in directions[1:] for text in step.iter(f"{SVG}text")]
-assert words.endswith("Start at Hall 0.0. " + " ".join(on_pages)), on_pages
+for floor, place, on_handout in [(0, 0, words), (floors - 1, places - 1, words_back)]:
+    on_pages = []
+    for name in printed.split():
+        if name.startswith(f"hall-{floor}-{place}-to-") and ".step-free-" in name:
+            directions = ElementTree.parse(f"pages/{name}").findall(f".//{SVG}g[@class='direction']")
+            on_pages += [text.text for step in directions[1:] for text in step.iter(f"{SVG}text")]
+    assert on_handout.endswith(f"Start at Hall {floor}.{place}. " + " ".join(on_pages)), on_pages
