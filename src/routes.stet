@@ -52,10 +52,15 @@ pub fn find(station: Station, journey: Journey, mode: Mode) -> Route? {
   if way_out.any(leg => station.links[leg.link].is_one_way) { return planned }
 
   // A one-way link may let a transfer stay inside the gates in just this direction.
-  can_stay_inside = planned is some(route) and is_all_inside(station, route)
+  can_stay_inside =
+    station.is_inside(journey.from) and planned is some(route) and is_all_inside(station, route)
   if can_stay_inside and not is_all_inside(station, way_out) { return planned }
 
-  way_out.reversed().map(leg => Leg { link: leg.link, from: leg.to, to: leg.from })
+  retraced: Route =
+    way_out.reversed().map(leg => Leg { link: leg.link, from: leg.to, to: leg.from })
+  prove retraces(retraced, way_out)
+  proof retracing_leads_back(retraced, way_out, journey.to, journey.from)
+  retraced
 }
 
 fn is_all_inside(station: Station, route: [Leg]) -> Bool {
@@ -154,7 +159,7 @@ spec fn retraces(route: [Leg], way_out: [Leg]) -> Bool {
 
 // Each leg may be taken backward, and no transfer would leave the gates when it needn't.
 spec fn may_retrace(station: Station, way_back: Journey, mode: Mode, way_out: [Leg]) -> Bool {
-  can_stay_inside = any route: Route {
+  can_stay_inside = is_paid_area(station, way_back.from) and any route: Route {
     is_permitted(station, way_back, mode, route) and stays_inside(station, route)
   }
 
@@ -304,5 +309,27 @@ proof fn only_gates_lead_out(station: Station, route: [Leg], from: Int, to: Int)
 
   if route.last() is some(last) {
     only_gates_lead_out(station, route[..route.size - 1], from, last.from)
+  }
+}
+
+// Why a retraced route is right.
+
+proof fn retracing_leads_back(route: [Leg], way_out: [Leg], from: Int, to: Int) {
+  require leads(way_out, from, to), retraces(route, way_out)
+  claim leads(route, to, from)
+
+  if way_out.last() is some(last) {
+    retracing_leads_back(route[1..], way_out[..way_out.size - 1], from, last.from)
+    first_leg_leads_on(route, from)
+  }
+}
+
+// `leads` takes a route apart from its end, and this builds one up from its start.
+proof fn first_leg_leads_on(route: [Leg], to: Int) {
+  require route.size > 0, leads(route[1..], route[0].to, to)
+  claim leads(route, route[0].from, to)
+
+  if route.size > 1 {
+    first_leg_leads_on(route[..route.size - 1], route[route.size - 1].from)
   }
 }
