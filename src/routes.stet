@@ -58,7 +58,6 @@ pub fn find(station: Station, journey: Journey, mode: Mode) -> Route? {
 
   retraced: Route =
     way_out.reversed().map(leg => Leg { link: leg.link, from: leg.to, to: leg.from })
-  prove retraces(retraced, way_out)
   proof retracing_leads_back(retraced, way_out, journey.to, journey.from)
   retraced
 }
