@@ -91,6 +91,20 @@ If an elevator crosses the fare line, its gate stands at the stop that's alone o
 the inside one if it has just two stops. One with two or more stops on each side is a mistake, even
 if it's closed or no journey uses it. List a lobby and a gate at each of its landings on one side.
 
+### There and back
+
+    roundtrip Forecourt -> Platform 1
+
+This is written like a `journey`, and gives two handouts: that journey's, and then one for the way
+back. Each route of the way back retraces the same route of the way out, so that passengers return
+by the stairs that they've just learned. It's planned like any journey's instead if:
+- the way out has no such route,
+- that route uses a one-way link, such as an escalator, or
+- it's a transfer that leaves the fare gates, and the way back can stay inside them.
+
+Each direction between two places gets one handout. The first line that asks for it decides its
+routes and its place in the list.
+
 ## What's proved
 These hold for any station. The proofs don't say that the program finishes, or that it never panics.
 
@@ -100,12 +114,19 @@ exactly if a `closed` line names it. No elevator has two or more stops on each s
 Splitting the file into lines and words is only tested. So are which floor a place is on, and which
 places a link or a journey joins and in what order.
 
+**Journeys.** No direction between two places is listed twice for a handout. Given the places of
+each line and whether it's a round trip, a direction is listed exactly if a line asks for it, and as
+a way back exactly if it's first asked for as one. Reading those from the line, and the list's
+order, are only tested.
+
 **Routes,** in the station as it was read:
 - A route leads from the journey's start to its goal with no gap, uses nothing that's closed, and
   never goes the wrong way along a one-way link.
 - A step-free route uses no stairs, escalator or turnstile.
-- No permitted route passes the fare gates less often than the one that's chosen. A transfer leaves
-  them only when no permitted route stays inside.
+- A transfer leaves the fare gates only when no permitted route stays inside. Unless the route that's
+  chosen is retraced, no permitted route passes them less often.
+- A way back has its way out's links in the opposite order, each from its other end, except in the
+  three cases above. There it has the route that a journey would have, as a way out always does.
 
 **Warnings and words.** Putting these on the page and printing them is only tested.
 - A handout's list of warnings says that there's no route, or no step-free one, exactly when there
@@ -113,6 +134,7 @@ places a link or a journey joins and in what order.
   leaving them.
 - It has the other two warnings exactly when a journey between outside places can only be made by
   going inside, and when one from side to side can only be made by passing the gates more than once.
+  A way back has them exactly when its own route does those things.
 - A direction for stairs, an escalator or an elevator says "up" to a higher floor, "down" to a lower
   one, and neither on the level. Every direction that crosses the fare line says "in" or "out",
   whichever is true.
@@ -150,7 +172,7 @@ Most of these are tried on randomly drawn stations.
 - That a station reads back as it was written, with any case, spacing, line ends and order of lines,
   and that a link is refused exactly when it can't be built. Other mistakes are tested on fixed
   files.
-- That the easiest of the routes with the fewest gates is chosen, against a search of every route.
+- That a planned route is the easiest of those with the fewest gates, against a search of every one.
 - Each direction's whole sentence, against a separate phrasebook.
 - The finished SVG, which is read back. The line under each heading is that route, and follows
   corridors and the right kind of equipment. Each number stands at the place that its direction
