@@ -123,10 +123,11 @@ order, are only tested.
 - A route leads from the journey's start to its goal with no gap, uses nothing that's closed, and
   never goes the wrong way along a one-way link.
 - A step-free route uses no stairs, escalator or turnstile.
-- A transfer leaves the fare gates only when no permitted route stays inside. Unless the route that's
-  chosen is retraced, no permitted route passes them less often.
+- A transfer leaves the fare gates only when no permitted route stays inside. No permitted route passes
+  them less often than the one that's chosen, unless that one is retraced.
 - A way back has its way out's links in the opposite order, each from its other end, except in the
-  three cases above. There it has the route that a journey would have, as a way out always does.
+  three cases under "There and back". In those it has the route that a journey would have, as a way
+  out always does.
 
 **Warnings and words.** Putting these on the page and printing them is only tested.
 - A handout's list of warnings says that there's no route, or no step-free one, exactly when there
@@ -134,7 +135,7 @@ order, are only tested.
   leaving them.
 - It has the other two warnings exactly when a journey between outside places can only be made by
   going inside, and when one from side to side can only be made by passing the gates more than once.
-  A way back has them exactly when its own route does those things.
+  A way back has them exactly when the route that it's given does so, even if another wouldn't.
 - A direction for stairs, an escalator or an elevator says "up" to a higher floor, "down" to a lower
   one, and neither on the level. Every direction that crosses the fare line says "in" or "out",
   whichever is true.
