@@ -123,8 +123,8 @@ order, are only tested.
 - A route leads from the journey's start to its goal with no gap, uses nothing that's closed, and
   never goes the wrong way along a one-way link.
 - A step-free route uses no stairs, escalator or turnstile.
-- A transfer leaves the fare gates only when no permitted route stays inside. No permitted route passes
-  them less often than the one that's chosen, unless that one is retraced.
+- A transfer leaves the fare gates only when no permitted route stays inside. No permitted route
+  passes them less often than the one that's chosen, unless that one is retraced.
 - A way back has its way out's links in the opposite order, each from its other end, except in the
   three cases under "There and back". In those it has the route that a journey would have, as a way
   out always does.
