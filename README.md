@@ -114,28 +114,31 @@ exactly if a `closed` line names it. No elevator has two or more stops on each s
 Splitting the file into lines and words is only tested. So are which floor a place is on, and which
 places a link or a journey joins and in what order.
 
-**Journeys.** No direction between two places is listed twice for a handout. Given the places of
-each line and whether it's a round trip, a direction is listed exactly if a line asks for it, and as
-a way back exactly if it's first asked for as one. Reading those from the line, and the list's
-order, are only tested.
+**Journeys.** The list of handouts to make has each direction that's asked for just once, and no
+other. A direction is a way back exactly if the first line to ask for it asks for it as one. Reading
+what a line asks for, the list's order, and that each handout on it gets saved are only tested.
 
-**Routes,** in the station as it was read:
+**Routes.** These rules are about the routes that are found, in the station as it was read. That a
+handout or a page shows the right one, under the right heading, is only tested. A transfer is a
+journey between two inside places, and a permitted route is one that keeps the first two rules.
 - A route leads from the journey's start to its goal with no gap, uses nothing that's closed, and
   never goes the wrong way along a one-way link.
 - A step-free route uses no stairs, escalator or turnstile.
-- A transfer leaves the fare gates only when no permitted route stays inside. No permitted route
-  passes them less often than the one that's chosen, unless that one is retraced.
-- A way back has its way out's links in the opposite order, each from its other end, except in the
-  three cases under "There and back". In those it has the route that a journey would have, as a way
-  out always does.
+- A transfer leaves the fare gates only when no permitted route stays inside.
+- A route passes the fare gates as seldom as any permitted route does, unless it's retraced.
+- A way back retraces its way out, link for link, except in the three cases under "There and back".
+  In those it has the route that a `journey` line would give it.
+- A way out has the routes that a `journey` line would give it. If an earlier line asked for that
+  direction as a way back, it stays a way back.
 
-**Warnings and words.** Putting these on the page and printing them is only tested.
-- A handout's list of warnings says that there's no route, or no step-free one, exactly when there
-  is none. It says that a transfer leaves the fare gates exactly when it can be made, but only by
-  leaving them.
-- It has the other two warnings exactly when a journey between outside places can only be made by
-  going inside, and when one from side to side can only be made by passing the gates more than once.
-  A way back has them exactly when the route that it's given does so, even if another wouldn't.
+**Warnings and words.** Which warning a route gets is proved. The warning's wording, and putting any
+of these on the page or printing them for staff, are only tested.
+- "There is no open route" and "There is no step-free route" are given exactly when there is none.
+- "This transfer leaves the fare gates" is given exactly when it can be made, but only by leaving.
+- "This route passes inside the fare gates" is given exactly when a route between two outside places
+  does so.
+- "This route passes the fare gates more than once" is given exactly when a route between an inside
+  and an outside place does so.
 - A direction for stairs, an escalator or an elevator says "up" to a higher floor, "down" to a lower
   one, and neither on the level. Every direction that crosses the fare line says "in" or "out",
   whichever is true.
@@ -144,12 +147,12 @@ order, are only tested.
 - The steps that are given to a route's pages are, in order, exactly the steps of the route that was
   found, with the same numbers. A route that doesn't exist gets one page, with no steps.
 - Each page is given one to eight steps on at most three floors, and as many as it can take.
-- A route has one warning for all its pages, which is true just as a handout's is.
-- At the scale of a page that isn't called shrunk, the font for directions is at least 12 pt, the
-  one for notes 8 pt, and a place on the smallest map 8 mm wide. At any other scale, directions are
-  under 12 pt. That each thing is drawn in the right font and at that scale is only tested.
+- A route's pages share one warning, which keeps the rules above.
+- The sizes that are set for a full-size page are at least 12 pt for directions, 8 pt for notes and
+  8 mm for a place's width. On a shrunk page, the size for directions is under 12 pt. That each
+  thing is drawn at its size is only tested.
 
-**The arrangement.** Drawing it is only tested.
+**The arrangement.** Drawing it, and cropping it for a page, are only tested.
 - An elevator has one grid position on every floor from its top stop to its bottom one. No place or
   other elevator has that position on any of those floors, and no two places on a floor share one.
 - An elevator has a landing for each stop, and all are at the same spot on their plates, in one
@@ -164,9 +167,10 @@ short. No name that was just saved is among the old files that are found. Findin
 printing them, is only tested.
 
 A run removes no file. It saves only in the folder, and only under its handouts' names or names of
-their pages, which all end in `.svg`. It saves nothing if the station file's name does too.
-Recognizing that ending in any case is only tested. So is joining a name to the folder's path, and
-that a link with a handout's name can't lead a save to another file.
+their pages, which all end in `.svg`. Any file that already has such a name is replaced. It saves
+nothing if the station file's name, as you give it, ends in `.svg`. Recognizing that ending in any
+case is only tested. So is joining a name to the folder's path, and that a link with a handout's
+name can't lead a save to another file.
 
 ## What's only tested
 Most of these are tried on randomly drawn stations.
