@@ -801,3 +801,79 @@ test "and an earlier way back keeps its route from a later journey line" with sc
     expect page_says("hall-to-platform-1.main-1", "Take Long Stairs down")
   })
 }
+
+const enters_gates: Str = "This route passes inside the fare gates."
+
+// The directions under one heading of a handout, after the one that says where to start.
+fn steps_in(name: Str, class: Str) -> List<Text> {
+  column = picture.open(read_file("out/{name}.svg") else "").only(class)
+  column.parts(["body"])[1..].map(step => step.words())
+}
+
+test "a way back keeps out of the paid area if it can, and else retraces" with scenarios {
+  station = """
+    station Mill Road
+    floor G: Street
+    outside North Street
+    inside Hall
+    floor B1: Subway
+    outside South Street
+    inside Lower Hall
+    gate South Street - Lower Hall
+    stairs Lower Hall - Hall
+    elevator Lift: Hall - Lower Hall
+    gate Hall - North Street
+    escalator Down Escalator: North Street -> South Street
+    roundtrip South Street -> North Street
+    """
+  with_station(station, () => {
+    expect run_command("in out") == printed([
+      "south-street-to-north-street.svg",
+      "  Main route: {enters_gates}",
+      "  Step-free route: {enters_gates}",
+      "north-street-to-south-street.svg",
+      "  Step-free route: {enters_gates}",
+    ])
+    expect steps_in("north-street-to-south-street", "main")
+      == ["Take Down Escalator down to South Street (B1)."]
+    expect steps_in("north-street-to-south-street", "step_free") == [
+      "Go in through the fare gates to Hall.",
+      "Take Lift down to Lower Hall (B1).",
+      "Go out through the fare gates to South Street.",
+    ]
+  })
+}
+
+test "a way back takes a one-way link that spares it a fare" with scenarios {
+  station = """
+    station Gaps
+    floor G
+    outside North
+    outside South
+    inside Paid
+    inside Platform
+    gate North - Paid
+    gate Paid - South
+    gate South - Platform
+    passage Lane: South -> North
+    gate Exit Only: Platform -> North
+    roundtrip North -> Platform
+    roundtrip North -> South
+    """
+  with_station(station, () => {
+    expect run_command("in out") == printed([
+      "north-to-platform.svg",
+      "  Main route: This route passes the fare gates more than once.",
+      "  Step-free route: This route passes the fare gates more than once.",
+      "platform-to-north.svg",
+      "north-to-south.svg",
+      "  Main route: {enters_gates}",
+      "  Step-free route: {enters_gates}",
+      "south-to-north.svg",
+    ])
+    for class in ["main", "step_free"] {
+      expect steps_in("platform-to-north", class) == ["Go out through Exit Only to North."]
+      expect steps_in("south-to-north", class) == ["Follow Lane to North."]
+    }
+  })
+}
