@@ -142,8 +142,7 @@ pub fn advise(station: Station, journey: Journey, mode: Mode) -> Advice {
 
 // Passengers are told that there's no route exactly when there's none, and that a transfer leaves
 // the fare gates exactly when it can be made, but not without leaving them. The other two warnings
-// are likewise given exactly when no route would spare them, or on a way back, when its own
-// doesn't.
+// are likewise given exactly when no route would spare them.
 pub spec fn is_true_warning(
   station: Station,
   journey: Journey,
@@ -156,11 +155,11 @@ pub spec fn is_true_warning(
   }
 
   can_stay_outside = any route: Route {
-    is_choice(station, journey, mode, route) and stays_outside(station, route)
+    is_permitted(station, journey, mode, route) and stays_outside(station, route)
   }
 
   can_cross_once = any route: Route {
-    is_choice(station, journey, mode, route) and gate_count(station, route) <= 1
+    is_permitted(station, journey, mode, route) and gate_count(station, route) <= 1
   }
 
   changes_sides = not is_transfer(station, journey) and not is_outside_walk(station, journey)
@@ -171,10 +170,4 @@ pub spec fn is_true_warning(
     and (given == :enters_gates)
       == (is_outside_walk(station, journey) and can_go and not can_stay_outside)
     and (given == :extra_gates) == (changes_sides and can_go and not can_cross_once)
-}
-
-// A way back isn't chosen for its gates, so only the route that it's given counts.
-spec fn is_choice(station: Station, journey: Journey, mode: Mode, route: Route) -> Bool {
-  is_permitted(station, journey, mode, route)
-    and (not journey.is_way_back or routes.find(station, journey, mode) == route)
 }

@@ -12,12 +12,11 @@ pub type Route = List<Leg>
 pub fn find(station: Station, journey: Journey, mode: Mode) -> Route? {
   require journey.from < station.places.size, journey.to < station.places.size
 
-  // The route can be walked. Unless it's a way back, no other passes the gates less often.
+  // The route can be walked, and no other passes the gates less often.
   claim if result is some(route) { is_permitted(station, journey, mode, route) }
   claim every other: Route {
     if is_permitted(station, journey, mode, other) {
-      result is some(route)
-        and (journey.is_way_back or gate_count(station, route) <= gate_count(station, other))
+      result is some(route) and gate_count(station, route) <= gate_count(station, other)
     }
   }
 
