@@ -1,12 +1,7 @@
 # Notes
 
 ## Open questions
-- A `roundtrip`'s way back is to retrace its way out, but that can break rule 3 or rule 4. There the
-  rule wins, and that whole route is planned like any journey's, with no extra line for staff.
-  Should it keep as much of the way out as it can, as where escalators come in pairs?
-- Those rules don't cover a walk between two outside places. So its way back retraces a way out
-  through the paid area, with the warning, even if a one-way link would let it keep out. Should it
-  keep out, to spare a fare?
+None.
 
 ## Rules that must always hold
 1. An elevator is at the same grid position on every floor that it serves, and nothing else stands
@@ -32,6 +27,7 @@
 15. Whichever page of a route I'm holding, it has that route's warning.
 16. My way out has exactly the routes that a `journey` line would give it.
 17. No direction between two places gets two handouts, and none that I asked for is missing.
+18. Every route, even on a way back, passes the fare gates as seldom as any permitted route does.
 
 ## Other rules
 - Both routes avoid what's closed.
@@ -41,15 +37,11 @@
   lie between.
 - A handout's crowded map may have the overlaps that README.md lists, and isn't made larger to avoid
   them.
-- Every journey passes the fare gates as seldom as it can, so one between two outside places keeps
-  out of the paid area if it can. The exception is a route that's retraced.
-- Among such routes the easiest wins. All passages count as equally long. Escalators beat stairs and
-  elevators, and an elevator beats one flight of stairs over more than three floors. Over exactly
-  three, the one that's listed first wins.
-- Each route of a way back retraces the same route of its way out, even if another is easier or has
-  fewer gates. It's planned like any journey's only if the way out has no such route, or uses a
-  one-way link, or is a transfer that leaves the gates while the way back can stay inside.
-- A way back's warning is about the route that it's given.
+- Among the routes with the fewest gates, the easiest wins. All passages count as equally long.
+  Escalators beat stairs and elevators, and an elevator beats one flight of stairs over more than
+  three floors. Over exactly three, either may win.
+- A route of a way back retraces even if another with equally many gates is easier. One that can't
+  retrace is planned whole, with no extra line for staff.
 - A journey with no route, or no step-free one, still gets its handout, which says so. The exit code
   is 0.
 - A direction's number stands on the map at the place that it reaches. A route is dotted where it

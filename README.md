@@ -100,7 +100,7 @@ back. Each route of the way back retraces the same route of the way out, so that
 by the stairs that they've just learned. It's planned like any journey's instead if:
 - the way out has no such route,
 - that route uses a one-way link, such as an escalator, or
-- it's a transfer that leaves the fare gates, and the way back can stay inside them.
+- another route back passes the fare gates less often.
 
 Each direction between two places gets one handout. The first line that asks for it decides its
 routes and its place in the list.
@@ -125,7 +125,7 @@ journey between two inside places, and a permitted route is one that keeps the f
   never goes the wrong way along a one-way link.
 - A step-free route uses no stairs, escalator or turnstile.
 - A transfer leaves the fare gates only when no permitted route stays inside.
-- A route passes the fare gates as seldom as any permitted route does, unless it's retraced.
+- A route passes the fare gates as seldom as any permitted route does, even on a way back.
 - A way back retraces its way out, link for link, except in the three cases under "There and back".
   In those it has the route that a `journey` line would give it.
 - A way out has the routes that a `journey` line would give it. If an earlier line asked for that
@@ -135,10 +135,10 @@ journey between two inside places, and a permitted route is one that keeps the f
 of these on the page or printing them for staff, are only tested.
 - "There is no open route" and "There is no step-free route" are given exactly when there is none.
 - "This transfer leaves the fare gates" is given exactly when it can be made, but only by leaving.
-- "This route passes inside the fare gates" is given exactly when a route between two outside places
-  does so.
-- "This route passes the fare gates more than once" is given exactly when a route between an inside
-  and an outside place does so.
+- "This route passes inside the fare gates" is given exactly when a journey between two outside
+  places can be made, but only by going inside.
+- "This route passes the fare gates more than once" is given exactly when a journey between an
+  inside and an outside place can be made, but not by passing them just once.
 - A direction for stairs, an escalator or an elevator says "up" to a higher floor, "down" to a lower
   one, and neither on the level. Every direction that crosses the fare line says "in" or "out",
   whichever is true.

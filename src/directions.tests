@@ -66,10 +66,11 @@ expect warning_for("A -> D", :main) == :extra_gates
 expect warning_for("A -> D", :step_free) == :no_step_free_route
 expect warning_for("A -> Island", :main) == :no_route
 
-test "a way back is warned about the gates on the route that it retraces" {
+test "a way back is warned about gates only if no route would spare them" {
   (goal, expected) = each(("C", Warning.enters_gates), ("D", Warning.extra_gates))
-  station =
-    station_file.parse("{in_and_out}\npassage C -> A\njourney A -> {goal}\njourney {goal} -> A")
-  expect advise(station, samples.way_back(station.journeys[0]), :main).warning == expected
-  expect advise(station, station.journeys[1], :main).warning is none
+  has_shortcut = each(true, false)
+  shortcut = if has_shortcut { "passage C -> A" } else { "" }
+  station = station_file.parse("{in_and_out}\n{shortcut}\njourney A -> {goal}")
+  expect advise(station, samples.way_back(station.journeys[0]), :main).warning
+    == if has_shortcut { none } else { expected }
 }

@@ -50,19 +50,28 @@ pub fn find(station: Station, journey: Journey, mode: Mode) -> Route? {
   way_out = plan(station, Journey { from: journey.to, to: journey.from }, mode) else return planned
   if way_out.any(leg => station.links[leg.link].is_one_way) { return planned }
 
-  // A one-way link may let a transfer stay inside the gates in just this direction.
-  can_stay_inside =
-    station.is_inside(journey.from) and planned is some(route) and is_all_inside(station, route)
-  if can_stay_inside and not is_all_inside(station, way_out) { return planned }
-
   retraced: Route =
     way_out.reversed().map(leg => Leg { link: leg.link, from: leg.to, to: leg.from })
-  proof retracing_leads_back(retraced, way_out, journey.to, journey.from)
+  proof retracing_leads_back(station, retraced, way_out, journey.to, journey.from)
+
+  // A one-way link may spare a fare in just this direction.
+  if planned is some(route) and gates_passed(station, route) < gates_passed(station, retraced) {
+    return planned
+  }
+
+  prove if is_paid_area(station, journey.from) and gate_count(station, retraced) <= 0 {
+    stays_inside(station, retraced)
+  } by {
+    only_gates_lead_out(station, retraced, journey.from, journey.to)
+  }
+
   retraced
 }
 
-fn is_all_inside(station: Station, route: [Leg]) -> Bool {
-  route.all(leg => station.is_inside(leg.from) and station.is_inside(leg.to))
+fn gates_passed(station: Station, route: [Leg]) -> Int {
+  claim result == gate_count(station, route)
+
+  route.count(leg => station.has_gates_between(leg.from, leg.to))
 }
 
 fn plan(station: Station, journey: Journey, mode: Mode) -> Route? {
@@ -155,15 +164,16 @@ spec fn retraces(route: [Leg], way_out: [Leg]) -> Bool {
   }
 }
 
-// Each leg may be taken backward, and no transfer would leave the gates when it needn't.
+// Each leg may be taken backward, and no permitted route passes the gates less often.
 spec fn may_retrace(station: Station, way_back: Journey, mode: Mode, way_out: [Leg]) -> Bool {
-  can_stay_inside = is_paid_area(station, way_back.from) and any route: Route {
-    is_permitted(station, way_back, mode, route) and stays_inside(station, route)
-  }
-
   (every leg in way_out {
     may_take(station, mode, Leg { ..leg, from: leg.to, to: leg.from })
-  }) and (stays_inside(station, way_out) or not can_stay_inside)
+  })
+    and every other: Route {
+      if is_permitted(station, way_back, mode, other) {
+        gate_count(station, way_out) <= gate_count(station, other)
+      }
+    }
 }
 
 // The search.
@@ -312,12 +322,12 @@ proof fn only_gates_lead_out(station: Station, route: [Leg], from: Int, to: Int)
 
 // Why a retraced route is right.
 
-proof fn retracing_leads_back(route: [Leg], way_out: [Leg], from: Int, to: Int) {
+proof fn retracing_leads_back(station: Station, route: [Leg], way_out: [Leg], from: Int, to: Int) {
   require leads(way_out, from, to), retraces(route, way_out)
-  claim leads(route, to, from)
+  claim leads(route, to, from) and gate_count(station, route) == gate_count(station, way_out)
 
   if way_out.last() is some(last) {
-    retracing_leads_back(route[1..], way_out[..way_out.size - 1], from, last.from)
+    retracing_leads_back(station, route[1..], way_out[..way_out.size - 1], from, last.from)
     first_leg_leads_on(route, from)
   }
 }

@@ -131,7 +131,7 @@ test "the route is as good as the best of all routes" (seed: u32, mode: Mode) {
   }
 }
 
-test "a way back retraces if that can be walked and keeps a transfer inside, or else is planned" (
+test "a way back retraces if that can be walked and has the fewest gates, or else is planned" (
   seed: u32,
   mode: Mode,
 ) {
@@ -143,11 +143,10 @@ test "a way back retraces if that can be walked and keeps a transfer inside, or 
     }
 
     routes = all_routes(station, mode, [journey.to], journey.from)
-    leaves_needlessly = station.places[journey.to].is_inside
-      and model_cost(station, retraced).0 > 0
-      and routes.any(route => model_cost(station, route).0 == 0)
+    has_needless_gates =
+      routes.any(route => model_cost(station, route).0 < model_cost(station, retraced).0)
     found = find(station, samples.way_back(journey), mode)
-    if routes.has(retraced) and not leaves_needlessly {
+    if routes.has(retraced) and not has_needless_gates {
       expect found == retraced
     } else {
       expect found == find(station, Journey { from: journey.to, to: journey.from }, mode)
