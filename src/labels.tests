@@ -63,3 +63,20 @@ test "however long a floor's name and caption are, they're whole and clear of ot
     expect labels[index + 1..].all(other => label.area.shared_area(other.area) == 0)
   }
 }
+
+test "a floor called Administration or Zwischengeschoss keeps its name on one line" {
+  station = station_file.parse("""
+    station Nordbahnhof
+    floor Administration
+    outside Street
+    inside Hall
+    floor Zwischengeschoss
+    inside Platform
+    gate Street - Hall
+    elevator Lift: Hall - Platform
+    journey Street -> Platform
+    """)
+  [upper, _, lower, ..] =
+    place_all(Scene(station, layout.arrange(station))) else panic("too few labels")
+  expect upper.block.lines == ["Administration"] and lower.block.lines == ["Zwischengeschoss"]
+}
