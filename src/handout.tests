@@ -1,8 +1,9 @@
 import random
+import unicode
 import ./geometry { Point }
 import ./layout
 import ./phrasebook { signs_along }
-import ./picture { Element, sign_areas }
+import ./picture { Element, label_area, sign_areas }
 import ./routes { Leg, Route }
 import ./samples
 import ./station { Floor, Link, Place }
@@ -106,19 +107,6 @@ test "each map is under its own heading" (seed: u32) {
   }
 }
 
-fn label_area(label: Element) -> Rect {
-  block = Block { font: :place, lines: label.children.map(line => line.text) }
-  first = label.children[0].position()
-  left = first.x - match label.tag.get("text-anchor") else "" {
-    "middle" => block.width() / 2
-    "end" => block.width()
-    else => 0
-  }
-
-  top = first.y - label.number("font-size")
-  Rect { left, top, right: left + block.width(), bottom: top + block.height() }
-}
-
 // This is what lets the tests below take `scene.places` to be where a passenger finds each place.
 test "each place's tile is beside its name, on its floor's plate and in its side's color" (
   seed: u32,
@@ -139,6 +127,38 @@ test "each place's tile is beside its name, on its floor's plate and in its side
 
     labels = map.parts(["place"]).filter(label => label.words() == place.name)
     expect labels.size == 1 and label_area(labels[0]).meets(Rect.around(center, 110, 56))
+  }
+}
+
+// Up to four words of up to 16 letters each, in narrow letters and the widest ones.
+fn random_words(edit rng: random.Rng) -> Text {
+  alphabets =
+    ["aeinrst", "Ww", "Öße\u{301}", "Щжю", "東京駅"].map(all => unicode.graphemes(all).list())
+  var words = List<Text>()
+  for _ in 0..rng.between(1, 4) {
+    letters = alphabets[rng.below(alphabets.size)]
+    word = List.filled_by(min(rng.between(1, 24), 16), _ => letters[rng.below(letters.size)])
+    words.push(if rng.chance(0.2) { "({word.join("")})," } else { word.join("") })
+  }
+
+  words.join(" ")
+}
+
+test "a floor's words of up to 16 letters are whole, and clear of both maps' plates" (seed: u32) {
+  var station = samples.random_station(seed, max_places: 4), rng = random.stream(seed, 1)
+  for edit floor in station.floors {
+    floor = Floor { name: random_words(edit rng), caption: random_words(edit rng) }
+  }
+
+  for half in halves_of(station, swaps_per_piece: 1).first_items(2) {
+    shown = half.map().parts(["heading", "place"]).first_items(2 * station.floors.size)
+    expect shown.map(label => label.words())
+      == station.floors.flat_map(floor => [floor.name, floor.caption])
+
+    column_left = half.column.only("banner").children[0].number("x") - half.map().position().x
+    for area in shown.map(label => label_area(label)) {
+      expect column_left <= area.left and area.right < half.plate_area(0).left
+    }
   }
 }
 

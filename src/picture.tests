@@ -1,6 +1,7 @@
 // Reads an SVG back, so that other tests can look at what a passenger sees.
 import html
 import ./geometry { Point, Rect }
+import ./lettering { Block, Font, Medium }
 import ./symbols { Symbol }
 
 pub data Element { tag: html.Tag, text: Text = "", children: List<Element> = [] }
@@ -73,4 +74,19 @@ pub fn sign_areas(map: Element, symbol: Symbol) -> List<Rect> {
       back = sign.children[0]
       Rect.around(sign.position(), back.number("width"), back.number("height"))
     })
+}
+
+// The room that a label's lines of text take up.
+pub fn label_area(label: Element, medium: Medium = :screen) -> Rect {
+  font = Font.from_name(label.class()) else panic("a label's class is its font")
+  block = Block { font, lines: label.children.map(line => line.text), medium }
+  first = label.children[0].position()
+  left = first.x - match label.tag.get("text-anchor") else "" {
+    "middle" => block.width() / 2
+    "end" => block.width()
+    else => 0
+  }
+
+  top = first.y - label.number("font-size") * 9 / 10
+  Rect { left, top, right: left + block.width(), bottom: top + block.height() }
 }
