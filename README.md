@@ -25,6 +25,9 @@ and 3 if it can't save, or has saved but can't list the folder. A run that fails
 It exits with 141 if its output goes to a closed pipe, and 101 if standard output is full. Neither
 keeps a handout from being saved.
 
+On a handout, a word of up to 16 letters in a floor's name or caption stays whole, and clear of the
+plates. A longer one may be broken.
+
 The example takes half a second, 200 places ten seconds, and 800 a minute.
 
 ## Printing
@@ -186,6 +189,7 @@ Most of these are tried on randomly drawn stations.
   turnstile each time that it crosses the fare line.
 - That an elevator's gate is at the same landing on every map, and that it's the right one.
 - That corridors lie wholly on their plates, and floors' names and captions clear of other labels.
+  On a handout, their words of up to 16 letters are whole and clear of the plates.
 - That no part of a corridor's width touches a place that it doesn't lead to, in drawn stations of
   up to 80 places, in banks of up to 40 passages, and in one handout of 200 places.
 - That each SVG file in the folder is either saved or named as not from this run, and never both,

@@ -36,7 +36,7 @@ pub fn place_all(scene: Scene) -> List<Label> {
   }
 
   placed = labels.filter_map(label => label)
-  var left_edge = 0
+  var left_edge = -12
   for label in placed { left_edge = min(left_edge, label.area.left - 12) }
   floor_labels(scene, left_edge) + placed
 }
@@ -71,11 +71,12 @@ fn floor_blocks(floor: Floor, max_height: Int, medium: Medium) -> List<Block> {
   }
 }
 
-// Text that's enlarged for paper needs longer lines, or ordinary words would be split.
+// Lines are made long enough for the longest word, up to a limit. On a handout, that's ample for 16
+// of the widest letters, with their accents and punctuation.
 fn room_for_words(text: Str, font: Font, medium: Medium) -> Int {
-  if medium is :screen { return 0 }
   em = medium.size_for(font.size)
-  max(7 * em, text.words().map(word => Block(word, font, 12 * em, medium).width()).max() else 0)
+  limit = em * if medium is :screen { 24 } else { 12 }
+  max(7 * em, text.words().map(word => Block(word, font, limit, medium).width()).max() else 0)
 }
 
 // Something that needs a label.
