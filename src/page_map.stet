@@ -17,7 +17,7 @@ const percents = [90, 80, 70, 62, min_map_percent]
 const borders: List<Size> = [3, 2, 1, 0]
 
 // Its pixels are `percent` of the size of the page's.
-pub type PageMap { labelled: PageLabels, percent: Int, steps_before: Size }
+pub type PageMap { pub readonly labelled: PageLabels, percent: Int, steps_before: Size }
 
 pub fn smallest(whole: Scene, steps: Stretch) -> PageMap {
   draft(whole, steps, min_map_percent, border: 0).labelled()
