@@ -1,11 +1,13 @@
 // These read the signs back from finished maps, of handouts and of pages.
 import ./handout { Template }
 import ./layout
+import ./lettering { Font }
 import ./page_map
 import ./paging
 import ./phrasebook { signs_along }
-import ./picture { Element, sign_areas }
+import ./picture { Element, label_area, sign_areas }
 import ./routes { Mode }
+import ./samples
 import ./station { Station }
 import ./station_file
 
@@ -114,4 +116,104 @@ test "a ride isn't drawn through the gate of an earlier step" {
     elevator Lift: East Hall - Platform
     journey West Hall -> Platform
     """))
+}
+
+// One has long routes that cross themselves, and the other has banks of links.
+fn drawn_maps(seed: u32) -> List<Shown> {
+  station =
+    each(samples.winding_station(seed, max_steps: 10), samples.random_station(seed, max_places: 8))
+  maps_of(station, swaps_per_piece: 1)
+}
+
+fn is_name(part: Element) -> Bool {
+  Font.from_name(part.class()) is not none and not part.children.is_empty()
+}
+
+// Only a page's map is scaled.
+fn Shown.name_area(self, name: Element) -> Rect {
+  is_page = (@map.tag.get("transform") else "").contains("scale")
+  label_area(name, if is_page { :paper(name.number("font-size")) } else { :screen })
+}
+
+fn Shown.paints_on(self, part: Element, area: Rect) -> Bool {
+  if is_name(part) { return @name_area(part).shared_area(area) > 0 }
+  if not part.parts(["glyph"]).is_empty() {
+    return Rect.around(part.position(), 22, 22).shared_area(area) > 0
+  }
+
+  match part.class() {
+    "badge" => {
+      center = part.position()
+      Segment { from: center, to: area.nearest_to(center) }.length() < part.number("r")
+    }
+    "arrow" => area.grown(6).has(part.position())
+    else =>
+      part.tag.name == "polyline" and runs_through(geometry.segments(part.points()), area.grown(-1))
+  }
+}
+
+// Nothing is painted over it.
+fn Shown.is_in_full_view(self, sign: Painted) -> Bool {
+  layer = @map.children.find_where(part => {
+    part.parts(["glyph"]).any(glyph => glyph.tag.get("d") == sign.symbol.strokes)
+      and part.position() == sign.area.center()
+  }) else panic("it was read from this map")
+
+  not @map.children[layer + 1..].any(part => @paints_on(part, sign.area))
+}
+
+fn is_centered_on(line: [Segment], sign: Painted) -> Bool {
+  runs_through(line, Rect.around(sign.area.center(), 2, 2))
+}
+
+// Whether this step's sign could have stood clear of the other steps, the numbers and the route's
+// other signs. An elevator's gate has to stay at its landing.
+fn Shown.has_clear_spot(self, step: Size, sign: Painted) -> Bool {
+  (lines, link) = (@lines(), @route[step].link)
+  var stretch = lines[step]
+  if sign.symbol is :gate and @scene.station.links[link].kind is :elevator {
+    stretch =
+      @scene.arms[link].filter(arm => arm.has_gate).flat_map(arm => geometry.segments(arm.path))
+  }
+
+  other_lines = (lines[..step] + lines[step + 1..]).join([])
+  other_signs = @signs_on(lines.join([])).filter(other => other != sign)
+  numbers = @map.parts(["badge"])
+  stretch.any(part => List.filled_by(part.length(), at => at).any(along => {
+    room = Rect.around(part.from.toward(part.to, along, part.length()), 28, 28)
+    not runs_through(other_lines, room)
+      and not other_signs.any(other => other.area.meets(room))
+      and not numbers.any(number => @paints_on(number, room))
+  }))
+}
+
+fn Shown.expect_right_step_signs(self) {
+  lines = @lines()
+  needed = @route.map(leg => signs_along(@scene.station, leg))
+  passed = @signs_on(lines.join([]))
+  expect passed.size == needed.sum(symbols => symbols.size)
+  for step, line in lines {
+    for symbol in needed[step] {
+      expect passed.count(sign => sign.symbol == symbol and is_centered_on(line, sign))
+        >= needed[step].count(other => other == symbol)
+    }
+  }
+
+  for sign in passed {
+    expect @is_in_full_view(sign)
+    if lines.count(line => runs_through(line, sign.area)) == 1 { continue }
+
+    // This is the limit that README.md gives.
+    expect List.filled_by(lines.size, step => Size(step)).any(step => {
+      needed[step].has(sign.symbol)
+        and is_centered_on(lines[step], sign)
+        and not @has_clear_spot(step, sign)
+    })
+  }
+}
+
+test "each step's signs are in full view on its line, and off the others' if there's room" (
+  seed: u32,
+) {
+  for shown in drawn_maps(seed) { shown.expect_right_step_signs() }
 }
