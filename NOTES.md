@@ -16,7 +16,9 @@ None.
    is about corridors, and not flights or shafts.
 8. I'm warned that my transfer leaves the fare gates exactly when it does, and "up", "down", "in"
    and "out" are true.
-9. My line on the map runs through the signs of what I use, and through no other sign.
+9. My line on the map runs through the signs of what I use, and through no other sign. Each step's
+   line runs through its own signs, which I can see, and through no other step's, within README.md's
+   limit.
 10. An elevator's fare gate is at the same landing on every map of a station.
 11. After a run that succeeds, every SVG file in the folder was either just saved or is named as not
     from this run, and never both.

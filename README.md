@@ -30,6 +30,14 @@ plates. A longer one may be broken.
 
 The example takes half a second, 200 places ten seconds, and 800 a minute.
 
+## Signs
+Each step's line runs through its own signs, which are in full view, and through no other step's. A
+sign slides along its step's line to a spot that's clear of the other steps, their numbers and the
+route's other signs. An elevator's gate slides only along its landing's corridor.
+
+There's one limit. Where two steps run together, so that a sign has no such spot, it stays in full
+view on its own step's line, and the other step's line runs through it too.
+
 ## Printing
 A handout suits a screen, but its text is tiny on paper. With `--paper a4` or `--paper letter`, each
 route gets portrait pages instead:
@@ -187,6 +195,7 @@ Most of these are tried on randomly drawn stations.
   names, and each place is beside its name. Shafts, signs, closures and warnings are the right ones.
 - That a line runs through the signs of what its route uses and no others, including one gate or
   turnstile each time that it crosses the fare line.
+- That each step's signs keep the rules under "Signs", on handouts and pages.
 - That an elevator's gate is at the same landing on every map, and that it's the right one.
 - That corridors lie wholly on their plates, and floors' names and captions clear of other labels.
   On a handout, their words of up to 16 letters are whole and clear of the plates.

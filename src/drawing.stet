@@ -1,10 +1,10 @@
 // Draws a station's plates, with one route on them.
 import markup
-import ./geometry { Point, Rect }
+import ./geometry { Point }
 import ./lettering { Medium }
 import ./routes { Leg }
 import ./scene { Scene }
-import ./signage
+import ./signage { Signage }
 import ./station { FloorId, Link, LinkId }
 import ./symbols
 import ./view { View, plate_thickness, tile_depth, tile_width }
@@ -14,12 +14,12 @@ const flight_width = 20
 const tread_height = 8
 
 // Plates are painted from the bottom up, so each veils the flights and shafts that pass under it.
-// `labels` are the areas where text will be painted on top. On a later page, `route` is
-// what follows the first `steps_before` steps.
+// On a later page, `route` is what follows the first `steps_before` steps.
 pub fn draw(
   scene: Scene,
   route: [Leg],
-  labels: [Rect] = [],
+  signs: Signage,
+  names: [Html] = [],
   steps_before: Size = 0,
   medium: Medium = :screen,
 ) -> Html {
@@ -42,7 +42,7 @@ pub fn draw(
   // The dots only show where a plate has veiled the solid line.
   for leg in route { layers.push(polyline("route-behind", scene.path(leg))) }
   for leg in route { layers.push(arrowhead(scene.path(leg), medium)) }
-  for sign in signage.for_route(scene, route, labels) { layers.push(sign.symbol.draw(sign.at)) }
+  for sign in signs.behind { layers.push(sign.symbol.draw(sign.at)) }
 
   // A leg's number stands at the place that it reaches.
   for index, leg in route {
@@ -52,6 +52,9 @@ pub fn draw(
 
     layers.push(symbols.number_badge(scene.places[leg.to], steps_before + index + 1, medium))
   }
+
+  layers.extend(names)
+  for sign in signs.in_front { layers.push(sign.symbol.draw(sign.at)) }
 
   "{layers}"
 }

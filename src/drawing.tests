@@ -21,11 +21,13 @@ expect symbols_of("stairs Street - Hall") == [:stairs, :gate]
 expect symbols_of("elevator Hall - Platform") == [:elevator, :elevator]
 expect symbols_of("elevator Street - Platform") == [:elevator, :elevator, :gate]
 
+const no_signs = Signage { behind: [], in_front: [] }
+
 test "each leg is traced, and numbered at the place that it reaches" (seed: u32) {
   station = samples.random_station(seed)
   scene = Scene(station, layout.arrange(station, swaps_per_piece: 1))
   route = routes.find(station, station.journeys[0], :main) else []
-  svg = draw(scene, route).into_text()
+  svg = draw(scene, route, no_signs).into_text()
   expect svg.count("class='plate'") == station.floors.size
   expect svg.count("class='tile ") == station.places.size
   expect svg.count("class='route'") == route.size and svg.count("class='number'") == route.size
@@ -39,7 +41,7 @@ test "each leg is traced, and numbered at the place that it reaches" (seed: u32)
 fn drawn_station(seed: u32) -> (Scene, Element) {
   station = samples.random_station(seed, max_places: 12)
   scene = Scene(station, layout.arrange(station, swaps_per_piece: 1))
-  (scene, picture.open("<svg>{draw(scene, []).text()}</svg>"))
+  (scene, picture.bare_map(scene, []))
 }
 
 // This carries what scene.tests finds of corridors and tiles over to the picture.
@@ -105,7 +107,9 @@ test "on a later page, the numbers go on from the page before, at a size for pap
   station = samples.example()
   scene = Scene(station, layout.arrange(station, swaps_per_piece: 1))
   route = routes.find(station, station.journeys[0], :main) else []
-  map = picture.open("<svg>{draw(scene, route, steps_before: 98, medium: :paper(28)).text()}</svg>")
+  map = picture.open(
+    "<svg>{draw(scene, route, no_signs, steps_before: 98, medium: :paper(28)).text()}</svg>"
+  )
   expect map.parts(["number"]).map(number => number.text) == ["99", "100", "101"]
   expect map.parts(["number"]).all(number => number.number("font-size") == 28)
   expect map.parts(["badge"]).map(badge => badge.number("r")) == [21, 21, 28, 28]

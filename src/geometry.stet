@@ -74,6 +74,14 @@ pub fn Segment.length(self) -> Int {
   ((@to.x - @from.x).pow(2) + (@to.y - @from.y).pow(2)).isqrt()
 }
 
+// Both ends of each segment, and points between them that are about `spacing` apart.
+pub fn points_along(line: [Segment], spacing: Int) -> List<Point> {
+  line.flat_map(part => {
+    count = max(part.length().ceil_div(spacing), 1)
+    List.filled_by(count + 1, at => part.from.toward(part.to, at, count))
+  })
+}
+
 // The part that lies in a rectangle, to the nearest pixel.
 pub fn Segment.cut_to(self, rect: Rect) -> Segment? {
   var from = @from, to = @to

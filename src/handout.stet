@@ -8,6 +8,7 @@ import ./labels { Label }
 import ./lettering { Block }
 import ./routes { Mode }
 import ./scene { Scene }
+import ./signage { Trace }
 import ./station { Journey, Station }
 import ./symbols
 import ./view { plate_thickness }
@@ -91,11 +92,10 @@ pub fn Template.handout(self, journey: Journey) -> Handout {
 fn add_map(edit column: Column, template: Template, route: [routes.Leg]) {
   area = template.map_area
   origin = column.next_point().moved((column.width - area.width()) / 2 - area.left, -area.top)
-  map = drawing.draw(template.scene, route, template.labels.map(label => label.area))
-  names = template.labels.map(label => label.draw())
-  column.parts.push(
-    "<g class='map' transform='translate({origin.x} {origin.y})'>\n{map}{names}</g>\n"
-  )
+  (scene, placed) = (template.scene, template.labels)
+  signs = signage.for_route(scene, Trace(scene, route), placed.map(label => label.area))
+  map = drawing.draw(scene, route, signs, placed.map(label => label.draw()))
+  column.parts.push("<g class='map' transform='translate({origin.x} {origin.y})'>\n{map}</g>\n")
   column.bottom += area.height() + 32
 }
 

@@ -334,11 +334,22 @@ test "so does any ride, whichever of its elevator's stops are inside" (
 
 test "a sign that makes way for the line stays close to where it belongs" (seed: u32) {
   for half in halves(seed) {
-    without_route = picture.open("<svg>{drawing.draw(half.scene, []).text()}</svg>")
+    without_route = picture.bare_map(half.scene, [])
+
+    // The route's own signs slide as far as they have to, and signage.tests checks those.
+    own = half.legs().flat_map(leg => {
+      line = geometry.segments(half.scene.path(leg))
+      signage.signs(half.scene, leg.link)
+        .filter(sign => line.any(part => part.meets(Rect.around(sign.at, 2, 2))))
+    })
+
     for symbol in Symbol.all {
       (homes, shown) = (sign_areas(without_route, symbol), sign_areas(half.map(), symbol))
       expect shown.size == homes.size
-      expect homes.all(home => shown.any(area => area.meets(home.grown(view.cell_depth))))
+      for home in homes {
+        if own.any(sign => sign.symbol == symbol and sign.at == home.center()) { continue }
+        expect shown.any(area => area.meets(home.grown(view.cell_depth)))
+      }
     }
   }
 }

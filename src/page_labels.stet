@@ -5,7 +5,7 @@ import ./geometry { Point, Rect, Segment }
 import ./labels { Label, Obstacles, Side, Subject, sign_area, tile_area }
 import ./lettering { Block, Font, Medium }
 import ./scene { Scene }
-import ./signage { Sign }
+import ./signage { Signage, Trace }
 import ./station { LinkId, PlaceId }
 import ./symbols { symbol_size }
 import ./view { plate_thickness, tile_depth }
@@ -22,9 +22,9 @@ pub type PageLabels {
   pub readonly leaders: List<Segment> = [],
   pub readonly area: Rect,  // of the whole map, with its labels
   pub readonly excerpt: Excerpt,
+  pub readonly signs: Signage,
   medium: Medium,
   badge_radius: Int,
-  signs: List<Sign>,
   line: List<Segment>,
   obstacles: Obstacles,
   on_route: List<Rect> = [],  // its places and signs
@@ -36,23 +36,23 @@ pub fn PageLabels.new(
   take excerpt: Excerpt,
   notes: [Block],
   medium: Medium,
-  badge_radius: Int,
+  steps_before: Size,
 ) -> PageLabels {
   Excerpt { scene, route } = copy excerpt
-  signs = signage.for_route(scene, route, [])
-  line = route.flat_map(leg => geometry.segments(scene.path(leg)))
+  trace = Trace(scene, route, medium, steps_before)
+  signs = signage.for_route(scene, trace)
+  (line, badge_radius) = (trace.lines.join([]), trace.number_radius)
   obstacles = Obstacles {
-    areas: scene.shown_places().map(id => tile_area(scene.places[id])) + signs.map(sign_area),
+    areas: scene.shown_places().map(id => tile_area(scene.places[id])) + signs.all().map(sign_area),
     lines: List.filled_by(scene.arms.size, id => scene.lines(id)).join([]) + front_edges(scene),
   }
 
   var area = scene.plates_area().grown(symbol_size / 2 + 1)
-  for sign in signs { area = area.including(sign_area(sign)) }
+  for sign in signs.all() { area = area.including(sign_area(sign)) }
 
   var page = PageLabels { area, excerpt, medium, badge_radius, signs, line, obstacles }
   places = page.route_places().map(id => page.place_subject(id))
-  page.on_route = places.map(place => place.area)
-    + signs.map(sign_area).filter(square => line.any(part => part.meets(square)))
+  page.on_route = places.map(place => place.area) + signs.in_front.map(sign_area)
 
   for pair in labels.floor_labels(scene, -20, medium).chunks(2) { page.add_floor_name(pair) }
   for above, note in notes {
@@ -111,7 +111,7 @@ fn PageLabels.link_subject(self, id: LinkId) -> Subject? {
   if not scene.shows(arm.end(), arm.stop) { return none }
 
   symbol = signage.signs(scene, id).first()?.symbol
-  sign = @signs.last_where(each => each.link == id and each.symbol == symbol)
+  sign = @signs.all().last_where(each => each.link == id and each.symbol == symbol)
   Subject { text, font: :equipment, area: sign.map(sign_area) else Rect.around(arm.end(), 20, 20) }
 }
 

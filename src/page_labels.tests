@@ -10,7 +10,7 @@ fn labelled_pages(station: Station) -> List<PageLabels> {
   paging.booklet(station, station.journeys[0], :main).pages.map(page => {
     notes =
       excerpt.skipped_floors(station, page.legs).map(_ => Block("Gap", :place, 200, :paper(28)))
-    var labelled = PageLabels(Excerpt(whole, page.legs, 1, plate_gap), notes, :paper(28), 21)
+    var labelled = PageLabels(Excerpt(whole, page.legs, 1, plate_gap), notes, :paper(28), 0)
     labelled.add_others()
     labelled
   })

@@ -9,7 +9,6 @@ import ./paging { Stretch }
 import ./paper { min_map_percent }
 import ./scene { Scene }
 import ./station { Floor }
-import ./symbols
 import ./view { plate_gap, plate_thickness }
 
 // A larger map is better than one that shows more cells around the steps.
@@ -79,10 +78,8 @@ fn note(skipped: [Floor], medium: Medium) -> Block {
 }
 
 fn Draft.labelled(self) -> PageMap {
-  medium = medium_at(@percent)
-  radius = symbols.badge_radius(medium, @steps_before + @excerpt.route.size)
   PageMap {
-    labelled: PageLabels(@excerpt, @notes, medium, radius),
+    labelled: PageLabels(@excerpt, @notes, medium_at(@percent), @steps_before),
     percent: @percent,
     steps_before: @steps_before,
   }
@@ -101,12 +98,12 @@ pub fn PageMap.draw(self, top_left: Point) -> Html {
   all.add_others()
 
   Excerpt { scene, route } = all.excerpt
-  map = drawing.draw(scene, route, steps_before: @steps_before, medium: medium_at(@percent))
-  leaders = all.leaders.map(line => leader(line.from, line.to))
-  names = all.labels.map(label => label.draw())
+  names =
+    all.leaders.map(line => leader(line.from, line.to)) + all.labels.map(label => label.draw())
+  map = drawing.draw(scene, route, all.signs, names, @steps_before, medium_at(@percent))
   position = "translate({top_left.x} {top_left.y}) scale({F64(@percent) / 100.0}) "
     + "translate({-all.area.left} {-all.area.top})"
-  "<g class='map' transform='{position}'>\n{map}{leaders}{names}</g>\n"
+  "<g class='map' transform='{position}'>\n{map}</g>\n"
 }
 
 fn leader(from: Point, to: Point) -> Html {

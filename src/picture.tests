@@ -1,7 +1,11 @@
 // Reads an SVG back, so that other tests can look at what a passenger sees.
 import html
+import ./drawing
 import ./geometry { Point, Rect }
 import ./lettering { Block, Font, Medium }
+import ./routes { Leg }
+import ./scene { Scene }
+import ./signage { Trace }
 import ./symbols { Symbol }
 
 pub data Element { tag: html.Tag, text: Text = "", children: List<Element> = [] }
@@ -19,6 +23,12 @@ pub fn open(svg: Str) -> Element {
 
   [document] = unclosed else panic("a tag doesn't end")
   document.children[0]
+}
+
+// A map that has no names.
+pub fn bare_map(scene: Scene, route: [Leg]) -> Element {
+  signs = signage.for_route(scene, Trace(scene, route))
+  open("<svg>{drawing.draw(scene, route, signs).text()}</svg>")
 }
 
 pub fn Element.class(self) -> Text { @tag.get("class") else "" }

@@ -1,23 +1,60 @@
 // Which signs a map has, and where they stand.
 import ./geometry { Point, Rect, Segment }
+import ./lettering { Medium }
 import ./routes { Leg }
 import ./scene { Arm, Scene }
 import ./station { LinkId }
+import ./step_signs
 import ./symbols { Symbol, symbol_for, symbol_size }
 import ./view { plate_thickness, tile_depth, tile_width }
 
 pub data Sign { link: LinkId, symbol: Symbol, at: Point }
 
-// All the signs on one route's map, in the order to paint them. A sign on the line looks like part
-// of the route, so any other makes way, and tries not to end up under one of the `labels`.
-pub fn for_route(scene: Scene, route: [Leg], labels: [Rect]) -> List<Sign> {
-  line = route.flat_map(leg => geometry.segments(scene.path(leg)))
+// A route as it's painted on a map, with a line for each leg.
+pub data Trace {
+  legs: List<Leg>,
+  lines: List<List<Segment>>,
+  numbers: List<Point>,  // and the start mark
+  number_radius: Int,
+}
+
+pub fn Trace.new(
+  scene: Scene,
+  route: [Leg],
+  medium: Medium = :screen,
+  steps_before: Size = 0,
+) -> Trace {
+  Trace {
+    legs: route,
+    lines: route.map(leg => geometry.segments(scene.path(leg))),
+    numbers: (route.first_items(1).map(leg => leg.from) + route.map(leg => leg.to)).map(
+      id => scene.places[id]
+    ),
+    number_radius: symbols.badge_radius(medium, steps_before + route.size),
+  }
+}
+
+// How far an area reaches into the numbers' discs and their outlines.
+pub fn Trace.depth_in_numbers(self, area: Rect) -> Int {
+  @numbers.sum(center => {
+    max(@number_radius + 1 - Segment { from: center, to: area.nearest_to(center) }.length(), 0)
+  })
+}
+
+// All the signs on one route's map. Nothing may be painted over those that are `in_front`.
+pub data Signage { behind: List<Sign>, in_front: List<Sign> }
+
+pub fn Signage.all(self) -> List<Sign> { @behind + @in_front }
+
+// A sign on the line looks like part of the route, so any other makes way. All that move try to
+// keep off the `labels`.
+pub fn for_route(scene: Scene, trace: Trace, labels: [Rect] = []) -> Signage {
+  line = trace.lines.join([])
   var passed = List<Sign>(), others = List<Sign>(), in_the_way = List<Sign>()
   for id in 0..scene.station.links.size {
-    leg = route.first_where(each => each.link == id)  // The best route takes no link twice.
-    used_part = leg.map(each => geometry.segments(scene.path(each))) else []
+    step = trace.legs.find_where(leg => leg.link == id)  // The best route takes no link twice.
     for sign in signs(scene, id) {
-      if comes_within(used_part, sign.at, reach: 1) {
+      if step is some(at) and comes_within(trace.lines[at], sign.at, reach: 1) {
         passed.push(sign)
       } else if comes_within(line, sign.at, reach: symbol_size / 2) {
         in_the_way.push(sign)
@@ -27,8 +64,10 @@ pub fn for_route(scene: Scene, route: [Leg], labels: [Rect]) -> List<Sign> {
     }
   }
 
-  var occupied = (others + passed).map(sign => square_at(sign.at))
+  var occupied = others.map(sign => square_at(sign.at))
   occupied += scene.shown_places().map(id => Rect.around(scene.places[id], tile_width, tile_depth))
+  passed = step_signs.arranged(scene, trace, passed, labels, scenery: occupied)
+  occupied += passed.map(sign => square_at(sign.at))
   occupied.extend(labels)
   for sign in in_the_way {
     at = spot_clear_of(line, sign.at, scene.lines(sign.link), occupied)
@@ -36,27 +75,31 @@ pub fn for_route(scene: Scene, route: [Leg], labels: [Rect]) -> List<Sign> {
     occupied.push(square_at(at))
   }
 
-  others + passed
+  Signage { behind: others, in_front: passed }
 }
 
-fn square_at(center: Point) -> Rect { Rect.around(center, symbol_size, symbol_size) }
+pub fn square_at(center: Point) -> Rect { Rect.around(center, symbol_size, symbol_size) }
 
-fn comes_within(line: [Segment], point: Point, reach: Int) -> Bool {
+pub fn comes_within(line: [Segment], point: Point, reach: Int) -> Bool {
   line.any(part => part.meets(Rect.around(point, 2 * reach, 2 * reach)))
 }
 
 // This leaves a visible gap between a sign and the route's painted width.
-const clear_distance = symbol_size / 2 + 5
+pub const clear_distance = symbol_size / 2 + 5
 
-// The best spot is close to `home`, is still on the sign's own link, and hides nothing.
+// A sign should stay close to its `home`, and hide nothing.
+pub fn cost_of_move(home: Point, spot: Point, occupied: [Rect]) -> Int {
+  hidden = occupied.sum(area => square_at(spot).shared_area(area))
+  Segment { from: home, to: spot }.length() + hidden / 8
+}
+
+// The best spot is still on the sign's own link.
 fn spot_clear_of(line: [Segment], home: Point, link: [Segment], occupied: [Rect]) -> Point {
   var spacing = 4
   loop {
     clear = spots_around(home, spacing).filter(spot => not comes_within(line, spot, clear_distance))
     best = clear.min_by(spot => {
-      distance = Segment { from: home, to: spot }.length()
-      hidden = occupied.sum(area => square_at(spot).shared_area(area))
-      distance + hidden / 8 + if comes_within(link, spot, reach: 2) { 0 } else { 50 }
+      cost_of_move(home, spot, occupied) + if comes_within(link, spot, reach: 2) { 0 } else { 50 }
     })
 
     if best is some(spot) { return spot }
