@@ -8,7 +8,7 @@ import ./phrasebook { signs_along }
 import ./picture { Element, label_area, sign_areas }
 import ./routes { Mode }
 import ./samples
-import ./station { Station }
+import ./station { Link, Station }
 import ./station_file
 
 // A finished map, with the scene and the steps that it shows.
@@ -216,4 +216,58 @@ test "each step's signs are in full view on its line, and off the others' if the
   seed: u32,
 ) {
   for shown in drawn_maps(seed) { shown.expect_right_step_signs() }
+}
+
+fn Shown.closed_signs(self) -> List<Painted> { @signs().filter(sign => sign.symbol is :closed) }
+
+// The thin line that starts at a sign's edge.
+fn Shown.leader_of(self, sign: Painted) -> Segment? {
+  @map.parts(["leader"])
+    .flat_map(leader => geometry.segments(leader.points()))
+    .first_where(leader => sign.area.has(leader.from))
+}
+
+// What a passenger takes a sign to be about: the end of its thin line, or else its own middle.
+fn Shown.marked_by(self, sign: Painted) -> Point { @leader_of(sign)?.to else sign.area.center() }
+
+fn Shown.links_at(self, point: Point) -> List<Link> {
+  List
+    .filled_by(@scene.arms.size, id => LinkId(id))
+    .filter(id => runs_through(@scene.lines(id), Rect.around(point, 4, 4)))
+    .map(id => @scene.station.links[id])
+}
+
+fn expect_just_this_marked(maps: [Shown], name: Str) {
+  for shown in maps {
+    [sign] = shown.closed_signs() else panic("one link is closed")
+    expect shown.links_at(shown.marked_by(sign)).map(link => link.name else "") == [name]
+  }
+}
+
+test "the Closed sign marks Coast Gates, and not South Entrance or the wide gate" {
+  set_time_limit(120s)
+  journey = "journey Platform 8 (Coast Line southbound) -> Bus Terminal"
+  maps = maps_of_file(
+    samples.junction_file.utf8_lossy().replace("closed E4", "closed Coast Gates\n{journey}")
+  )
+  expect_just_this_marked(maps, "Coast Gates")
+}
+
+test "in a bank of six escalators, it marks the closed one" {
+  maps = maps_of_file("""
+    station Bank
+    floor G
+    inside Hall
+    floor B1
+    inside Platform
+    escalator E1: Hall -> Platform
+    escalator E2: Hall -> Platform
+    escalator E3: Hall -> Platform
+    escalator E4: Platform -> Hall
+    escalator E5: Platform -> Hall
+    escalator E6: Platform -> Hall
+    closed E2
+    journey Hall -> Platform
+    """)
+  expect_just_this_marked(maps, "E2")
 }
