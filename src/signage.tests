@@ -11,8 +11,24 @@ import ./samples
 import ./station { Link, Station }
 import ./station_file
 
-// A finished map, with the scene and the steps that it shows.
-type Shown { scene: Scene, route: List<Leg>, map: Element }
+// A finished map, with the scene and the steps that it shows, and the room that it's given.
+type Shown { scene: Scene, route: List<Leg>, map: Element, room: Rect }
+
+// It's between the heading and the warning or the first direction.
+fn room_for_map(column: Element) -> Rect {
+  (banner, origin) = (column.only("banner").children[0], column.only("map").position())
+  next = column.children[2]
+  Rect {
+    left: banner.number("x"),
+    top: banner.number("y") + banner.number("height"),
+    right: banner.number("x") + banner.number("width"),
+    bottom: if next.class() == "warning" {
+      next.children[0].position().y
+    } else {
+      next.position().y - 14
+    },
+  }.moved(-origin.x, -origin.y)
+}
 
 // Both maps of its first handout, and each of that journey's pages with the least and most room.
 fn maps_of(station: Station, swaps_per_piece: Int) -> List<Shown> {
@@ -21,7 +37,8 @@ fn maps_of(station: Station, swaps_per_piece: Int) -> List<Shown> {
   var all = List<Shown>()
   for mode in Mode.all {
     route = routes.find(station, journey, mode) else []
-    all.push(Shown { scene, route, map: sheet.only(mode.name).only("map") })
+    column = sheet.only(mode.name)
+    all.push(Shown { scene, route, map: column.only("map"), room: room_for_map(column) })
     if route.is_empty() { continue }
     for steps in paging.booklet(station, journey, mode).pages {
       roomy = page_map.best_within(scene, steps, 980, 950)
@@ -31,6 +48,7 @@ fn maps_of(station: Station, swaps_per_piece: Int) -> List<Shown> {
           scene: page.labelled.excerpt.scene,
           route: page.labelled.excerpt.route,
           map,
+          room: page.labelled.area,
         })
       }
     }
@@ -270,4 +288,104 @@ test "in a bank of six escalators, it marks the closed one" {
     journey Hall -> Platform
     """)
   expect_just_this_marked(maps, "E2")
+}
+
+fn Shown.lines_of_links(self, is_closed: Bool) -> List<Segment> {
+  List
+    .filled_by(@scene.arms.size, id => LinkId(id))
+    .filter(id => @scene.station.links[id].is_closed == is_closed)
+    .flat_map(id => @scene.lines(id))
+}
+
+fn Shown.open_names(self) -> List<Rect> {
+  open = @scene.station.links.filter(link => not link.is_closed).filter_map(link => link.name)
+  @map.parts(["equipment"]).filter(name => open.has(name.words())).map(name => @name_area(name))
+}
+
+// Whether an area has a place, a number, a name or any sign but this one in it.
+fn Shown.has_something_in(self, area: Rect, sign: Painted) -> Bool {
+  tiles = @map.parts(["tile inside", "tile outside"]).map(tile => tile.points())
+  tiles.any(corners => area.meets(Rect {
+    left: corners[3].x,
+    top: corners[0].y,
+    right: corners[1].x,
+    bottom: corners[2].y,
+  }))
+    or @signs().any(other => other != sign and other.area.meets(area))
+    or @map.children.any(
+      part => (is_name(part) or part.class() == "badge") and @paints_on(part, area)
+    )
+}
+
+// Where a closed link could take this sign, or the end of its line, with nothing else near. What
+// passes under a plate can hardly be seen, so this looks only at corridors and in the gaps.
+fn Shown.has_room_on(self, link: LinkId, sign: Painted, size: Int) -> Bool {
+  view = @scene.view
+  corridors = @scene.arms[link]
+    .flat_map(arm => @scene.corridor(arm))
+    .flat_map(path => geometry.segments(path))
+  in_gaps = geometry.points_along(@scene.lines(link), spacing: 8).filter(
+    spot => spot.y % view.floor_pitch() > view.plate_depth() + 12
+      and spot.y % view.floor_pitch() < view.floor_pitch() - 4
+  )
+  open = @lines_of_links(is_closed: false)
+  (geometry.points_along(corridors, spacing: 8) + in_gaps).any(spot => {
+    room = Rect.around(spot, size, size)
+    not runs_through(open, room) and not @has_something_in(room, sign)
+  })
+}
+
+// An elevator has a sign for each landing. A page's crop may leave out all of a corridor.
+fn Shown.closed_signs_needed(self, id: LinkId) -> Int {
+  link = @scene.station.links[id]
+  if not link.is_closed or @scene.lines(id).all(part => part.from == part.to) { return 0 }
+  if link.kind is :elevator { link.stops.size } else { 1 }
+}
+
+fn Shown.marks(self, sign: Painted, link: LinkId) -> Bool {
+  runs_through(@scene.lines(link), Rect.around(@marked_by(sign), 2, 2))
+}
+
+fn Shown.expect_right_closed_signs(self) {
+  signs = @closed_signs()
+  closed =
+    List.filled_by(@scene.arms.size, id => LinkId(id)).filter(id => @closed_signs_needed(id) > 0)
+  expect signs.size == closed.sum(id => @closed_signs_needed(id))
+  for id in closed {
+    expect signs.count(sign => @marks(sign, id)) >= @closed_signs_needed(id)
+  }
+
+  for sign in signs {
+    expect @is_in_full_view(sign) and @room.including(sign.area) == @room
+    expect not runs_through(
+      @lines().join([]) + @lines_of_links(is_closed: false),
+      sign.area.grown(3),
+    )
+    expect not @has_something_in(sign.area.grown(1), sign)
+
+    leader = @leader_of(sign)
+    expect not @open_names()
+      .any(name => name.meets(sign.area.grown(if leader is none { 10 } else { 20 })))
+
+    // It leaves its link only for want of room, and points at an open one only if it has to.
+    marked = closed.filter(id => @marks(sign, id))
+    expect not marked.is_empty()
+    if leader is some(line) {
+      expect marked.any(id => not @has_room_on(id, sign, size: 64))
+      expect @links_at(line.to).all(link => link.is_closed)
+        or marked.any(id => not @has_room_on(id, sign, size: 28))
+    }
+  }
+}
+
+test "each Closed sign is in full view, off the route, and marks just its own link" (seed: u32) {
+  for shown in drawn_maps(seed) { shown.expect_right_closed_signs() }
+}
+
+test "so is each of many in one bank" {
+  (kind, floor) = each(("stairs", "floor B1\n"), ("passage", ""))
+  links =
+    List.filled_by(30, at => "{kind} L{at}: A - B\n{if at == 9 { "" } else { "closed L{at}\n" }}")
+  text = "station S\nfloor G\ninside A\n{floor}inside B\n{links.join("")}journey A -> B"
+  for shown in maps_of_file(text) { shown.expect_right_closed_signs() }
 }
