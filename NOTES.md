@@ -30,6 +30,7 @@ None.
 16. My way out has exactly the routes that a `journey` line would give it.
 17. No direction between two places gets two handouts, and none that I asked for is missing.
 18. Every route, even on a way back, passes the fare gates as seldom as any permitted route does.
+19. I can see each "Closed" sign, and it marks only what's closed.
 
 ## Other rules
 - Both routes avoid what's closed.
@@ -48,8 +49,9 @@ None.
   is 0.
 - A direction's number stands on the map at the place that it reaches. A route is dotted where it
   passes under a plate.
-- A sign that's in the way of a route's line moves aside on that map, along its own link if there's
-  room nearby.
+- An open link's sign that's in the way of a route's line moves aside on that map, along its own
+  link if there's room nearby.
+- A map grows if a "Closed" sign has to stand beyond its plates.
 - The map shows connections, and not true distances or compass directions.
 - The same file gives the same handouts. Changing closures or journeys moves no place or shaft.
 - Names match whatever their case. No two places may share one, even on different floors, and nor
@@ -73,7 +75,8 @@ With `--paper`:
 - Where a page ends depends only on its steps and floors. One that's too full is shrunk, and not
   split. All of it shrinks together, and its margins stay.
 - A map is cropped so that it can be drawn larger. A corridor that leads out of the crop runs to the
-  plate's edge. Flights and shafts show only between two plates of the page.
+  plate's edge, and has its "Closed" sign if any length of it shows. Flights and shafts show only
+  between two plates of the page.
 - An elevator's gate keeps its landing, so it doesn't show on a page that lacks that landing.
 - A name that has to show, and has no room beside its place or link, stands further off with a thin
   line to it.

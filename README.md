@@ -31,11 +31,17 @@ plates. A longer one may be broken.
 The example takes half a second, 200 places ten seconds, and 800 a minute.
 
 ## Signs
+Each "Closed" sign is in full view, on the closed link, and off the route's line. Where that link has
+no room for it, it stands nearby, with a thin line that ends in a dot on the link. Either way it
+touches no place or other sign, and keeps clear of open links and their names. If the closed link is
+covered by open ones or their signs all the way, the dot is on those too, so go by the list of
+closures under the map.
+
 Each step's line runs through its own signs, which are in full view, and through no other step's. A
 sign slides along its step's line to a spot that's clear of the other steps, their numbers and the
 route's other signs. An elevator's gate slides only along its landing's corridor.
 
-There's one limit. Where two steps run together, so that a sign has no such spot, it stays in full
+That has one limit. Where two steps run together, so that a sign has no such spot, it stays in full
 view on its own step's line, and the other step's line runs through it too.
 
 ## Printing
@@ -195,7 +201,7 @@ Most of these are tried on randomly drawn stations.
   names, and each place is beside its name. Shafts, signs, closures and warnings are the right ones.
 - That a line runs through the signs of what its route uses and no others, including one gate or
   turnstile each time that it crosses the fare line.
-- That each step's signs keep the rules under "Signs", on handouts and pages.
+- That "Closed" signs and each step's signs keep the rules under "Signs", on handouts and pages.
 - That an elevator's gate is at the same landing on every map, and that it's the right one.
 - That corridors lie wholly on their plates, and floors' names and captions clear of other labels.
   On a handout, their words of up to 16 letters are whole and clear of the plates.
@@ -214,6 +220,6 @@ Most of these are tried on randomly drawn stations.
   Helvetica or Arial could overrun the room that's left for it.
 
 Other tidiness is only tested on the example. In a crowded station, corridors may cross or run
-together, a handout's labels may overlap, a sign that's off the route may be hidden by another, and
+together, a handout's labels may overlap, an open link's sign that's off the route may be hidden, and
 a flight or a shaft may hide part of a place behind it. In a large bank of gates or escalators, it
 can be hard to tell which name belongs to which.

@@ -1,17 +1,17 @@
 // Draws a station's plates, with one route on them.
 import markup
-import ./geometry { Point }
+import ./geometry { Point, Segment }
 import ./lettering { Medium }
 import ./routes { Leg }
 import ./scene { Scene }
 import ./signage { Signage }
 import ./station { FloorId, Link, LinkId }
 import ./symbols
-import ./view { View, plate_thickness, tile_depth, tile_width }
+import ./view { View, plate_thickness, shaft_width, tile_depth, tile_width }
 
-const shaft_width = 26
 const flight_width = 20
 const tread_height = 8
+const ink = "#1d2733"
 
 // Plates are painted from the bottom up, so each veils the flights and shafts that pass under it.
 // On a later page, `route` is what follows the first `steps_before` steps.
@@ -54,6 +54,14 @@ pub fn draw(
   }
 
   layers.extend(names)
+  for sign in signs.in_front {
+    if sign.leader() is some(line) {
+      layers.push(
+        "{leader(line)}<circle class='tip' cx='{line.to.x}' cy='{line.to.y}' r='3' fill='{ink}'/>\n"
+      )
+    }
+  }
+
   for sign in signs.in_front { layers.push(sign.symbol.draw(sign.at)) }
 
   "{layers}"
@@ -67,13 +75,8 @@ fn leg_on_floor(scene: Scene, leg: Leg, floor: FloorId) -> Html {
   polyline("route upper", scene.outward_path(leg.link, ends[0]))
 }
 
-// It stands far enough back to clear the number at the path's end, and skips a short jog there.
 fn arrowhead(path: [Point], medium: Medium) -> Html {
-  setback = symbols.badge_radius(medium) + 17
-  backward = geometry.segments(path.reversed())
-  part = backward.first_where(each => each.length() >= setback)
-    else panic("two places are at least a cell apart")
-  base = part.from.toward(part.to, setback, part.length())
+  (base, part) = symbols.arrow_base(path, medium)
   angle = F64(part.from.y - part.to.y).atan2(F64(part.from.x - part.to.x)).to_degrees()
   position = "translate({base.x} {base.y}) rotate({angle.to_fixed(0)})"
   "<path class='arrow' transform='{position}' d='M0 -9L17 0L0 9z'/>\n"
@@ -83,6 +86,12 @@ fn point_list(points: [Point]) -> Text { points.map(point => "{point.x},{point.y
 
 fn polyline(style: Str, points: [Point]) -> Html {
   "<polyline class='{style}' points='{point_list(points)}'/>\n"
+}
+
+// A thin line that joins a name or a sign to what it's about.
+pub fn leader(line: Segment) -> Html {
+  points = point_list([line.from, line.to])
+  "<polyline class='leader' points='{points}' stroke='{ink}' stroke-width='1.5'/>\n"
 }
 
 fn polygon(style: Str, points: [Point]) -> Html {

@@ -85,7 +85,9 @@ test "a link is drawn as closed exactly when it is, and has its signs" (seed: u3
   for id, link in scene.station.links {
     shown = signage.signs(scene, id)
     expect shown.any(sign => sign.symbol is :closed) == link.is_closed
-    for sign in shown {
+
+    // A "Closed" sign may have moved, and signage.tests checks where to.
+    for sign in shown.filter(sign => sign.symbol is not :closed) {
       expect map.children.filter(part => part.tag.name == "g").any(part => {
         part.position() == sign.at and part.only("glyph").tag.get("d") == sign.symbol.strokes
       })

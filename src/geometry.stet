@@ -9,6 +9,8 @@ pub fn Point.toward(self, goal: Point, part: Int, whole: Int) -> Point {
   @moved((goal.x - @x) * part / whole, (goal.y - @y) * part / whole)
 }
 
+pub fn Point.distance_to(self, other: Point) -> Int { Segment { from: self, to: other }.length() }
+
 pub data Rect { left: Int, top: Int, right: Int, bottom: Int }
 
 pub fn Rect.around(center: Point, width: Int, height: Int) -> Rect {
@@ -100,7 +102,7 @@ fn Rect.insets(self, point: Point) -> [Int; 4] {
   [point.x - @left, @right - point.x, point.y - @top, @bottom - point.y]
 }
 
-fn Segment.bounds(self) -> Rect {
+pub fn Segment.bounds(self) -> Rect {
   Rect {
     left: min(@from.x, @to.x),
     top: min(@from.y, @to.y),

@@ -50,7 +50,10 @@ pub fn Template.handout(self, journey: Journey) -> Handout {
   }
 
   station = @scene.station
-  column_width = max(@map_area.width(), min_column_width)
+  advice = Mode.all.map(mode => directions.advise(station, journey, mode))
+  maps = advice.map(each => @route_map(each.route else []))
+  map_area = maps[0].area.including(maps[1].area)
+  column_width = max(map_area.width(), min_column_width)
   var page = Column { left: margin, width: 2 * column_width + margin, bottom: margin }
   page.add_text(Block(station.name, :heading, page.width), gap: 6)
   page.add_text(Block(title(station, journey), :title, page.width), gap: 24)
@@ -64,7 +67,7 @@ pub fn Template.handout(self, journey: Journey) -> Handout {
       }
     }
 
-    Advice { route, warning } = directions.advise(station, journey, mode)
+    Advice { route, warning } = advice[index]
     var column = Column {
       left: margin + index * (column_width + margin),
       width: column_width,
@@ -72,7 +75,7 @@ pub fn Template.handout(self, journey: Journey) -> Handout {
     }
 
     column.add_box("banner", Block(heading(mode), :heading, column_width))
-    add_map(edit column, self, route else [])
+    add_map(edit column, maps[index].picture, map_area)
     if warning is some(given) {
       column.add_warning(given)
       warnings.push((mode, given))
@@ -89,12 +92,20 @@ pub fn Template.handout(self, journey: Journey) -> Handout {
   Handout { svg: document(page, "{station.name}: {title(station, journey)}"), warnings }
 }
 
-fn add_map(edit column: Column, template: Template, route: [routes.Leg]) {
-  area = template.map_area
+type RouteMap { picture: Html, area: Rect }
+
+fn Template.route_map(self, route: [routes.Leg]) -> RouteMap {
+  signs = signage.for_route(@scene, Trace(@scene, route), @labels)
+
+  // A "Closed" sign may have to stand beyond the plates.
+  var area = @map_area
+  for sign in signs.in_front { area = area.including(labels.sign_area(sign)) }
+
+  RouteMap { picture: drawing.draw(@scene, route, signs, @labels.map(label => label.draw())), area }
+}
+
+fn add_map(edit column: Column, map: Html, area: Rect) {
   origin = column.next_point().moved((column.width - area.width()) / 2 - area.left, -area.top)
-  (scene, placed) = (template.scene, template.labels)
-  signs = signage.for_route(scene, Trace(scene, route), placed.map(label => label.area))
-  map = drawing.draw(scene, route, signs, placed.map(label => label.draw()))
   column.parts.push("<g class='map' transform='translate({origin.x} {origin.y})'>\n{map}</g>\n")
   column.bottom += area.height() + 32
 }

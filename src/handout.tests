@@ -336,7 +336,7 @@ test "a sign that makes way for the line stays close to where it belongs" (seed:
   for half in halves(seed) {
     without_route = picture.bare_map(half.scene, [])
 
-    // The route's own signs slide as far as they have to, and signage.tests checks those.
+    // Steps' signs and "Closed" signs slide as far as they have to, and signage.tests checks those.
     own = half.legs().flat_map(leg => {
       line = geometry.segments(half.scene.path(leg))
       signage.signs(half.scene, leg.link)
@@ -346,6 +346,7 @@ test "a sign that makes way for the line stays close to where it belongs" (seed:
     for symbol in Symbol.all {
       (homes, shown) = (sign_areas(without_route, symbol), sign_areas(half.map(), symbol))
       expect shown.size == homes.size
+      if symbol is :closed { continue }
       for home in homes {
         if own.any(sign => sign.symbol == symbol and sign.at == home.center()) { continue }
         expect shown.any(area => area.meets(home.grown(view.cell_depth)))

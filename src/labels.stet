@@ -4,11 +4,12 @@ import ./geometry { Point, Rect, Segment }
 import ./lettering { Anchor, Block, Font, Medium }
 import ./scene { Scene }
 import ./signage
-import ./station { Floor }
+import ./station { Floor, LinkId }
 import ./symbols { symbol_size }
 import ./view { tile_depth, tile_width }
 
-pub data Label { block: Block, area: Rect, anchor: Anchor }
+// If it names a link, `link` says which.
+pub data Label { block: Block, area: Rect, anchor: Anchor, link: LinkId? = none }
 
 pub fn Label.draw(self) -> Html {
   x = match @anchor {
@@ -80,7 +81,7 @@ fn room_for_words(text: Str, font: Font, medium: Medium) -> Int {
 }
 
 // Something that needs a label.
-pub data Subject { text: Text, font: Font, area: Rect }
+pub data Subject { text: Text, font: Font, area: Rect, link: LinkId? = none }
 
 pub fn tile_area(center: Point) -> Rect { Rect.around(center, tile_width + 10, tile_depth) }
 
@@ -96,7 +97,7 @@ fn subjects(scene: Scene) -> List<Subject> {
     text = link.name else continue
     area = signage.signs(scene, id).first().map(sign_area)
       else Rect.around(scene.arms[id][0].end(), 14, 14)
-    all.push(Subject { text, font: :equipment, area })
+    all.push(Subject { text, font: :equipment, area, link: id })
   }
 
   all
@@ -120,7 +121,7 @@ pub fn Subject.label(self, block: Block, side: Side, gap: Int) -> Label {
   clear_y = (@area.height() + block.height()) / 2 + gap
   center = @area.center().moved(side.right * clear_x / 2, side.down * clear_y / 2)
   anchor: Anchor = if side.right == 2 { :start } else if side.right == -2 { :end } else { :middle }
-  Label { block, area: Rect.around(center, block.width(), block.height()), anchor }
+  Label { block, area: Rect.around(center, block.width(), block.height()), anchor, link: @link }
 }
 
 fn Subject.choices(self, obstacles: Obstacles) -> List<Choice> {

@@ -1,5 +1,6 @@
 // Puts the names on one page's map. A page has just one route, and its names are large for its
-// map, so no name is ever put on another or on that route.
+// map, so no name is ever put on another, on that route or on a "Closed" sign.
+import ./closed_signs
 import ./excerpt { Excerpt }
 import ./geometry { Point, Rect, Segment }
 import ./labels { Label, Obstacles, Side, Subject, sign_area, tile_area }
@@ -27,7 +28,7 @@ pub type PageLabels {
   badge_radius: Int,
   line: List<Segment>,
   obstacles: Obstacles,
-  on_route: List<Rect> = [],  // its places and signs
+  in_view: List<Rect> = [],  // the route's places and signs, and the signs of what's closed
 }
 
 // It has the labels that have to show. `notes` has a block, which may be empty, for each gap
@@ -40,7 +41,8 @@ pub fn PageLabels.new(
 ) -> PageLabels {
   Excerpt { scene, route } = copy excerpt
   trace = Trace(scene, route, medium, steps_before)
-  signs = signage.for_route(scene, trace)
+  floor_names = labels.floor_labels(scene, -20, medium)
+  signs = signage.for_route(scene, trace, floor_names)
   (line, badge_radius) = (trace.lines.join([]), trace.number_radius)
   obstacles = Obstacles {
     areas: scene.shown_places().map(id => tile_area(scene.places[id])) + signs.all().map(sign_area),
@@ -52,9 +54,9 @@ pub fn PageLabels.new(
 
   var page = PageLabels { area, excerpt, medium, badge_radius, signs, line, obstacles }
   places = page.route_places().map(id => page.place_subject(id))
-  page.on_route = places.map(place => place.area) + signs.in_front.map(sign_area)
+  page.in_view = places.map(place => place.area) + signs.in_front.map(sign_area)
 
-  for pair in labels.floor_labels(scene, -20, medium).chunks(2) { page.add_floor_name(pair) }
+  for pair in floor_names.chunks(2) { page.add_floor_name(pair) }
   for above, note in notes {
     if not note.lines.is_empty() { page.add_note(note, above) }
   }
@@ -108,11 +110,12 @@ fn PageLabels.place_subject(self, id: PlaceId) -> Subject {
 fn PageLabels.link_subject(self, id: LinkId) -> Subject? {
   scene = @excerpt.scene
   (text, arm) = (try scene.station.links[id].name, scene.arms[id][0])
-  if not scene.shows(arm.end(), arm.stop) { return none }
-
   symbol = signage.signs(scene, id).first()?.symbol
   sign = @signs.all().last_where(each => each.link == id and each.symbol == symbol)
-  Subject { text, font: :equipment, area: sign.map(sign_area) else Rect.around(arm.end(), 20, 20) }
+  if sign is none and not scene.shows(arm.end(), arm.stop) { return none }
+
+  area = sign.map(sign_area) else Rect.around(arm.end(), 20, 20)
+  Subject { text, font: :equipment, area, link: id }
 }
 
 fn PageLabels.add(edit self, take label: Label) {
@@ -123,7 +126,8 @@ fn PageLabels.add(edit self, take label: Label) {
 fn PageLabels.is_clear(self, area: Rect) -> Bool {
   not @line.any(part => part.meets(area.grown(line_clearance)))
     and not @leaders.any(leader => leader.meets(area))
-    and not @on_route.any(other => other.meets(area))
+    and not @signs.in_front.any(sign => sign.leader() is some(leader) and leader.meets(area))
+    and not @in_view.any(other => other.meets(area))
     and not @labels.any(other => other.area.meets(area.grown(3)))
 }
 
@@ -193,7 +197,12 @@ fn PageLabels.choices(self, subject: Subject, gaps: [Int]) -> List<Choice> {
     for gap in gaps {
       for side in labels.all_sides() {
         label = subject.label(block, side, gap)
-        if @is_clear(label.area) { choices.push(@choice(subject, label, side, gap)) }
+        if not @is_clear(label.area) { continue }
+        if @signs.in_front.any(sign => closed_signs.misleads(@excerpt.scene, sign, label)) {
+          continue
+        }
+
+        choices.push(@choice(subject, label, side, gap))
       }
     }
   }
@@ -210,7 +219,15 @@ fn PageLabels.choice(self, subject: Subject, take label: Label, side: Side, gap:
   leader = Segment { from: subject.area.grown(-3).nearest_to(to), to }
   crossed = @labels.count(other => leader.meets(other.area))
     + @obstacles.areas.count(other => leader.meets(other) and not other.meets(subject.area))
-  Choice { label, leader, cost: cost + 800 + 4000 * crossed }
+
+  // The name would seem to be that of something closed.
+  meets_closed =
+    @signs.in_front.any(sign => sign.symbol is :closed and leader.meets(sign_area(sign)))
+  Choice {
+    label,
+    leader,
+    cost: cost + 800 + 4000 * crossed + if meets_closed { 100_000 } else { 0 },
+  }
 }
 
 fn tile_or_sign(subject: Subject) -> Rect {

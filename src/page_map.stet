@@ -98,15 +98,9 @@ pub fn PageMap.draw(self, top_left: Point) -> Html {
   all.add_others()
 
   Excerpt { scene, route } = all.excerpt
-  names =
-    all.leaders.map(line => leader(line.from, line.to)) + all.labels.map(label => label.draw())
+  names = all.leaders.map(drawing.leader) + all.labels.map(label => label.draw())
   map = drawing.draw(scene, route, all.signs, names, @steps_before, medium_at(@percent))
   position = "translate({top_left.x} {top_left.y}) scale({F64(@percent) / 100.0}) "
     + "translate({-all.area.left} {-all.area.top})"
   "<g class='map' transform='{position}'>\n{map}</g>\n"
-}
-
-fn leader(from: Point, to: Point) -> Html {
-  points = "{from.x},{from.y} {to.x},{to.y}"
-  "<polyline class='leader' points='{points}' stroke='#1d2733' stroke-width='1.5'/>\n"
 }

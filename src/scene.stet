@@ -87,13 +87,17 @@ pub fn Scene.corridor(self, arm: Arm) -> List<List<Point>> {
   @view.parts_on_plate(arm.path, @station.floor_of(arm.stop))
 }
 
-// The center lines of a link's corridors, and of its flight or shaft.
-pub fn Scene.lines(self, link: LinkId) -> List<Segment> {
-  arms = @arms[link]
-  corridors = arms.flat_map(arm => @corridor(arm))
-  corridors.flat_map(path => geometry.segments(path))
-    + geometry.segments(arms.map(arm => arm.end()))
+// The center lines of a link's corridors.
+pub fn Scene.corridors(self, link: LinkId) -> List<Segment> {
+  @arms[link].flat_map(arm => @corridor(arm)).flat_map(path => geometry.segments(path))
 }
+
+// The center line of its flight or shaft. For a level link, that's just a point.
+pub fn Scene.rise(self, link: LinkId) -> List<Segment> {
+  geometry.segments(@arms[link].map(arm => arm.end()))
+}
+
+pub fn Scene.lines(self, link: LinkId) -> List<Segment> { @corridors(link) + @rise(link) }
 
 // The station as seen from above. Its plates cover just the cells that are used, from `origin` on.
 type Plan { station: read Station, layout: read Layout, origin: Cell, view: View }

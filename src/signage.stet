@@ -1,5 +1,7 @@
 // Which signs a map has, and where they stand.
+import ./closed_signs
 import ./geometry { Point, Rect, Segment }
+import ./labels { Label }
 import ./lettering { Medium }
 import ./routes { Leg }
 import ./scene { Arm, Scene }
@@ -8,7 +10,12 @@ import ./step_signs
 import ./symbols { Symbol, symbol_for, symbol_size }
 import ./view { plate_thickness, tile_depth, tile_width }
 
-pub data Sign { link: LinkId, symbol: Symbol, at: Point }
+// One that has a `tip` stands off its link, with a thin line to that point of it.
+pub data Sign { link: LinkId, symbol: Symbol, at: Point, tip: Point? = none }
+
+pub fn Sign.leader(self) -> Segment? {
+  @tip.map(to => Segment { from: square_at(@at).nearest_to(to), to })
+}
 
 // A route as it's painted on a map, with a line for each leg.
 pub data Trace {
@@ -16,6 +23,7 @@ pub data Trace {
   lines: List<List<Segment>>,
   numbers: List<Point>,  // and the start mark
   number_radius: Int,
+  arrows: List<Point>,
 }
 
 pub fn Trace.new(
@@ -31,13 +39,14 @@ pub fn Trace.new(
       id => scene.places[id]
     ),
     number_radius: symbols.badge_radius(medium, steps_before + route.size),
+    arrows: route.map(leg => symbols.arrow_base(scene.path(leg), medium).0),
   }
 }
 
 // How far an area reaches into the numbers' discs and their outlines.
 pub fn Trace.depth_in_numbers(self, area: Rect) -> Int {
   @numbers.sum(center => {
-    max(@number_radius + 1 - Segment { from: center, to: area.nearest_to(center) }.length(), 0)
+    max(@number_radius + 1 - center.distance_to(area.nearest_to(center)), 0)
   })
 }
 
@@ -47,14 +56,17 @@ pub data Signage { behind: List<Sign>, in_front: List<Sign> }
 pub fn Signage.all(self) -> List<Sign> { @behind + @in_front }
 
 // A sign on the line looks like part of the route, so any other makes way. All that move try to
-// keep off the `labels`.
-pub fn for_route(scene: Scene, trace: Trace, labels: [Rect] = []) -> Signage {
+// keep off the `names`.
+pub fn for_route(scene: Scene, trace: Trace, names: [Label] = []) -> Signage {
   line = trace.lines.join([])
-  var passed = List<Sign>(), others = List<Sign>(), in_the_way = List<Sign>()
+  name_areas = names.map(name => name.area)
+  var closed = List<Sign>(), passed = List<Sign>(), others = List<Sign>(), in_the_way = List<Sign>()
   for id in 0..scene.station.links.size {
     step = trace.legs.find_where(leg => leg.link == id)  // The best route takes no link twice.
     for sign in signs(scene, id) {
-      if step is some(at) and comes_within(trace.lines[at], sign.at, reach: 1) {
+      if sign.symbol is :closed {
+        closed.push(sign)
+      } else if step is some(at) and comes_within(trace.lines[at], sign.at, reach: 1) {
         passed.push(sign)
       } else if comes_within(line, sign.at, reach: symbol_size / 2) {
         in_the_way.push(sign)
@@ -64,18 +76,19 @@ pub fn for_route(scene: Scene, trace: Trace, labels: [Rect] = []) -> Signage {
     }
   }
 
-  var occupied = others.map(sign => square_at(sign.at))
+  var occupied = (others + closed).map(sign => square_at(sign.at))
   occupied += scene.shown_places().map(id => Rect.around(scene.places[id], tile_width, tile_depth))
-  passed = step_signs.arranged(scene, trace, passed, labels, scenery: occupied)
+  passed = step_signs.arranged(scene, trace, passed, name_areas, scenery: occupied)
   occupied += passed.map(sign => square_at(sign.at))
-  occupied.extend(labels)
+  occupied += name_areas
   for sign in in_the_way {
     at = spot_clear_of(line, sign.at, scene.lines(sign.link), occupied)
     others.push(Sign { ..sign, at })
     occupied.push(square_at(at))
   }
 
-  Signage { behind: others, in_front: passed }
+  closed = closed_signs.arranged(scene, trace, closed, others + passed, names)
+  Signage { behind: others, in_front: closed + passed }
 }
 
 pub fn square_at(center: Point) -> Rect { Rect.around(center, symbol_size, symbol_size) }
@@ -90,7 +103,7 @@ pub const clear_distance = symbol_size / 2 + 5
 // A sign should stay close to its `home`, and hide nothing.
 pub fn cost_of_move(home: Point, spot: Point, occupied: [Rect]) -> Int {
   hidden = occupied.sum(area => square_at(spot).shared_area(area))
-  Segment { from: home, to: spot }.length() + hidden / 8
+  home.distance_to(spot) + hidden / 8
 }
 
 // The best spot is still on the sign's own link.
@@ -131,7 +144,21 @@ pub fn signs(scene: Scene, id: LinkId) -> List<Sign> {
 
   (head, foot) = (arms[0].end(), arms[1].end())
   if head == foot {
-    if not scene.shows(head, arms[0].stop) { return [] }
+    is_shown = scene.shows(head, arms[0].stop)
+
+    // A closed corridor is marked if any length of it is left in a page's crop.
+    if link.is_closed {
+      part = scene.corridors(id).first_where(each => each.from != each.to) else return []
+      return [
+        Sign {
+          link: id,
+          symbol,
+          at: if is_shown { head } else { part.from.toward(part.to, 1, 2) },
+        },
+      ]
+    }
+
+    if not is_shown { return [] }
 
     // Steps across the fare line need two signs, which stand either side of it.
     if symbol is :stairs | :escalator and not gated.is_empty() {

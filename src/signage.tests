@@ -162,7 +162,7 @@ fn Shown.paints_on(self, part: Element, area: Rect) -> Bool {
   match part.class() {
     "badge" => {
       center = part.position()
-      Segment { from: center, to: area.nearest_to(center) }.length() < part.number("r")
+      center.distance_to(area.nearest_to(center)) < part.number("r")
     }
     "arrow" => area.grown(6).has(part.position())
     else =>
@@ -259,6 +259,8 @@ fn expect_just_this_marked(maps: [Shown], name: Str) {
   for shown in maps {
     [sign] = shown.closed_signs() else panic("one link is closed")
     expect shown.links_at(shown.marked_by(sign)).map(link => link.name else "") == [name]
+    expect shown.marked_by(sign).distance_to(sign.area.center()) <= view.cell_depth
+    shown.expect_right_closed_signs()
   }
 }
 
@@ -321,15 +323,13 @@ fn Shown.has_something_in(self, area: Rect, sign: Painted) -> Bool {
 // passes under a plate can hardly be seen, so this looks only at corridors and in the gaps.
 fn Shown.has_room_on(self, link: LinkId, sign: Painted, size: Int) -> Bool {
   view = @scene.view
-  corridors = @scene.arms[link]
-    .flat_map(arm => @scene.corridor(arm))
-    .flat_map(path => geometry.segments(path))
-  in_gaps = geometry.points_along(@scene.lines(link), spacing: 8).filter(
-    spot => spot.y % view.floor_pitch() > view.plate_depth() + 12
-      and spot.y % view.floor_pitch() < view.floor_pitch() - 4
-  )
+  between_floors = @scene.rise(link).filter(part => part.from != part.to)
+  in_gaps = geometry.points_along(between_floors, spacing: 8).filter(spot => {
+    view.plate_depth() + 12 < spot.y % view.floor_pitch() < view.floor_pitch() - 4
+  })
+
   open = @lines_of_links(is_closed: false)
-  (geometry.points_along(corridors, spacing: 8) + in_gaps).any(spot => {
+  (geometry.points_along(@scene.corridors(link), spacing: 8) + in_gaps).any(spot => {
     room = Rect.around(spot, size, size)
     not runs_through(open, room) and not @has_something_in(room, sign)
   })
@@ -379,7 +379,11 @@ fn Shown.expect_right_closed_signs(self) {
 }
 
 test "each Closed sign is in full view, off the route, and marks just its own link" (seed: u32) {
-  for shown in drawn_maps(seed) { shown.expect_right_closed_signs() }
+  for shown in drawn_maps(seed) {
+    shown.expect_right_closed_signs()
+    leaders = shown.closed_signs().filter_map(sign => shown.leader_of(sign))
+    expect leaders.all(leader => leader.length() <= 2 * view.cell_width)
+  }
 }
 
 test "so is each of many in one bank" {

@@ -1,6 +1,6 @@
 // The small signs that maps, directions and the key share.
 import markup
-import ./geometry { Point }
+import ./geometry { Point, Segment }
 import ./lettering { Medium }
 import ./station { Kind }
 
@@ -39,6 +39,16 @@ fn number_size(number: Int, medium: Medium) -> Int {
 pub fn badge_radius(medium: Medium, number: Int = 1) -> Int {
   digits = max("{number}".size, 2)
   if medium is :screen { 14 } else { max(14, number_size(number, medium) * (digits + 1) / 4) }
+}
+
+// Where a path's arrowhead starts, and the part of the path that it's on, turned backward. It
+// stands far enough back to clear the number at the path's end, and skips a short jog there.
+pub fn arrow_base(path: [Point], medium: Medium) -> (Point, Segment) {
+  setback = badge_radius(medium) + 17
+  backward = geometry.segments(path.reversed())
+  part = backward.first_where(each => each.length() >= setback)
+    else panic("two places are at least a cell apart")
+  (part.from.toward(part.to, setback, part.length()), part)
 }
 
 // These two take the color of the route that they're drawn in.

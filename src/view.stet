@@ -10,6 +10,8 @@ pub const cell_depth = 80
 pub const tile_width = 76
 pub const tile_depth = 32
 
+pub const shaft_width = 26
+
 pub const plate_thickness = 7
 pub const plate_gap = 52
 
@@ -28,7 +30,7 @@ pub fn View.plate_depth(self) -> Int { @rows * cell_depth }
 pub fn View.floor_pitch(self) -> Int { @plate_depth() + @gap }
 
 // How far to the right something is drawn for being this much further back.
-fn lean(depth: Int) -> Int { depth * 3 / 4 }
+pub fn lean(depth: Int) -> Int { depth * 3 / 4 }
 
 // This rounds the same way in front of a plate as on it, so that cropping a plate moves nothing.
 fn View.lean_at(self, y: Int) -> Int { ((@plate_depth() - y) * 3).floor_div(4) }
