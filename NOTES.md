@@ -51,6 +51,8 @@ None.
   passes under a plate.
 - An open link's sign that's in the way of a route's line moves aside on that map, along its own
   link if there's room nearby.
+- On a handout, a link's name follows a step's sign or a "Closed" sign that has moved, if there's
+  clear room beside it.
 - A map grows if a "Closed" sign has to stand beyond its plates.
 - The map shows connections, and not true distances or compass directions.
 - The same file gives the same handouts. Changing closures or journeys moves no place or shaft.

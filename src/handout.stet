@@ -92,16 +92,28 @@ pub fn Template.handout(self, journey: Journey) -> Handout {
   Handout { svg: document(page, "{station.name}: {title(station, journey)}"), warnings }
 }
 
+const max_turns = 3
+
 type RouteMap { picture: Html, area: Rect }
 
 fn Template.route_map(self, route: [routes.Leg]) -> RouteMap {
-  signs = signage.for_route(@scene, Trace(@scene, route), @labels)
+  trace = Trace(@scene, route)
+  var names = @labels, signs = signage.for_route(@scene, trace, names)
 
-  // A "Closed" sign may have to stand beyond the plates.
+  // A name that follows its sign may leave room where the sign belongs, so they take turns.
+  for _ in 0..max_turns {
+    moved = labels.following(@scene, names, signs, trace)
+    if moved == names { break }
+    names = moved
+    signs = signage.for_route(@scene, trace, names)
+  }
+
+  // A "Closed" sign, or a name that follows one, may have to stand beyond the plates.
   var area = @map_area
   for sign in signs.in_front { area = area.including(labels.sign_area(sign)) }
+  for name in names { area = area.including(name.area) }
 
-  RouteMap { picture: drawing.draw(@scene, route, signs, @labels.map(label => label.draw())), area }
+  RouteMap { picture: drawing.draw(@scene, route, signs, names.map(name => name.draw())), area }
 }
 
 fn add_map(edit column: Column, map: Html, area: Rect) {

@@ -1,9 +1,10 @@
 // Puts the names of floors, places and equipment where they hide the least.
 import markup
+import ./closed_signs
 import ./geometry { Point, Rect, Segment }
 import ./lettering { Anchor, Block, Font, Medium }
 import ./scene { Scene }
-import ./signage
+import ./signage { Sign, Signage, Trace }
 import ./station { Floor, LinkId }
 import ./symbols { symbol_size }
 import ./view { tile_depth, tile_width }
@@ -40,6 +41,50 @@ pub fn place_all(scene: Scene) -> List<Label> {
   var left_edge = -12
   for label in placed { left_edge = min(left_edge, label.area.left - 12) }
   floor_labels(scene, left_edge) + placed
+}
+
+// A handout's names are placed once for all its maps. Where one map has moved a step's sign or a
+// "Closed" sign away from its name, the name follows if it can do so without hiding anything.
+pub fn following(scene: Scene, placed: [Label], signs: Signage, trace: Trace) -> List<Label> {
+  var labels = copy placed
+  (all, line) =
+    (signs.all(), trace.lines.join([]) + signs.in_front.filter_map(sign => sign.leader()))
+  for index, label in placed {
+    id = label.link else continue
+    sign = named_sign(scene, id, all) else continue
+    if not signs.in_front.has(sign) or label.area.meets(sign_area(sign).grown(10)) { continue }
+
+    obstacles = Obstacles {
+      ..Obstacles.of(scene),
+      areas: scene.places.map(tile_area) + all.map(sign_area),
+    }
+
+    subject = Subject {
+      text: scene.station.links[id].name else panic("it has a label"),
+      font: :equipment,
+      area: sign_area(sign),
+      link: id,
+    }
+
+    taken = obstacles.areas + (labels[..index] + labels[index + 1..]).map(other => other.area)
+    clear = subject.choices(obstacles).filter(choice => {
+      not taken.any(area => area.meets(choice.label.area))
+        and not line.any(part => part.meets(choice.label.area.grown(3)))
+        and not signs.in_front.any(other => closed_signs.misleads(scene, other, choice.label))
+    })
+
+    if clear.min_by(choice => choice.cost) is some(best) { labels[index] = best.label }
+  }
+
+  labels
+}
+
+// Of one map's signs, this is the one that a link's name was put beside.
+fn named_sign(scene: Scene, id: LinkId, signs: [Sign]) -> Sign? {
+  home = try signage.signs(scene, id).first()
+  signs
+    .filter(sign => sign.link == id and sign.symbol == home.symbol)
+    .min_by(sign => sign.at.distance_to(home.at))
 }
 
 // These are level with each plate's back edge, and end at `right`.
@@ -85,7 +130,7 @@ pub data Subject { text: Text, font: Font, area: Rect, link: LinkId? = none }
 
 pub fn tile_area(center: Point) -> Rect { Rect.around(center, tile_width + 10, tile_depth) }
 
-pub fn sign_area(sign: signage.Sign) -> Rect { Rect.around(sign.at, symbol_size + 4, symbol_size) }
+pub fn sign_area(sign: Sign) -> Rect { Rect.around(sign.at, symbol_size + 4, symbol_size) }
 
 fn subjects(scene: Scene) -> List<Subject> {
   var all = List<Subject>()

@@ -92,27 +92,29 @@ fn expect_each_step_has_just_its_signs(maps: [Shown]) {
   }
 }
 
+const cross = """
+  station Cross
+  floor G
+  inside Hall
+  outside Street
+  floor B1
+  inside Platform 1
+  inside Platform 2
+  inside Platform 3
+  inside Platform 4
+  gate Street - Hall
+  elevator Hall - Platform 1
+  escalator Platform 2 -> Hall
+  elevator Hall - Platform 2
+  escalator Platform 3 -> Hall
+  stairs Hall - Platform 3
+  elevator Hall - Platform 3
+  escalator Platform 4 -> Hall
+  journey Platform 4 -> Platform 3
+  """
+
 test "the sign of the stairs that I take isn't hidden by the escalator's before them" {
-  expect_each_step_has_just_its_signs(maps_of_file("""
-    station Cross
-    floor G
-    inside Hall
-    outside Street
-    floor B1
-    inside Platform 1
-    inside Platform 2
-    inside Platform 3
-    inside Platform 4
-    gate Street - Hall
-    elevator Hall - Platform 1
-    escalator Platform 2 -> Hall
-    elevator Hall - Platform 2
-    escalator Platform 3 -> Hall
-    stairs Hall - Platform 3
-    elevator Hall - Platform 3
-    escalator Platform 4 -> Hall
-    journey Platform 4 -> Platform 3
-    """))
+  expect_each_step_has_just_its_signs(maps_of_file(cross))
 }
 
 test "a ride isn't drawn through the gate of an earlier step" {
@@ -261,6 +263,9 @@ fn expect_just_this_marked(maps: [Shown], name: Str) {
     expect shown.links_at(shown.marked_by(sign)).map(link => link.name else "") == [name]
     expect shown.marked_by(sign).distance_to(sign.area.center()) <= view.cell_depth
     shown.expect_right_closed_signs()
+    for label in shown.map.parts(["equipment"]).filter(label => label.words() == name) {
+      expect shown.name_area(label).meets(sign.area.grown(12))
+    }
   }
 }
 
@@ -392,4 +397,20 @@ test "so is each of many in one bank" {
     List.filled_by(30, at => "{kind} L{at}: A - B\n{if at == 9 { "" } else { "closed L{at}\n" }}")
   text = "station S\nfloor G\ninside A\n{floor}inside B\n{links.join("")}journey A -> B"
   for shown in maps_of_file(text) { shown.expect_right_closed_signs() }
+}
+
+test "a step's name follows its sign along the line" {
+  text = cross.replace("stairs Hall", "stairs Stairs 3: Hall")
+  for shown in maps_of_file(text).filter(shown => not shown.route.is_empty()) {
+    [sign] = sign_areas(shown.map, :stairs) else panic("there's one flight of stairs")
+    name = shown.name_area(shown.map.only("equipment"))
+    has_leader = shown.map.parts(["leader"]).any(line => sign.grown(2).has(line.points()[0]))
+    expect name.meets(sign.grown(12)) or has_leader
+  }
+}
+
+test "a name that has moved doesn't keep a Closed sign off its link" {
+  for shown in maps_of(samples.winding_station(5682, max_steps: 14), swaps_per_piece: 1) {
+    shown.expect_right_closed_signs()
+  }
 }
