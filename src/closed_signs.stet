@@ -99,9 +99,9 @@ fn is_open(scene: Scene, link: LinkId?) -> Bool {
 }
 
 // Whether this is the name of an open link, which would seem to be closed if it were so near a
-// sign.
+// "Closed" sign.
 pub fn misleads(scene: Scene, sign: Sign, name: Label) -> Bool {
-  sign.symbol is :closed and is_open(scene, name.link) and name.area.meets(name_zone(sign))
+  is_open(scene, name.link) and name.area.meets(name_zone(sign))
 }
 
 // A name is at most 10 from its own sign. One that's off its link needs more, as it could be

@@ -49,6 +49,7 @@ pub fn following(scene: Scene, placed: [Label], signs: Signage, trace: Trace) ->
   var labels = copy placed
   (all, line) =
     (signs.all(), trace.lines.join([]) + signs.in_front.filter_map(sign => sign.leader()))
+  closed = all.filter(sign => sign.symbol is :closed)
   for index, label in placed {
     id = label.link else continue
     sign = named_sign(scene, id, all) else continue
@@ -70,7 +71,7 @@ pub fn following(scene: Scene, placed: [Label], signs: Signage, trace: Trace) ->
     clear = subject.choices(obstacles).filter(choice => {
       not taken.any(area => area.meets(choice.label.area))
         and not line.any(part => part.meets(choice.label.area.grown(3)))
-        and not signs.in_front.any(other => closed_signs.misleads(scene, other, choice.label))
+        and not closed.any(other => closed_signs.misleads(scene, other, choice.label))
     })
 
     if clear.min_by(choice => choice.cost) is some(best) { labels[index] = best.label }

@@ -15,6 +15,10 @@ import ./view { plate_thickness, tile_depth }
 const near_gaps = [3, 8]
 const far_gaps = [24, 48, 80]
 
+// A name goes this far off to keep its line from "Closed" signs, which may be all round its
+// subject.
+const max_detour = 260
+
 // This clears the route's arrowheads.
 const line_clearance = 9
 
@@ -198,11 +202,8 @@ fn PageLabels.choices(self, subject: Subject, gaps: [Int]) -> List<Choice> {
       for side in labels.all_sides() {
         label = subject.label(block, side, gap)
         if not @is_clear(label.area) { continue }
-        if @signs.in_front.any(sign => closed_signs.misleads(@excerpt.scene, sign, label)) {
-          continue
-        }
-
-        choices.push(@choice(subject, label, side, gap))
+        choice = @choice(subject, label, side, gap)
+        if not @seems_closed(choice, gap) { choices.push(choice) }
       }
     }
   }
@@ -219,15 +220,15 @@ fn PageLabels.choice(self, subject: Subject, take label: Label, side: Side, gap:
   leader = Segment { from: subject.area.grown(-3).nearest_to(to), to }
   crossed = @labels.count(other => leader.meets(other.area))
     + @obstacles.areas.count(other => leader.meets(other) and not other.meets(subject.area))
+  Choice { label, leader, cost: cost + 800 + 4000 * crossed }
+}
 
-  // The name would seem to be that of something closed.
-  meets_closed =
-    @signs.in_front.any(sign => sign.symbol is :closed and leader.meets(sign_area(sign)))
-  Choice {
-    label,
-    leader,
-    cost: cost + 800 + 4000 * crossed + if meets_closed { 100_000 } else { 0 },
-  }
+// Whether a name, or its thin line, would be taken with a "Closed" sign that isn't its own.
+fn PageLabels.seems_closed(self, choice: Choice, gap: Int) -> Bool {
+  @signs.in_front.filter(sign => sign.symbol is :closed).any(sign => {
+    closed_signs.misleads(@excerpt.scene, sign, choice.label)
+      or (gap <= max_detour and choice.leader is some(leader) and leader.meets(sign_area(sign)))
+  })
 }
 
 fn tile_or_sign(subject: Subject) -> Rect {

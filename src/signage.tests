@@ -340,6 +340,14 @@ fn Shown.has_room_on(self, link: LinkId, sign: Painted, size: Int) -> Bool {
   })
 }
 
+// A sign's thin line ends in a dot, and a name's doesn't.
+fn Shown.leaders_of_names(self) -> List<Segment> {
+  dots = @map.parts(["tip"]).map(dot => dot.position())
+  @map.parts(["leader"])
+    .flat_map(leader => geometry.segments(leader.points()))
+    .filter(leader => not dots.has(leader.to))
+}
+
 // An elevator has a sign for each landing. A page's crop may leave out all of a corridor.
 fn Shown.closed_signs_needed(self, id: LinkId) -> Int {
   link = @scene.station.links[id]
@@ -367,6 +375,8 @@ fn Shown.expect_right_closed_signs(self) {
       sign.area.grown(3),
     )
     expect not @has_something_in(sign.area.grown(1), sign)
+
+    expect not runs_through(@leaders_of_names(), sign.area)
 
     leader = @leader_of(sign)
     expect not @open_names()
@@ -411,6 +421,12 @@ test "a step's name follows its sign along the line" {
 
 test "a name that has moved doesn't keep a Closed sign off its link" {
   for shown in maps_of(samples.winding_station(5682, max_steps: 14), swaps_per_piece: 1) {
+    shown.expect_right_closed_signs()
+  }
+}
+
+test "an open link's name has no thin line that leads to a Closed sign" {
+  for shown in maps_of(samples.winding_station(7990, max_steps: 14), swaps_per_piece: 1) {
     shown.expect_right_closed_signs()
   }
 }
