@@ -1,7 +1,9 @@
 # Notes
 
 ## Open questions
-None.
+- In a bank of a dozen or more links, or where corridors share a way, open links can cover all of a
+  closed one. Its "Closed" sign stands clear, but the dot at the end of its thin line is then on an
+  open link too, as README.md says. Should such links be drawn further apart?
 
 ## Rules that must always hold
 1. An elevator is at the same grid position on every floor that it serves, and nothing else stands

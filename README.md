@@ -31,11 +31,11 @@ plates. A longer one may be broken.
 The example takes half a second, 200 places ten seconds, and 800 a minute.
 
 ## Signs
-Each "Closed" sign is in full view, on the closed link, and off the route's line. Where that link has
-no room for it, it stands nearby, with a thin line that ends in a dot on the link. Either way it
-touches no place or other sign, and keeps clear of open links and their names. If the closed link is
-covered by open ones or their signs all the way, the dot is on those too, so go by the list of
-closures under the map.
+Each "Closed" sign is in full view, on the closed link, and off the route's line. Where that link
+has no room for it, it stands nearby, with a thin line that ends in a dot on the link. Either way it
+touches no place or other sign, and keeps clear of open links and their names. If open links, signs
+or names cover all of the closed link, the dot is on one of those too, so go by the list of
+closures.
 
 Each step's line runs through its own signs, which are in full view, and through no other step's. A
 sign slides along its step's line to a spot that's clear of the other steps, their numbers and the
@@ -220,6 +220,6 @@ Most of these are tried on randomly drawn stations.
   Helvetica or Arial could overrun the room that's left for it.
 
 Other tidiness is only tested on the example. In a crowded station, corridors may cross or run
-together, a handout's labels may overlap, an open link's sign that's off the route may be hidden, and
-a flight or a shaft may hide part of a place behind it. In a large bank of gates or escalators, it
-can be hard to tell which name belongs to which.
+together, a handout's labels may overlap, an open link's sign that's off the route may be hidden,
+and a flight or a shaft may hide part of a place behind it. In a large bank of gates or escalators,
+it can be hard to tell which name belongs to which.
