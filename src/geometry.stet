@@ -120,8 +120,8 @@ fn Segment.separates_ends(self, other: Segment) -> Bool {
   @side(other.from.x, other.from.y) * @side(other.to.x, other.to.y) < 0
 }
 
-// Segments that only touch don't cross.
-pub fn Segment.crosses(self, other: Segment) -> Bool {
+// Segments that only touch don't cross. It's inline for the arrangement's inner loop.
+pub inline fn Segment.crosses(self, other: Segment) -> Bool {
   @bounds().meets(other.bounds()) and @separates_ends(other) and other.separates_ends(self)
 }
 
