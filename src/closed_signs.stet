@@ -1,10 +1,11 @@
 // Puts each "Closed" sign where it can be seen, and can be taken for nothing but its own link.
-import ./geometry { Point, Rect, Segment }
+import ./geometry { Point, Rect, Segment, comes_within }
 import ./labels { Label }
 import ./scene { Scene }
-import ./signage { Sign, Trace, comes_within, square_at }
+import ./sign { Sign, square_at }
 import ./station { LinkId }
 import ./symbols { symbol_size }
+import ./trace { Trace }
 import ./view { plate_thickness, shaft_width, tile_depth, tile_width }
 
 // How far a sign's middle keeps from center lines. On its own link, it mustn't touch the route or

@@ -4,7 +4,7 @@ import ./geometry { Point, Segment }
 import ./lettering { Medium }
 import ./routes { Leg }
 import ./scene { Scene }
-import ./signage { Signage }
+import ./sign { Signage }
 import ./station { FloorId, Link, LinkId }
 import ./symbols
 import ./view { View, plate_thickness, shaft_width, tile_depth, tile_width }

@@ -1,25 +1,7 @@
 import ./layout
 import ./picture { Element }
 import ./samples
-import ./station_file
-
-fn symbols_of(lines: Str) -> List<symbols.Symbol> {
-  places = "floor G\noutside Street\noutside Shop\ninside Hall\nfloor B1\ninside Platform"
-  station = station_file.parse("station S\n{places}\njourney Street -> Hall\n{lines}")
-  signage.signs(Scene(station, layout.arrange(station, swaps_per_piece: 1)), 0)
-    .map(sign => sign.symbol)
-}
-
-expect symbols_of("passage Street - Shop") == []
-expect symbols_of("passage Street - Hall") == [:gate]
-expect symbols_of("gate Street - Hall") == [:gate]
-expect symbols_of("turnstile Street - Hall") == [:turnstile]
-expect symbols_of("escalator Hall -> Platform") == [:escalator]
-expect symbols_of("passage P: Street - Shop\nclosed P") == [:closed]
-expect symbols_of("stairs Street - Platform") == [:stairs, :gate]
-expect symbols_of("stairs Street - Hall") == [:stairs, :gate]
-expect symbols_of("elevator Hall - Platform") == [:elevator, :elevator]
-expect symbols_of("elevator Street - Platform") == [:elevator, :elevator, :gate]
+import ./usual_signs
 
 const no_signs = Signage { behind: [], in_front: [] }
 
@@ -83,7 +65,7 @@ test "a shaft stands alone at one spot on each plate, from its top stop to its b
 test "a link is drawn as closed exactly when it is, and has its signs" (seed: u32) {
   (scene, map) = drawn_station(seed)
   for id, link in scene.station.links {
-    shown = signage.signs(scene, id)
+    shown = usual_signs.of_link(scene, id)
     expect shown.any(sign => sign.symbol is :closed) == link.is_closed
 
     // A "Closed" sign may have moved, and signage.tests checks where to.

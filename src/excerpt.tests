@@ -2,8 +2,8 @@ import ./layout
 import ./picture
 import ./routes
 import ./samples
-import ./signage
 import ./station_file
+import ./usual_signs
 import ./view { plate_gap }
 
 type Case { whole: Scene, legs: List<Leg>, excerpt: Excerpt }
@@ -87,7 +87,7 @@ test "an elevator's gate doesn't move when only one stop on each side is shown" 
     journey Street -> Platform
     """))
     else panic("one page")
-  gates = signage.signs(excerpt.scene, 0).filter(sign => sign.symbol is :gate)
+  gates = usual_signs.of_link(excerpt.scene, 0).filter(sign => sign.symbol is :gate)
   expect gates.map(gate => gate.at.y < excerpt.scene.view.plate_depth()) == [true]
 }
 

@@ -84,6 +84,11 @@ pub fn points_along(line: [Segment], spacing: Int) -> List<Point> {
   })
 }
 
+// Whether a line comes this close to a point, both across and down.
+pub fn comes_within(line: [Segment], point: Point, reach: Int) -> Bool {
+  line.any(part => part.meets(Rect.around(point, 2 * reach, 2 * reach)))
+}
+
 // The part that lies in a rectangle, to the nearest pixel.
 pub fn Segment.cut_to(self, rect: Rect) -> Segment? {
   var from = @from, to = @to

@@ -8,9 +8,10 @@ import ./labels { Label }
 import ./lettering { Block }
 import ./routes { Mode }
 import ./scene { Scene }
-import ./signage { Trace }
+import ./signage
 import ./station { Journey, Station }
 import ./symbols
+import ./trace { Trace }
 import ./view { plate_thickness }
 
 const margin = 48

@@ -9,6 +9,7 @@ import ./samples
 import ./station { Floor, Link, Place }
 import ./station_file
 import ./symbols { Symbol }
+import ./usual_signs
 
 fn first_handout(station: Station) -> Handout {
   Template(Scene(station, layout.arrange(station, swaps_per_piece: 1))).handout(station.journeys[0])
@@ -339,7 +340,7 @@ test "a sign that makes way for the line stays close to where it belongs" (seed:
     // Steps' signs and "Closed" signs slide as far as they have to, and signage.tests checks those.
     own = half.legs().flat_map(leg => {
       line = geometry.segments(half.scene.path(leg))
-      signage.signs(half.scene, leg.link)
+      usual_signs.of_link(half.scene, leg.link)
         .filter(sign => line.any(part => part.meets(Rect.around(sign.at, 2, 2))))
     })
 

@@ -4,9 +4,11 @@ import ./closed_signs
 import ./geometry { Point, Rect, Segment }
 import ./lettering { Anchor, Block, Font, Medium }
 import ./scene { Scene }
-import ./signage { Sign, Signage, Trace }
+import ./sign { Sign, Signage }
 import ./station { Floor, LinkId }
 import ./symbols { symbol_size }
+import ./trace { Trace }
+import ./usual_signs
 import ./view { tile_depth, tile_width }
 
 // If it names a link, `link` says which.
@@ -82,7 +84,7 @@ pub fn following(scene: Scene, placed: [Label], signs: Signage, trace: Trace) ->
 
 // Of one map's signs, this is the one that a link's name was put beside.
 fn named_sign(scene: Scene, id: LinkId, signs: [Sign]) -> Sign? {
-  home = try signage.signs(scene, id).first()
+  home = try usual_signs.of_link(scene, id).first()
   signs
     .filter(sign => sign.link == id and sign.symbol == home.symbol)
     .min_by(sign => sign.at.distance_to(home.at))
@@ -141,7 +143,7 @@ fn subjects(scene: Scene) -> List<Subject> {
 
   for id, link in scene.station.links {
     text = link.name else continue
-    area = signage.signs(scene, id).first().map(sign_area)
+    area = usual_signs.of_link(scene, id).first().map(sign_area)
       else Rect.around(scene.arms[id][0].end(), 14, 14)
     all.push(Subject { text, font: :equipment, area, link: id })
   }
@@ -193,7 +195,7 @@ pub data Obstacles { areas: List<Rect>, lines: List<Segment> = [] }
 fn Obstacles.of(scene: Scene) -> Obstacles {
   var obstacles = Obstacles { areas: scene.places.map(tile_area) }
   for id in 0..scene.arms.size {
-    obstacles.areas += signage.signs(scene, id).map(sign_area)
+    obstacles.areas += usual_signs.of_link(scene, id).map(sign_area)
     obstacles.lines += scene.lines(id)
   }
 

@@ -6,9 +6,12 @@ import ./geometry { Point, Rect, Segment }
 import ./labels { Label, Obstacles, Side, Subject, sign_area, tile_area }
 import ./lettering { Block, Font, Medium }
 import ./scene { Scene }
-import ./signage { Signage, Trace }
+import ./sign { Signage }
+import ./signage
 import ./station { LinkId, PlaceId }
 import ./symbols { symbol_size }
+import ./trace { Trace }
+import ./usual_signs
 import ./view { plate_thickness, tile_depth }
 
 // A name this close to its subject needs no line to lead to it.
@@ -114,7 +117,7 @@ fn PageLabels.place_subject(self, id: PlaceId) -> Subject {
 fn PageLabels.link_subject(self, id: LinkId) -> Subject? {
   scene = @excerpt.scene
   (text, arm) = (try scene.station.links[id].name, scene.arms[id][0])
-  symbol = signage.signs(scene, id).first()?.symbol
+  symbol = usual_signs.of_link(scene, id).first()?.symbol
   sign = @signs.all().last_where(each => each.link == id and each.symbol == symbol)
   if sign is none and not scene.shows(arm.end(), arm.stop) { return none }
 

@@ -5,8 +5,9 @@ import ./geometry { Point, Rect }
 import ./lettering { Block, Font, Medium }
 import ./routes { Leg }
 import ./scene { Scene }
-import ./signage { Trace }
+import ./signage
 import ./symbols { Symbol }
+import ./trace { Trace }
 
 pub data Element { tag: html.Tag, text: Text = "", children: List<Element> = [] }
 

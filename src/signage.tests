@@ -1,4 +1,5 @@
 // These read the signs back from finished maps, of handouts and of pages.
+import ./geometry { Point }
 import ./handout { Template }
 import ./layout
 import ./lettering { Font }
@@ -6,10 +7,12 @@ import ./page_map
 import ./paging
 import ./phrasebook { signs_along }
 import ./picture { Element, label_area, sign_areas }
-import ./routes { Mode }
+import ./routes { Leg, Mode }
 import ./samples
-import ./station { Link, Station }
+import ./station { Link, LinkId, Station }
 import ./station_file
+import ./symbols { Symbol }
+import ./view
 
 // A finished map, with the scene and the steps that it shows, and the room that it's given.
 type Shown { scene: Scene, route: List<Leg>, map: Element, room: Rect }

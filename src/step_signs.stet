@@ -1,9 +1,10 @@
 // Keeps the signs that a route passes in view, each on just its own step's line.
-import ./geometry { Point, Rect, Segment }
+import ./geometry { Point, Rect, Segment, comes_within }
 import ./routes { Leg }
 import ./scene { Scene }
-import ./signage { Sign, Trace, clear_distance, comes_within, square_at }
+import ./sign { Sign, clear_distance, cost_of_move, square_at }
 import ./symbols { symbol_size }
+import ./trace { Trace }
 
 // A sign stays where it is unless something is wrong there. Then it slides along its step's line to
 // the nearest spot with the least wrong, and tries not to hide any of the `scenery`.
@@ -33,7 +34,7 @@ pub fn arranged(
       better = geometry.points_along(track(scene, trace.legs[step], home), spacing: 2)
         .filter(spot => around.flaws_at(spot) < flaws)
       signs[index].at = better.min_by(spot => {
-        (around.flaws_at(spot), signage.cost_of_move(home.at, spot, scenery))
+        (around.flaws_at(spot), cost_of_move(home.at, spot, scenery))
       }) else continue
 
       has_moved = true
