@@ -1,12 +1,13 @@
 // Puts each "Closed" sign where it can be seen, and can be taken for nothing but its own link.
+import ./footprints { sign_square, whole_tile }
 import ./geometry { Point, Rect, Segment, comes_within }
 import ./labels { Label }
 import ./scene { Scene }
-import ./sign { Sign, square_at }
+import ./sign { Sign }
 import ./station { LinkId }
 import ./symbols { symbol_size }
 import ./trace { Trace }
-import ./view { plate_thickness, shaft_width, tile_depth, tile_width }
+import ./view { plate_thickness, shaft_width }
 
 // How far a sign's middle keeps from center lines. On its own link, it mustn't touch the route or
 // cover an open link's middle. Off it, it mustn't touch even the edge of a flight.
@@ -69,13 +70,13 @@ type Room {
 }
 
 fn Room.new(scene: Scene, trace: Trace, signs: [Sign], names: [Label]) -> Room {
-  (tile, number) = (tile_width + view.lean(tile_depth), 2 * trace.number_radius)
+  number = 2 * trace.number_radius
   var room = Room {
     plates: scene.plates_area(),
     route: trace.lines.join([]),
-    things: scene.shown_places().map(id => Rect.around(scene.places[id], tile, tile_depth))
+    things: scene.shown_places().map(id => whole_tile(scene.places[id]))
       + trace.numbers.map(center => Rect.around(center, number, number))
-      + (trace.arrows + signs.map(sign => sign.at)).map(square_at)
+      + (trace.arrows + signs.map(sign => sign.at)).map(sign_square)
       + names.map(name => name.area),
     open_names: names.filter(name => is_open(scene, name.link)).map(name => name.area),
   }
@@ -108,11 +109,11 @@ pub fn misleads(scene: Scene, sign: Sign, name: Label) -> Bool {
 // A name is at most 10 from its own sign. One that's off its link needs more, as it could be
 // anyone's.
 fn name_zone(sign: Sign) -> Rect {
-  square_at(sign.at).grown(if sign.tip is none { 12 } else { 22 })
+  sign_square(sign.at).grown(if sign.tip is none { 12 } else { 22 })
 }
 
 fn Room.fits(self, sign: Sign) -> Bool {
-  (area, zone) = (square_at(sign.at).grown(2), name_zone(sign))
+  (area, zone) = (sign_square(sign.at).grown(2), name_zone(sign))
   reach = if sign.tip is none { reach_on_link } else { reach_off_link }
   not @things.any(thing => thing.meets(area))
     and not @open_names.any(name => name.meets(zone))
@@ -123,7 +124,7 @@ fn Room.fits(self, sign: Sign) -> Bool {
 }
 
 fn Room.add(edit self, sign: Sign) -> Sign {
-  @things.push(square_at(sign.at))
+  @things.push(sign_square(sign.at))
   if sign.leader() is some(leader) { @leaders.push(leader) }
   sign
 }
@@ -171,7 +172,7 @@ fn Room.clutter(self, sign: Sign) -> Int {
   leader = sign.leader() else panic("it's off its link")
   faults = [
     (100, @things.any(thing => leader.meets(thing))),
-    (60, @plates.including(square_at(sign.at)) != @plates),
+    (60, @plates.including(sign_square(sign.at)) != @plates),
     (40, @leaders.any(other => leader.crosses(other))),
     (20, @route.any(part => leader.crosses(part))),
     (20, @open_links.any(part => leader.crosses(part))),

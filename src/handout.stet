@@ -3,6 +3,7 @@ import markup
 import ./column { Column, style }
 import ./directions { Advice, Warning, is_true_warning }
 import ./drawing
+import ./footprints { sign_for_names }
 import ./geometry { Rect }
 import ./labels { Label }
 import ./lettering { Block }
@@ -111,7 +112,7 @@ fn Template.route_map(self, route: [routes.Leg]) -> RouteMap {
 
   // A "Closed" sign, or a name that follows one, may have to stand beyond the plates.
   var area = @map_area
-  for sign in signs.in_front { area = area.including(labels.sign_area(sign)) }
+  for sign in signs.in_front { area = area.including(sign_for_names(sign.at)) }
   for name in names { area = area.including(name.area) }
 
   RouteMap { picture: drawing.draw(@scene, route, signs, names.map(name => name.draw())), area }

@@ -1,15 +1,14 @@
 // Puts the names of floors, places and equipment where they hide the least.
 import markup
 import ./closed_signs
+import ./footprints { sign_for_names, tile_for_names }
 import ./geometry { Point, Rect, Segment }
 import ./lettering { Anchor, Block, Font, Medium }
 import ./scene { Scene }
 import ./sign { Sign, Signage }
-import ./station { Floor, LinkId }
-import ./symbols { symbol_size }
+import ./station { Floor, LinkId, PlaceId }
 import ./trace { Trace }
 import ./usual_signs
-import ./view { tile_depth, tile_width }
 
 // If it names a link, `link` says which.
 pub data Label { block: Block, area: Rect, anchor: Anchor, link: LinkId? = none }
@@ -55,20 +54,16 @@ pub fn following(scene: Scene, placed: [Label], signs: Signage, trace: Trace) ->
   for index, label in placed {
     id = label.link else continue
     sign = named_sign(scene, id, all) else continue
-    if not signs.in_front.has(sign) or label.area.meets(sign_area(sign).grown(10)) { continue }
+    if not signs.in_front.has(sign) or label.area.meets(sign_for_names(sign.at).grown(10)) {
+      continue
+    }
 
     obstacles = Obstacles {
       ..Obstacles.of(scene),
-      areas: scene.places.map(tile_area) + all.map(sign_area),
+      areas: scene.places.map(tile_for_names) + all.map(each => sign_for_names(each.at)),
     }
 
-    subject = Subject {
-      text: scene.station.links[id].name else panic("it has a label"),
-      font: :equipment,
-      area: sign_area(sign),
-      link: id,
-    }
-
+    subject = Subject.of_link(scene, id, sign_for_names(sign.at)) else panic("it has a label")
     taken = obstacles.areas + (labels[..index] + labels[index + 1..]).map(other => other.area)
     clear = subject.choices(obstacles).filter(choice => {
       not taken.any(area => area.meets(choice.label.area))
@@ -128,24 +123,30 @@ fn room_for_words(text: Str, font: Font, medium: Medium) -> Int {
   max(7 * em, text.words().map(word => Block(word, font, limit, medium).width()).max() else 0)
 }
 
-// Something that needs a label.
-pub data Subject { text: Text, font: Font, area: Rect, link: LinkId? = none }
+// Something that needs a label. The label stands clear of its `area`. That's its `footprint`, by
+// which it's known among the obstacles, unless there's a large number on it.
+pub data Subject { text: Text, font: Font, footprint: Rect, area: Rect, link: LinkId? = none }
 
-pub fn tile_area(center: Point) -> Rect { Rect.around(center, tile_width + 10, tile_depth) }
+pub fn Subject.of_place(scene: Scene, id: PlaceId) -> Subject {
+  footprint = tile_for_names(scene.places[id])
+  Subject { text: scene.station.places[id].name, font: :place, footprint, area: footprint }
+}
 
-pub fn sign_area(sign: Sign) -> Rect { Rect.around(sign.at, symbol_size + 4, symbol_size) }
+// It's none if the link has no name.
+pub fn Subject.of_link(scene: Scene, id: LinkId, footprint: Rect) -> Subject? {
+  text = try scene.station.links[id].name
+  Subject { text, font: :equipment, footprint, area: footprint, link: id }
+}
+
+// The name of a passage that has no sign goes by its middle, and clears its painted width.
+const bare_middle_size = 14
 
 fn subjects(scene: Scene) -> List<Subject> {
-  var all = List<Subject>()
-  for id, place in scene.station.places {
-    all.push(Subject { text: place.name, font: :place, area: tile_area(scene.places[id]) })
-  }
-
-  for id, link in scene.station.links {
-    text = link.name else continue
-    area = usual_signs.of_link(scene, id).first().map(sign_area)
-      else Rect.around(scene.arms[id][0].end(), 14, 14)
-    all.push(Subject { text, font: :equipment, area, link: id })
+  var all = List.filled_by(scene.places.size, id => Subject.of_place(scene, id))
+  for id, arms in scene.arms {
+    footprint = usual_signs.of_link(scene, id).first().map(sign => sign_for_names(sign.at))
+      else Rect.around(arms[0].end(), bare_middle_size, bare_middle_size)
+    if Subject.of_link(scene, id, footprint) is some(subject) { all.push(subject) }
   }
 
   all
@@ -181,7 +182,8 @@ fn Subject.choices(self, obstacles: Obstacles) -> List<Choice> {
     for gap in [3, 8] {
       for side in all_sides() {
         label = @label(block, side, gap)
-        cost = side.cost() + 20 * gap + 40 * block.lines.size + obstacles.cost(label.area, @area)
+        cost =
+          side.cost() + 20 * gap + 40 * block.lines.size + obstacles.cost(label.area, @footprint)
         choices.push(Choice { label, cost })
       }
     }
@@ -193,9 +195,9 @@ fn Subject.choices(self, obstacles: Obstacles) -> List<Choice> {
 pub data Obstacles { areas: List<Rect>, lines: List<Segment> = [] }
 
 fn Obstacles.of(scene: Scene) -> Obstacles {
-  var obstacles = Obstacles { areas: scene.places.map(tile_area) }
+  var obstacles = Obstacles { areas: scene.places.map(tile_for_names) }
   for id in 0..scene.arms.size {
-    obstacles.areas += usual_signs.of_link(scene, id).map(sign_area)
+    obstacles.areas += usual_signs.of_link(scene, id).map(sign => sign_for_names(sign.at))
     obstacles.lines += scene.lines(id)
   }
 

@@ -2,6 +2,7 @@ import random
 import ./layout
 import ./samples
 import ./station_file
+import ./view
 
 test "in the example, everything is named and no label hides another, a place or a symbol" {
   station = samples.example()

@@ -2,8 +2,9 @@
 // map, so no name is ever put on another, on that route or on a "Closed" sign.
 import ./closed_signs
 import ./excerpt { Excerpt }
+import ./footprints { numbered_tile, sign_for_names, tile_for_names }
 import ./geometry { Point, Rect, Segment }
-import ./labels { Label, Obstacles, Side, Subject, sign_area, tile_area }
+import ./labels { Label, Obstacles, Side, Subject }
 import ./lettering { Block, Font, Medium }
 import ./scene { Scene }
 import ./sign { Signage }
@@ -12,7 +13,7 @@ import ./station { LinkId, PlaceId }
 import ./symbols { symbol_size }
 import ./trace { Trace }
 import ./usual_signs
-import ./view { plate_thickness, tile_depth }
+import ./view { plate_thickness }
 
 // A name this close to its subject needs no line to lead to it.
 const near_gaps = [3, 8]
@@ -24,6 +25,10 @@ const max_detour = 260
 
 // This clears the route's arrowheads.
 const line_clearance = 9
+
+// The name of a passage that has no sign goes by its middle. That gets nearly a sign's room,
+// which is more than on a handout, since a page's names are larger for their map.
+const bare_middle_size = 20
 
 pub type PageLabels {
   pub readonly labels: List<Label> = [],
@@ -52,16 +57,18 @@ pub fn PageLabels.new(
   signs = signage.for_route(scene, trace, floor_names)
   (line, badge_radius) = (trace.lines.join([]), trace.number_radius)
   obstacles = Obstacles {
-    areas: scene.shown_places().map(id => tile_area(scene.places[id])) + signs.all().map(sign_area),
+    areas: scene.shown_places().map(id => tile_for_names(scene.places[id]))
+      + signs.all().map(sign => sign_for_names(sign.at)),
     lines: List.filled_by(scene.arms.size, id => scene.lines(id)).join([]) + front_edges(scene),
   }
 
   var area = scene.plates_area().grown(symbol_size / 2 + 1)
-  for sign in signs.all() { area = area.including(sign_area(sign)) }
+  for sign in signs.all() { area = area.including(sign_for_names(sign.at)) }
 
   var page = PageLabels { area, excerpt, medium, badge_radius, signs, line, obstacles }
   places = page.route_places().map(id => page.place_subject(id))
-  page.in_view = places.map(place => place.area) + signs.in_front.map(sign_area)
+  page.in_view =
+    places.map(place => place.area) + signs.in_front.map(sign => sign_for_names(sign.at))
 
   for pair in floor_names.chunks(2) { page.add_floor_name(pair) }
   for above, note in notes {
@@ -105,24 +112,24 @@ fn PageLabels.route_places(self) -> List<PlaceId> {
 }
 
 fn PageLabels.place_subject(self, id: PlaceId) -> Subject {
-  var area = tile_area(@excerpt.scene.places[id])
-  if @route_places().has(id) {
-    area = Rect.around(area.center(), area.width(), max(tile_depth, 2 * @badge_radius))
-  }
-
-  Subject { text: @excerpt.scene.station.places[id].name, font: :place, area }
+  subject = Subject.of_place(@excerpt.scene, id)
+  if not @route_places().has(id) { return subject }
+  Subject { ..subject, area: numbered_tile(@excerpt.scene.places[id], @badge_radius) }
 }
 
 // An elevator's name goes by a landing that the route passes, as those signs are painted last.
 fn PageLabels.link_subject(self, id: LinkId) -> Subject? {
   scene = @excerpt.scene
-  (text, arm) = (try scene.station.links[id].name, scene.arms[id][0])
+  if scene.station.links[id].name is none { return none }
+
+  arm = scene.arms[id][0]
   symbol = usual_signs.of_link(scene, id).first()?.symbol
   sign = @signs.all().last_where(each => each.link == id and each.symbol == symbol)
   if sign is none and not scene.shows(arm.end(), arm.stop) { return none }
 
-  area = sign.map(sign_area) else Rect.around(arm.end(), 20, 20)
-  Subject { text, font: :equipment, area, link: id }
+  footprint = sign.map(each => sign_for_names(each.at))
+    else Rect.around(arm.end(), bare_middle_size, bare_middle_size)
+  Subject.of_link(scene, id, footprint)
 }
 
 fn PageLabels.add(edit self, take label: Label) {
@@ -216,7 +223,7 @@ fn PageLabels.choices(self, subject: Subject, gaps: [Int]) -> List<Choice> {
 
 fn PageLabels.choice(self, subject: Subject, take label: Label, side: Side, gap: Int) -> Choice {
   var cost = side.cost() + 20 * gap + 40 * label.block.lines.size
-  cost += @obstacles.cost(label.area, tile_or_sign(subject)) + @growth_cost(label.area)
+  cost += @obstacles.cost(label.area, subject.footprint) + @growth_cost(label.area)
   if near_gaps.has(gap) { return Choice { label, leader: none, cost } }
 
   to = label.area.nearest_to(subject.area.center())
@@ -230,12 +237,10 @@ fn PageLabels.choice(self, subject: Subject, take label: Label, side: Side, gap:
 fn PageLabels.seems_closed(self, choice: Choice, gap: Int) -> Bool {
   @signs.in_front.filter(sign => sign.symbol is :closed).any(sign => {
     closed_signs.misleads(@excerpt.scene, sign, choice.label)
-      or (gap <= max_detour and choice.leader is some(leader) and leader.meets(sign_area(sign)))
+      or (gap <= max_detour
+        and choice.leader is some(leader)
+        and leader.meets(sign_for_names(sign.at)))
   })
-}
-
-fn tile_or_sign(subject: Subject) -> Rect {
-  if subject.font is :place { tile_area(subject.area.center()) } else { subject.area }
 }
 
 // A very long text is set wider, so that it doesn't make a tall column.

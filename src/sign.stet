@@ -1,4 +1,5 @@
 // The signs on a map, and what the ways of moving them share. signage.stet says how they're placed.
+import ./footprints { sign_square }
 import ./geometry { Point, Rect, Segment }
 import ./station { LinkId }
 import ./symbols { Symbol, symbol_size }
@@ -7,7 +8,7 @@ import ./symbols { Symbol, symbol_size }
 pub data Sign { link: LinkId, symbol: Symbol, at: Point, tip: Point? = none }
 
 pub fn Sign.leader(self) -> Segment? {
-  @tip.map(to => Segment { from: square_at(@at).nearest_to(to), to })
+  @tip.map(to => Segment { from: sign_square(@at).nearest_to(to), to })
 }
 
 // All the signs on one route's map. Nothing may be painted over those that are `in_front`.
@@ -15,13 +16,11 @@ pub data Signage { behind: List<Sign>, in_front: List<Sign> }
 
 pub fn Signage.all(self) -> List<Sign> { @behind + @in_front }
 
-pub fn square_at(center: Point) -> Rect { Rect.around(center, symbol_size, symbol_size) }
-
 // This leaves a visible gap between a sign and the route's painted width.
 pub const clear_distance = symbol_size / 2 + 5
 
 // A sign should stay close to its `home`, and hide nothing.
 pub fn cost_of_move(home: Point, spot: Point, occupied: [Rect]) -> Int {
-  hidden = occupied.sum(area => square_at(spot).shared_area(area))
+  hidden = occupied.sum(area => sign_square(spot).shared_area(area))
   home.distance_to(spot) + hidden / 8
 }

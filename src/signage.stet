@@ -6,27 +6,27 @@
 // 2. A stray sign, which the route would run through but doesn't use, makes way (stray_signs.stet).
 // 3. A "Closed" sign goes where it can be taken for nothing but its own link (closed_signs.stet).
 import ./closed_signs
-import ./geometry { Rect, Segment, comes_within }
+import ./footprints { sign_square, upright_tile }
+import ./geometry { Segment, comes_within }
 import ./labels { Label }
 import ./scene { Scene }
-import ./sign { Sign, Signage, square_at }
+import ./sign { Sign, Signage }
 import ./step_signs
 import ./stray_signs
 import ./symbols { symbol_size }
 import ./trace { Trace }
 import ./usual_signs
-import ./view { tile_depth, tile_width }
 
 // All the signs that move try to keep off the `names`.
 pub fn for_route(scene: Scene, trace: Trace, names: [Label] = []) -> Signage {
   line = trace.lines.join([])
   usual = sort_out(scene, trace, line)
   name_areas = names.map(name => name.area)
-  var scenery = (usual.staying + usual.closed).map(sign => square_at(sign.at))
-  scenery += scene.shown_places().map(id => Rect.around(scene.places[id], tile_width, tile_depth))
+  var scenery = (usual.staying + usual.closed).map(sign => sign_square(sign.at))
+  scenery += scene.shown_places().map(id => upright_tile(scene.places[id]))
 
   passed = step_signs.arranged(scene, trace, usual.passed, name_areas, scenery)
-  scenery += passed.map(sign => square_at(sign.at))
+  scenery += passed.map(sign => sign_square(sign.at))
   scenery += name_areas
 
   behind = usual.staying + stray_signs.arranged(scene, line, usual.stray, scenery)

@@ -1,5 +1,5 @@
 // These read the signs back from finished maps, of handouts and of pages.
-import ./geometry { Point }
+import ./geometry { Point, Rect }
 import ./handout { Template }
 import ./layout
 import ./lettering { Font }

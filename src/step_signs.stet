@@ -1,8 +1,9 @@
 // Keeps the signs that a route passes in view, each on just its own step's line.
+import ./footprints { sign_square }
 import ./geometry { Point, Rect, Segment, comes_within }
 import ./routes { Leg }
 import ./scene { Scene }
-import ./sign { Sign, clear_distance, cost_of_move, square_at }
+import ./sign { Sign, clear_distance, cost_of_move }
 import ./symbols { symbol_size }
 import ./trace { Trace }
 
@@ -25,7 +26,7 @@ pub fn arranged(
       around = Surroundings {
         trace,
         labels,
-        signs: (signs[..index] + signs[index + 1..]).map(sign => square_at(sign.at)),
+        signs: (signs[..index] + signs[index + 1..]).map(sign => sign_square(sign.at)),
         lines: (trace.lines[..step] + trace.lines[step + 1..]).join([]),
       }
 
@@ -65,7 +66,7 @@ type Flaws = (Int, Int, Int, Int, Int)
 const no_flaws: Flaws = (0, 0, 0, 0, 0)
 
 fn Surroundings.flaws_at(self, spot: Point) -> Flaws {
-  square = square_at(spot)
+  square = sign_square(spot)
   (
     @signs.sum(other => square.shared_area(other)),
     @trace.depth_in_numbers(square),

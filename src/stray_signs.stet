@@ -1,7 +1,8 @@
 // Moves a sign off a route that doesn't use it, since there it would look like part of the route.
+import ./footprints { sign_square }
 import ./geometry { Point, Rect, Segment, comes_within }
 import ./scene { Scene }
-import ./sign { Sign, clear_distance, cost_of_move, square_at }
+import ./sign { Sign, clear_distance, cost_of_move }
 
 // Each sign moves in turn, and tries not to hide the `scenery` or those that moved before it.
 pub fn arranged(scene: Scene, line: [Segment], strays: [Sign], scenery: [Rect]) -> List<Sign> {
@@ -9,7 +10,7 @@ pub fn arranged(scene: Scene, line: [Segment], strays: [Sign], scenery: [Rect]) 
   for sign in strays {
     at = spot_clear_of(line, sign.at, scene.lines(sign.link), occupied)
     signs.push(Sign { ..sign, at })
-    occupied.push(square_at(at))
+    occupied.push(sign_square(at))
   }
 
   signs
