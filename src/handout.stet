@@ -5,6 +5,7 @@ import ./directions { Advice, Warning, is_true_warning }
 import ./drawing
 import ./footprints { sign_for_names }
 import ./geometry { Rect }
+import ./handout_labels
 import ./labels { Label }
 import ./lettering { Block }
 import ./routes { Mode }
@@ -23,7 +24,7 @@ pub type Template { scene: Scene, labels: List<Label>, map_area: Rect }
 
 pub fn Template.new(take scene: Scene) -> Template {
   var map_area = scene.plates_area()
-  placed = labels.place_all(scene)
+  placed = handout_labels.place_all(scene)
   for label in placed { map_area = map_area.including(label.area) }
 
   Template { scene, labels: placed, map_area: map_area.grown(plate_thickness) }
@@ -104,7 +105,7 @@ fn Template.route_map(self, route: [routes.Leg]) -> RouteMap {
 
   // A name that follows its sign may leave room where the sign belongs, so they take turns.
   for _ in 0..max_turns {
-    moved = labels.following(@scene, names, signs, trace)
+    moved = handout_labels.following(@scene, names, signs, trace)
     if moved == names { break }
     names = moved
     signs = signage.for_route(@scene, trace, names)

@@ -2,6 +2,7 @@
 // map, so no name is ever put on another, on that route or on a "Closed" sign.
 import ./closed_signs
 import ./excerpt { Excerpt }
+import ./floor_names { FloorName }
 import ./footprints { numbered_tile, sign_for_names, tile_for_names }
 import ./geometry { Point, Rect, Segment }
 import ./labels { Label, Obstacles, Side, Subject }
@@ -53,8 +54,8 @@ pub fn PageLabels.new(
 ) -> PageLabels {
   Excerpt { scene, route } = copy excerpt
   trace = Trace(scene, route, medium, steps_before)
-  floor_names = labels.floor_labels(scene, -20, medium)
-  signs = signage.for_route(scene, trace, floor_names)
+  floors = floor_names.ending_at(scene, -20, medium)
+  signs = signage.for_route(scene, trace, floors.flat_map(floor => floor.labels()))
   (line, badge_radius) = (trace.lines.join([]), trace.number_radius)
   obstacles = Obstacles {
     areas: scene.shown_places().map(id => tile_for_names(scene.places[id]))
@@ -70,7 +71,7 @@ pub fn PageLabels.new(
   page.in_view =
     places.map(place => place.area) + signs.in_front.map(sign => sign_for_names(sign.at))
 
-  for pair in floor_names.chunks(2) { page.add_floor_name(pair) }
+  for floor in floors { page.add_floor_name(floor) }
   for above, note in notes {
     if not note.lines.is_empty() { page.add_note(note, above) }
   }
@@ -157,18 +158,17 @@ fn PageLabels.growth_cost(self, area: Rect) -> Int {
 
 // Width is what a map runs out of first, so a floor's name and caption move into the corner that
 // the slant leaves beside their plate, as far as there's room.
-fn PageLabels.add_floor_name(edit self, pair: [Label]) {
+fn PageLabels.add_floor_name(edit self, usual: FloorName) {
   view = @excerpt.scene.view
-  floor = pair[0].area.top / view.floor_pitch()
-  var area = pair[0].area.including(pair[1].area)
-  while view.on_plan(Point { x: area.right + 28, y: area.bottom }, floor).x < 0 {
+  var area = usual.name.area.including(usual.caption.area)
+  while view.on_plan(Point { x: area.right + 28, y: area.bottom }, usual.floor).x < 0 {
     next = area.moved(8, 0)
     if not @is_clear(next) or @obstacles.lines.any(line => line.meets(next.grown(20))) { break }
     if @obstacles.areas.any(other => other.meets(next)) { break }
     area = next
   }
 
-  for label in pair {
+  for label in usual.labels() {
     @add(Label { ..label, area: label.area.moved(area.right - label.area.right, 0) })
   }
 }

@@ -1,4 +1,5 @@
 import random
+import ./geometry { Point }
 import ./layout
 import ./samples
 import ./station_file
@@ -15,7 +16,7 @@ test "in the example, everything is named and no label hides another, a place or
   expect station.links.filter_map(link => link.name).all(name => texts.has(name))
 
   for index, label in labels {
-    others = labels[..index].map(other => other.area) + Obstacles.of(scene).areas
+    others = labels[..index].map(other => other.area) + obstacles_in(scene).areas
     for area in others {
       expect (texts[index], label.area.shared_area(area)) == (texts[index], 0)
     }
