@@ -147,7 +147,7 @@ fn Room.spot_beside(self, sign: Sign, spots: [Point]) -> Sign {
   tips = spots
     .map(tip => (tip, @doubt_at(tip) + tip.distance_to(sign.at) / 4))
     .sorted_by(((_, cost)) => cost)
-  sides = labels.all_sides()
+  sides = geometry.all_sides()
 
   var best = sign, best_cost = Int.max_value(), distance = reach_off_link + 4
   while tips[0].1 + distance < best_cost {

@@ -70,7 +70,7 @@ pub fn Column.add_key(edit self, scene: Scene) {
     (drawing.tile(origin, is_inside: true, width: 24, depth: 16), "Inside the fare gates"),
     (drawing.tile(origin, is_inside: false, width: 24, depth: 16), "Outside"),
   ]
-  signs = List.filled_by(scene.arms.size, id => usual_signs.of_link(scene, id)).join([])
+  signs = usual_signs.of_all_links(scene)
   for symbol in Symbol.all {
     if signs.any(sign => sign.symbol == symbol) {
       entries.push((symbol.draw(origin), symbol.meaning))

@@ -11,6 +11,14 @@ pub fn Point.toward(self, goal: Point, part: Int, whole: Int) -> Point {
 
 pub fn Point.distance_to(self, other: Point) -> Int { Segment { from: self, to: other }.length() }
 
+// One of 16 ways to go from a point, to the edge of a square that reaches 2 from it.
+pub data Side { right: Int, down: Int }
+
+pub fn all_sides() -> List<Side> {
+  square = List.filled_by(25, at => Side { right: at % 5 - 2, down: at / 5 - 2 })
+  square.filter(side => side.right.abs() == 2 or side.down.abs() == 2)
+}
+
 pub data Rect { left: Int, top: Int, right: Int, bottom: Int }
 
 pub fn Rect.around(center: Point, width: Int, height: Int) -> Rect {

@@ -2,13 +2,11 @@
 // station's maps, whatever the route, and in a crowded station they may overlap.
 import ./closed_signs
 import ./floor_names
-import ./footprints { sign_for_names, tile_for_names }
+import ./footprints { sign_for_names }
 import ./geometry { Rect }
-import ./labels { Label, Obstacles, Subject, hiding_cost }
-import ./lettering { Block }
+import ./labels { Choice, Label, Obstacles, Subject, hiding_cost, named_sign, near_gaps }
 import ./scene { Scene }
-import ./sign { Sign, Signage }
-import ./station { LinkId }
+import ./sign { Signage }
 import ./trace { Trace }
 import ./usual_signs
 
@@ -16,7 +14,7 @@ import ./usual_signs
 const rounds = 3
 
 pub fn place_all(scene: Scene) -> List<Label> {
-  obstacles = obstacles_in(scene)
+  obstacles = Obstacles(scene, scene.places, usual_signs.of_all_links(scene))
   all_choices = subjects(scene).map(subject => choices_for(subject, obstacles))
   var labels = List<Label?>.filled(all_choices.size, none)
   for _ in 0..rounds {
@@ -33,8 +31,8 @@ pub fn place_all(scene: Scene) -> List<Label> {
   floor_names.ending_at(scene, left_edge).flat_map(floor => floor.labels()) + placed
 }
 
-// A handout's names are placed once for all its maps. Where one map has moved a step's sign or a
-// "Closed" sign away from its name, the name follows if it can do so without hiding anything.
+// Where one map has moved a step's sign or a "Closed" sign away from its name, the name follows if
+// it can do so without hiding anything.
 pub fn following(scene: Scene, placed: [Label], signs: Signage, trace: Trace) -> List<Label> {
   var labels = copy placed
   (all, line) =
@@ -42,16 +40,12 @@ pub fn following(scene: Scene, placed: [Label], signs: Signage, trace: Trace) ->
   closed = all.filter(sign => sign.symbol is :closed)
   for index, label in placed {
     id = label.link else continue
-    sign = named_sign(scene, id, all) else continue
+    sign = named_sign(scene, id, all, :usual) else continue
     if not signs.in_front.has(sign) or label.area.meets(sign_for_names(sign.at).grown(10)) {
       continue
     }
 
-    obstacles = Obstacles {
-      ..obstacles_in(scene),
-      areas: scene.places.map(tile_for_names) + all.map(each => sign_for_names(each.at)),
-    }
-
+    obstacles = Obstacles(scene, scene.places, all)
     subject = Subject.of_link(scene, id, sign_for_names(sign.at)) else panic("it has a label")
     taken = obstacles.areas + (labels[..index] + labels[index + 1..]).map(other => other.area)
     clear = choices_for(subject, obstacles).filter(choice => {
@@ -64,14 +58,6 @@ pub fn following(scene: Scene, placed: [Label], signs: Signage, trace: Trace) ->
   }
 
   labels
-}
-
-// Of one map's signs, this is the one that a link's name was put beside.
-fn named_sign(scene: Scene, id: LinkId, signs: [Sign]) -> Sign? {
-  home = try usual_signs.of_link(scene, id).first()
-  signs
-    .filter(sign => sign.link == id and sign.symbol == home.symbol)
-    .min_by(sign => sign.at.distance_to(home.at))
 }
 
 // The name of a passage that has no sign goes by its middle, and clears its painted width.
@@ -88,37 +74,19 @@ fn subjects(scene: Scene) -> List<Subject> {
   all
 }
 
-type Choice { label: Label, cost: Int }
-
+// Only the widest wrapping may split a word, so that there's always one to choose.
 fn choices_for(subject: Subject, obstacles: Obstacles) -> List<Choice> {
   var choices = List<Choice>()
-  for width_in_ems in [10, 7, 5] {
-    block = Block(subject.text, subject.font, width_in_ems * subject.font.size)
-    splits_a_word = block.lines.join(" ") != subject.text
-    if splits_a_word and not choices.is_empty() { continue }
-    for gap in [3, 8] {
-      for side in labels.all_sides() {
-        label = subject.label(block, side, gap)
-        cost = side.cost()
-          + 20 * gap
-          + 40 * block.lines.size
-          + obstacles.cost(label.area, subject.footprint)
-        choices.push(Choice { label, cost })
+  for block in subject.wrappings(:screen) {
+    if not choices.is_empty() and not subject.is_whole_in(block) { continue }
+    for gap in near_gaps {
+      for side in geometry.all_sides() {
+        choices.push(subject.choice(subject.label(block, side, gap), side, gap, obstacles))
       }
     }
   }
 
   choices
-}
-
-fn obstacles_in(scene: Scene) -> Obstacles {
-  var obstacles = Obstacles { areas: scene.places.map(tile_for_names) }
-  for id in 0..scene.arms.size {
-    obstacles.areas += usual_signs.of_link(scene, id).map(sign => sign_for_names(sign.at))
-    obstacles.lines += scene.lines(id)
-  }
-
-  obstacles
 }
 
 fn crowding(area: Rect, others: [Label?]) -> Int {

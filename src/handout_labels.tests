@@ -15,8 +15,9 @@ test "in the example, everything is named and no label hides another, a place or
   expect station.places.all(place => texts.has(place.name))
   expect station.links.filter_map(link => link.name).all(name => texts.has(name))
 
+  things = Obstacles(scene, scene.places, usual_signs.of_all_links(scene)).areas
   for index, label in labels {
-    others = labels[..index].map(other => other.area) + obstacles_in(scene).areas
+    others = labels[..index].map(other => other.area) + things
     for area in others {
       expect (texts[index], label.area.shared_area(area)) == (texts[index], 0)
     }

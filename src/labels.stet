@@ -1,11 +1,13 @@
 // What handout_labels.stet and page_labels.stet share: the positions that a name may have around
 // its subject, and what each of them costs.
 import markup
-import ./footprints { tile_for_names }
-import ./geometry { Point, Rect, Segment }
-import ./lettering { Anchor, Block, Font }
+import ./footprints { sign_for_names, tile_for_names }
+import ./geometry { Point, Rect, Segment, Side }
+import ./lettering { Anchor, Block, Font, Medium }
 import ./scene { Scene }
+import ./sign { Sign }
 import ./station { LinkId, PlaceId }
+import ./usual_signs
 
 // If it names a link, `link` says which.
 pub data Label { block: Block, area: Rect, anchor: Anchor, link: LinkId? = none }
@@ -35,17 +37,34 @@ pub fn Subject.of_link(scene: Scene, id: LinkId, footprint: Rect) -> Subject? {
   Subject { text, font: :equipment, footprint, area: footprint, link: id }
 }
 
-// A way from a subject to its label, in halves of the distance at which the two are clear.
-pub data Side { right: Int, down: Int }
+// Only an elevator has several signs that its name could go by, one at each landing. A handout's
+// name stays with the landing where it was first put. A page's goes by the one that's painted last,
+// which is one that the route passes if there's any.
+pub type Landing = usual | painted_last
 
-// Straight above, below or beside is best, and a corner is worst.
-pub fn Side.cost(self) -> Int { 60 * min(@right.abs(), @down.abs()) + 10 * @right.abs() }
-
-pub fn all_sides() -> List<Side> {
-  square = List.filled_by(25, at => Side { right: at % 5 - 2, down: at / 5 - 2 })
-  square.filter(side => side.right.abs() == 2 or side.down.abs() == 2)
+// Of one map's signs, this is the one that a link's name belongs to.
+pub fn named_sign(scene: Scene, id: LinkId, signs: [Sign], landing: Landing) -> Sign? {
+  home = try usual_signs.of_link(scene, id).first()
+  alike = signs.filter(sign => sign.link == id and sign.symbol == home.symbol)
+  match landing {
+    :usual => alike.min_by(sign => sign.at.distance_to(home.at))
+    :painted_last => alike.last()
+  }
 }
 
+// The ways to wrap a name, from the widest to the narrowest.
+pub fn Subject.wrappings(self, medium: Medium) -> List<Block> {
+  widths_in_ems.map(ems => Block(@text, @font, ems * medium.size_for(@font.size), medium))
+}
+
+const widths_in_ems: List<Int> = [10, 7, 5]
+
+pub fn Subject.is_whole_in(self, block: Block) -> Bool { block.lines.join(" ") == @text }
+
+// A name this close to its subject needs no line to lead to it.
+pub const near_gaps = [3, 8]
+
+// `side` is in halves of the distance at which the label is `gap` from its subject.
 pub fn Subject.label(self, block: Block, side: Side, gap: Int) -> Label {
   clear_x = (@area.width() + block.width()) / 2 + gap
   clear_y = (@area.height() + block.height()) / 2 + gap
@@ -54,7 +73,32 @@ pub fn Subject.label(self, block: Block, side: Side, gap: Int) -> Label {
   Label { block, area: Rect.around(center, block.width(), block.height()), anchor, link: @link }
 }
 
-pub data Obstacles { areas: List<Rect>, lines: List<Segment> = [] }
+// A position for a name. Only on a page can it be so far off that it needs a `leader`.
+pub data Choice { label: Label, cost: Int, leader: Segment? = none }
+
+// A name is best close by and in few lines. Straight above, below or beside is best, and a corner
+// is worst.
+pub fn Subject.choice(
+  self,
+  take label: Label,
+  side: Side,
+  gap: Int,
+  obstacles: Obstacles,
+) -> Choice {
+  side_cost = 60 * min(side.right.abs(), side.down.abs()) + 10 * side.right.abs()
+  cost = side_cost + 20 * gap + 40 * label.block.lines.size + obstacles.cost(label.area, @footprint)
+  Choice { label, cost }
+}
+
+pub data Obstacles { areas: List<Rect>, lines: List<Segment> }
+
+// The places with these centers, these signs, and every link.
+pub fn Obstacles.new(scene: Scene, places: [Point], signs: [Sign]) -> Obstacles {
+  Obstacles {
+    areas: places.map(tile_for_names) + signs.map(sign => sign_for_names(sign.at)),
+    lines: List.filled_by(scene.arms.size, id => scene.lines(id)).join([]),
+  }
+}
 
 // Hiding even a corner of something is worse than lying across several lines.
 pub fn hiding_cost(label: Rect, other: Rect) -> Int {

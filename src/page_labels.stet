@@ -3,9 +3,9 @@
 import ./closed_signs
 import ./excerpt { Excerpt }
 import ./floor_names { FloorName }
-import ./footprints { numbered_tile, sign_for_names, tile_for_names }
-import ./geometry { Point, Rect, Segment }
-import ./labels { Label, Obstacles, Side, Subject }
+import ./footprints { numbered_tile, sign_for_names }
+import ./geometry { Point, Rect, Segment, Side }
+import ./labels { Choice, Label, Obstacles, Subject, named_sign, near_gaps }
 import ./lettering { Block, Font, Medium }
 import ./scene { Scene }
 import ./sign { Signage }
@@ -13,11 +13,9 @@ import ./signage
 import ./station { LinkId, PlaceId }
 import ./symbols { symbol_size }
 import ./trace { Trace }
-import ./usual_signs
 import ./view { plate_thickness }
 
-// A name this close to its subject needs no line to lead to it.
-const near_gaps = [3, 8]
+// A name this far from its subject has a thin line that leads to it.
 const far_gaps = [24, 48, 80]
 
 // A name goes this far off to keep its line from "Closed" signs, which may be all round its
@@ -57,11 +55,8 @@ pub fn PageLabels.new(
   floors = floor_names.ending_at(scene, -20, medium)
   signs = signage.for_route(scene, trace, floors.flat_map(floor => floor.labels()))
   (line, badge_radius) = (trace.lines.join([]), trace.number_radius)
-  obstacles = Obstacles {
-    areas: scene.shown_places().map(id => tile_for_names(scene.places[id]))
-      + signs.all().map(sign => sign_for_names(sign.at)),
-    lines: List.filled_by(scene.arms.size, id => scene.lines(id)).join([]) + front_edges(scene),
-  }
+  var obstacles = Obstacles(scene, scene.shown_places().map(id => scene.places[id]), signs.all())
+  obstacles.lines += front_edges(scene)
 
   var area = scene.plates_area().grown(symbol_size / 2 + 1)
   for sign in signs.all() { area = area.including(sign_for_names(sign.at)) }
@@ -124,8 +119,7 @@ fn PageLabels.link_subject(self, id: LinkId) -> Subject? {
   if scene.station.links[id].name is none { return none }
 
   arm = scene.arms[id][0]
-  symbol = usual_signs.of_link(scene, id).first()?.symbol
-  sign = @signs.all().last_where(each => each.link == id and each.symbol == symbol)
+  sign = named_sign(scene, id, @signs.all(), :painted_last)
   if sign is none and not scene.shows(arm.end(), arm.stop) { return none }
 
   footprint = sign.map(each => sign_for_names(each.at))
@@ -202,14 +196,12 @@ fn PageLabels.add_needed(edit self, subject: Subject) {
   }
 }
 
-type Choice { label: Label, leader: Segment?, cost: Int }
-
 // The clear positions that are one of these gaps away from a subject.
 fn PageLabels.choices(self, subject: Subject, gaps: [Int]) -> List<Choice> {
   var choices = List<Choice>()
   for block in shapes(subject, @medium) {
     for gap in gaps {
-      for side in labels.all_sides() {
+      for side in geometry.all_sides() {
         label = subject.label(block, side, gap)
         if not @is_clear(label.area) { continue }
         choice = @choice(subject, label, side, gap)
@@ -222,15 +214,17 @@ fn PageLabels.choices(self, subject: Subject, gaps: [Int]) -> List<Choice> {
 }
 
 fn PageLabels.choice(self, subject: Subject, take label: Label, side: Side, gap: Int) -> Choice {
-  var cost = side.cost() + 20 * gap + 40 * label.block.lines.size
-  cost += @obstacles.cost(label.area, subject.footprint) + @growth_cost(label.area)
-  if near_gaps.has(gap) { return Choice { label, leader: none, cost } }
+  var choice = subject.choice(label, side, gap, @obstacles)
+  choice.cost += @growth_cost(choice.label.area)
+  if near_gaps.has(gap) { return choice }
 
-  to = label.area.nearest_to(subject.area.center())
+  to = choice.label.area.nearest_to(subject.area.center())
   leader = Segment { from: subject.area.grown(-3).nearest_to(to), to }
   crossed = @labels.count(other => leader.meets(other.area))
     + @obstacles.areas.count(other => leader.meets(other) and not other.meets(subject.area))
-  Choice { label, leader, cost: cost + 800 + 4000 * crossed }
+  choice.leader = leader
+  choice.cost += 800 + 4000 * crossed
+  choice
 }
 
 // Whether a name, or its thin line, would be taken with a "Closed" sign that isn't its own.
@@ -248,12 +242,11 @@ pub fn widest_block(text: Str, font: Font, medium: Medium) -> Block {
   Block(text, font, max(16, text.char_count().isqrt()) * medium.size_for(font.size), medium)
 }
 
-// The ways to wrap a name.
+// A page has a wider wrapping than a handout to fall back on, so it can refuse any of the others.
 fn shapes(subject: Subject, medium: Medium) -> List<Block> {
-  em = medium.size_for(subject.font.size)
-  narrower = [10, 7, 5].map(ems => Block(subject.text, subject.font, ems * em, medium))
   var all: List<Block> = [widest_block(subject.text, subject.font, medium)]
-  all += narrower.filter(block => block.lines.size <= 4 and block.lines.join(" ") == subject.text)
+  all += subject.wrappings(medium)
+    .filter(block => block.lines.size <= 4 and subject.is_whole_in(block))
   all.dedup()
   all
 }

@@ -6,6 +6,10 @@ import ./station { LinkId }
 import ./symbols { Symbol, symbol_for, symbol_size }
 import ./view { plate_thickness }
 
+pub fn of_all_links(scene: Scene) -> List<Sign> {
+  List.filled_by(scene.arms.size, id => of_link(scene, id)).join([])
+}
+
 // The link's own signs come first, and then that of any gate on it.
 pub fn of_link(scene: Scene, id: LinkId) -> List<Sign> {
   (link, arms) = (scene.station.links[id], scene.arms[id])
