@@ -73,7 +73,7 @@ fn Room.new(scene: Scene, trace: Trace, signs: [Sign], names: [Label]) -> Room {
   number = 2 * trace.number_radius
   var room = Room {
     plates: scene.plates_area(),
-    route: trace.lines.join([]),
+    route: trace.line(),
     things: scene.shown_places().map(id => whole_tile(scene.places[id]))
       + trace.numbers.map(center => Rect.around(center, number, number))
       + (trace.arrows + signs.map(sign => sign.at)).map(sign_square)

@@ -35,8 +35,7 @@ pub fn place_all(scene: Scene) -> List<Label> {
 // it can do so without hiding anything.
 pub fn following(scene: Scene, placed: [Label], signs: Signage, trace: Trace) -> List<Label> {
   var labels = copy placed
-  (all, line) =
-    (signs.all(), trace.lines.join([]) + signs.in_front.filter_map(sign => sign.leader()))
+  (all, line) = (signs.all(), trace.line() + signs.in_front.filter_map(sign => sign.leader()))
   closed = all.filter(sign => sign.symbol is :closed)
   for index, label in placed {
     id = label.link else continue

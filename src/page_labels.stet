@@ -1,7 +1,6 @@
 // Puts the names on one page's map. A page has just one route, and its names are large for its
 // map, so no name is ever put on another, on that route or on a "Closed" sign.
 import ./closed_signs
-import ./excerpt { Excerpt }
 import ./floor_names { FloorName }
 import ./footprints { numbered_tile, sign_for_names }
 import ./geometry { Point, Rect, Segment, Side }
@@ -9,7 +8,6 @@ import ./labels { Choice, Label, Obstacles, Subject, named_sign, near_gaps }
 import ./lettering { Block, Font, Medium }
 import ./scene { Scene }
 import ./sign { Signage }
-import ./signage
 import ./station { LinkId, PlaceId }
 import ./symbols { symbol_size }
 import ./trace { Trace }
@@ -29,53 +27,80 @@ const line_clearance = 9
 // which is more than on a handout, since a page's names are larger for their map.
 const bare_middle_size = 20
 
-pub type PageLabels {
-  pub readonly labels: List<Label> = [],
-  pub readonly leaders: List<Segment> = [],
-  pub readonly area: Rect,  // of the whole map, with its labels
-  pub readonly excerpt: Excerpt,
-  pub readonly signs: Signage,
-  medium: Medium,
-  badge_radius: Int,
-  line: List<Segment>,
-  obstacles: Obstacles,
-  in_view: List<Rect> = [],  // the route's places and signs, and the signs of what's closed
+pub data PageLabels {
+  labels: List<Label> = [],
+  leaders: List<Segment> = [],
+  area: Rect,  // of the whole map, with its labels
 }
 
-// It has the labels that have to show. `notes` has a block, which may be empty, for each gap
-// between two plates.
-pub fn PageLabels.new(
-  take excerpt: Excerpt,
-  notes: [Block],
+// Places names on a map whose route and signs are settled. That takes two stages, since a page
+// tries many maps with just the names that are `needed`, and adds the others to the one that it
+// draws.
+pub type Placer {
+  scene: read Scene,
+  trace: read Trace,
+  signs: read Signage,
   medium: Medium,
-  steps_before: Size,
-) -> PageLabels {
-  Excerpt { scene, route } = copy excerpt
-  trace = Trace(scene, route, medium, steps_before)
-  floors = floor_names.ending_at(scene, -20, medium)
-  signs = signage.for_route(scene, trace, floors.flat_map(floor => floor.labels()))
-  (line, badge_radius) = (trace.lines.join([]), trace.number_radius)
-  var obstacles = Obstacles(scene, scene.shown_places().map(id => scene.places[id]), signs.all())
+  line: List<Segment>,
+  obstacles: Obstacles,
+  in_view: List<Rect>,  // the route's places and signs, and the signs of what's closed
+  placed: PageLabels,
+}
+
+pub fn Placer.new(scene: Scene, trace: Trace, signs: Signage, medium: Medium) -> Placer {
+  all_signs = signs.all()
+  var obstacles = Obstacles(scene, scene.shown_places().map(id => scene.places[id]), all_signs)
   obstacles.lines += front_edges(scene)
 
   var area = scene.plates_area().grown(symbol_size / 2 + 1)
-  for sign in signs.all() { area = area.including(sign_for_names(sign.at)) }
+  for sign in all_signs { area = area.including(sign_for_names(sign.at)) }
 
-  var page = PageLabels { area, excerpt, medium, badge_radius, signs, line, obstacles }
-  places = page.route_places().map(id => page.place_subject(id))
-  page.in_view =
-    places.map(place => place.area) + signs.in_front.map(sign => sign_for_names(sign.at))
+  in_view = trace.numbers.map(center => numbered_tile(center, trace.number_radius))
+    + signs.in_front.map(sign => sign_for_names(sign.at))
+  Placer {
+    scene,
+    trace,
+    signs,
+    medium,
+    line: trace.line(),
+    obstacles,
+    in_view,
+    placed: PageLabels { area },
+  }
+}
 
-  for floor in floors { page.add_floor_name(floor) }
+// The labels that have to show. `notes` has a block, which may be empty, for each gap between two
+// plates.
+pub fn Placer.needed(take self, floors: [FloorName], notes: [Block]) -> PageLabels {
+  for floor in floors { @add_floor_name(floor) }
   for above, note in notes {
-    if not note.lines.is_empty() { page.add_note(note, above) }
+    if not note.lines.is_empty() { @add_note(note, above) }
   }
 
-  for subject in places + route.filter_map(leg => page.link_subject(leg.link)) {
-    page.add_needed(subject)
+  places = @route_places().map(id => @place_subject(id))
+  for subject in places + @trace.legs.filter_map(leg => @link_subject(leg.link)) {
+    @add_needed(subject)
   }
 
-  page
+  @placed
+}
+
+// Names whatever else has room beside it, without making the map any larger.
+pub fn Placer.with_others(take self, needed: PageLabels) -> PageLabels {
+  @placed = needed
+  var subjects =
+    @scene.shown_places().filter(id => not @route_places().has(id)).map(id => @place_subject(id))
+  for id in 0..@scene.arms.size {
+    if @trace.legs.any(leg => leg.link == id) { continue }
+    if @link_subject(id) is some(subject) { subjects.push(subject) }
+  }
+
+  for subject in subjects {
+    choices = @choices(subject, near_gaps).filter(choice => @has_room(choice.label.area))
+    if choices.min_by(choice => choice.cost) is some(best) { @add(best.label) }
+  }
+
+  @placed
 }
 
 // A name is hard to read across one of these.
@@ -87,73 +112,57 @@ fn front_edges(scene: Scene) -> List<Segment> {
   })
 }
 
-// Names whatever else has room beside it, without making the map any larger.
-pub fn PageLabels.add_others(edit self) {
-  var subjects = @excerpt.scene.shown_places()
-    .filter(id => not @route_places().has(id))
-    .map(id => @place_subject(id))
-  for id in 0..@excerpt.scene.arms.size {
-    if @excerpt.route.any(leg => leg.link == id) { continue }
-    if @link_subject(id) is some(subject) { subjects.push(subject) }
-  }
-
-  for subject in subjects {
-    choices = @choices(subject, near_gaps).filter(choice => @has_room(choice.label.area))
-    if choices.min_by(choice => choice.cost) is some(best) { @add(best.label) }
-  }
+fn Placer.route_places(self) -> List<PlaceId> {
+  [@trace.legs[0].from] + @trace.legs.map(leg => leg.to)
 }
 
-fn PageLabels.route_places(self) -> List<PlaceId> {
-  [@excerpt.route[0].from] + @excerpt.route.map(leg => leg.to)
-}
-
-fn PageLabels.place_subject(self, id: PlaceId) -> Subject {
-  subject = Subject.of_place(@excerpt.scene, id)
+fn Placer.place_subject(self, id: PlaceId) -> Subject {
+  subject = Subject.of_place(@scene, id)
   if not @route_places().has(id) { return subject }
-  Subject { ..subject, area: numbered_tile(@excerpt.scene.places[id], @badge_radius) }
+  Subject { ..subject, area: numbered_tile(@scene.places[id], @trace.number_radius) }
 }
 
-// An elevator's name goes by a landing that the route passes, as those signs are painted last.
-fn PageLabels.link_subject(self, id: LinkId) -> Subject? {
-  scene = @excerpt.scene
-  if scene.station.links[id].name is none { return none }
+// It's none if the link has no name, or the crop leaves out the spot that its name goes by.
+fn Placer.link_subject(self, id: LinkId) -> Subject? {
+  if @scene.station.links[id].name is none { return none }
 
-  arm = scene.arms[id][0]
-  sign = named_sign(scene, id, @signs.all(), :painted_last)
-  if sign is none and not scene.shows(arm.end(), arm.stop) { return none }
+  arm = @scene.arms[id][0]
+  sign = named_sign(@scene, id, @signs.all(), :painted_last)
+  if sign is none and not @scene.shows(arm.end(), arm.stop) { return none }
 
   footprint = sign.map(each => sign_for_names(each.at))
     else Rect.around(arm.end(), bare_middle_size, bare_middle_size)
-  Subject.of_link(scene, id, footprint)
+  Subject.of_link(@scene, id, footprint)
 }
 
-fn PageLabels.add(edit self, take label: Label) {
-  @area = @area.including(label.area.grown(2))
-  @labels.push(label)
+fn Placer.add(edit self, take label: Label) {
+  @placed.area = @placed.area.including(label.area.grown(2))
+  @placed.labels.push(label)
 }
 
-fn PageLabels.is_clear(self, area: Rect) -> Bool {
+fn Placer.is_clear(self, area: Rect) -> Bool {
   not @line.any(part => part.meets(area.grown(line_clearance)))
-    and not @leaders.any(leader => leader.meets(area))
+    and not @placed.leaders.any(leader => leader.meets(area))
     and not @signs.in_front.any(sign => sign.leader() is some(leader) and leader.meets(area))
     and not @in_view.any(other => other.meets(area))
-    and not @labels.any(other => other.area.meets(area.grown(3)))
+    and not @placed.labels.any(other => other.area.meets(area.grown(3)))
 }
 
-fn PageLabels.has_room(self, area: Rect) -> Bool {
-  @area.including(area.grown(2)) == @area and not @obstacles.areas.any(other => other.meets(area))
+fn Placer.has_room(self, area: Rect) -> Bool {
+  @placed.area.including(area.grown(2)) == @placed.area
+    and not @obstacles.areas.any(other => other.meets(area))
 }
 
 // Making the map larger makes it print smaller.
-fn PageLabels.growth_cost(self, area: Rect) -> Int {
-  grown = @area.including(area)
-  8 * (grown.width() - @area.width() + grown.height() - @area.height())
+fn Placer.growth_cost(self, area: Rect) -> Int {
+  grown = @placed.area.including(area)
+  8 * (grown.width() - @placed.area.width() + grown.height() - @placed.area.height())
 }
 
 // Width is what a map runs out of first, so a floor's name and caption move into the corner that
 // the slant leaves beside their plate, as far as there's room.
-fn PageLabels.add_floor_name(edit self, usual: FloorName) {
-  view = @excerpt.scene.view
+fn Placer.add_floor_name(edit self, usual: FloorName) {
+  view = @scene.view
   var area = usual.name.area.including(usual.caption.area)
   while view.on_plan(Point { x: area.right + 28, y: area.bottom }, usual.floor).x < 0 {
     next = area.moved(8, 0)
@@ -168,11 +177,11 @@ fn PageLabels.add_floor_name(edit self, usual: FloorName) {
 }
 
 // It goes in the gap under a plate, toward the left.
-fn PageLabels.add_note(edit self, note: Block, above: Size) {
-  view = @excerpt.scene.view
+fn Placer.add_note(edit self, note: Block, above: Size) {
+  view = @scene.view
   middle = view.grid_corner(0, view.rows, above).y + (plate_thickness + view.gap) / 2
   var spots = List<Rect>()
-  for x in -note.width()..@area.right + note.width() by 8 {
+  for x in -note.width()..@placed.area.right + note.width() by 8 {
     spots.push(Rect.around(Point { x, y: middle }, note.width(), note.height()))
   }
 
@@ -184,11 +193,11 @@ fn PageLabels.add_note(edit self, note: Block, above: Size) {
 }
 
 // It looks further and further off until it finds room.
-fn PageLabels.add_needed(edit self, subject: Subject) {
+fn Placer.add_needed(edit self, subject: Subject) {
   var gaps: List<Int> = near_gaps[..] + far_gaps[..]
   loop {
     if @choices(subject, gaps).min_by(choice => choice.cost) is some(best) {
-      if best.leader is some(leader) { @leaders.push(leader) }
+      if best.leader is some(leader) { @placed.leaders.push(leader) }
       return @add(best.label)
     }
 
@@ -197,7 +206,7 @@ fn PageLabels.add_needed(edit self, subject: Subject) {
 }
 
 // The clear positions that are one of these gaps away from a subject.
-fn PageLabels.choices(self, subject: Subject, gaps: [Int]) -> List<Choice> {
+fn Placer.choices(self, subject: Subject, gaps: [Int]) -> List<Choice> {
   var choices = List<Choice>()
   for block in shapes(subject, @medium) {
     for gap in gaps {
@@ -213,14 +222,14 @@ fn PageLabels.choices(self, subject: Subject, gaps: [Int]) -> List<Choice> {
   choices
 }
 
-fn PageLabels.choice(self, subject: Subject, take label: Label, side: Side, gap: Int) -> Choice {
+fn Placer.choice(self, subject: Subject, take label: Label, side: Side, gap: Int) -> Choice {
   var choice = subject.choice(label, side, gap, @obstacles)
   choice.cost += @growth_cost(choice.label.area)
   if near_gaps.has(gap) { return choice }
 
   to = choice.label.area.nearest_to(subject.area.center())
   leader = Segment { from: subject.area.grown(-3).nearest_to(to), to }
-  crossed = @labels.count(other => leader.meets(other.area))
+  crossed = @placed.labels.count(other => leader.meets(other.area))
     + @obstacles.areas.count(other => leader.meets(other) and not other.meets(subject.area))
   choice.leader = leader
   choice.cost += 800 + 4000 * crossed
@@ -228,9 +237,9 @@ fn PageLabels.choice(self, subject: Subject, take label: Label, side: Side, gap:
 }
 
 // Whether a name, or its thin line, would be taken with a "Closed" sign that isn't its own.
-fn PageLabels.seems_closed(self, choice: Choice, gap: Int) -> Bool {
+fn Placer.seems_closed(self, choice: Choice, gap: Int) -> Bool {
   @signs.in_front.filter(sign => sign.symbol is :closed).any(sign => {
-    closed_signs.misleads(@excerpt.scene, sign, choice.label)
+    closed_signs.misleads(@scene, sign, choice.label)
       or (gap <= max_detour
         and choice.leader is some(leader)
         and leader.meets(sign_for_names(sign.at)))

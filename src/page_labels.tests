@@ -1,28 +1,28 @@
+import ./excerpt { Excerpt }
 import ./layout
+import ./page_map { PageMap }
 import ./paging
 import ./samples
 import ./station { Floor, Station }
 import ./view { plate_gap }
 
 // At the size for the smallest map, where there's the least room.
-fn labelled_pages(station: Station) -> List<PageLabels> {
+fn smallest_maps(station: Station) -> List<PageMap> {
   whole = Scene(station, layout.arrange(station, swaps_per_piece: 1))
   paging.booklet(station, station.journeys[0], :main).pages.map(page => {
     notes =
       excerpt.skipped_floors(station, page.legs).map(_ => Block("Gap", :place, 200, :paper(28)))
-    var labelled = PageLabels(Excerpt(whole, page.legs, 1, plate_gap), notes, :paper(28), 0)
-    labelled.add_others()
-    labelled
+    page_map.at_smallest_size(Excerpt(whole, page.legs, 1, plate_gap), notes)
   })
 }
 
 test "the steps' names all show, and no name is on another, on the line or off the map" (
   seed: u32,
 ) {
-  for page in labelled_pages(samples.winding_station(seed, max_steps: 10)) {
-    (station, texts) =
-      (page.excerpt.scene.station, page.labels.map(label => label.block.lines.join(" ")))
-    for leg in page.excerpt.route {
+  for map in smallest_maps(samples.winding_station(seed, max_steps: 10)) {
+    page = map.all_labels()
+    (station, texts) = (map.scene.station, page.labels.map(label => label.block.lines.join(" ")))
+    for leg in map.trace.legs {
       ends = [leg.from, leg.to].map(place => station.places[place].name)
       for name in ends[..] + [station.links[leg.link].name].filter_map(name => name) {
         expect texts.count(text => text == name) == 1
@@ -32,15 +32,16 @@ test "the steps' names all show, and no name is on another, on the line or off t
     for at, label in page.labels {
       if label.block.lines.is_empty() { continue }
       expect page.labels[..at].all(other => other.area.shared_area(label.area.grown(2)) == 0)
-      expect not page.line.any(part => part.meets(label.area.grown(3)))
+      expect not map.trace.line().any(part => part.meets(label.area.grown(3)))
       expect page.area.including(label.area) == page.area
     }
   }
 }
 
 test "a name is beside its place, or a line leads from the place to it" (seed: u32) {
-  for page in labelled_pages(samples.winding_station(seed, max_steps: 10)) {
-    scene = page.excerpt.scene
+  for map in smallest_maps(samples.winding_station(seed, max_steps: 10)) {
+    page = map.all_labels()
+    scene = map.scene
     for id, place in scene.station.places {
       label =
         page.labels.first_where(each => each.block.lines.join(" ") == place.name) else continue
@@ -61,8 +62,9 @@ test "a floor's name and caption have no word split, and stand beside their plat
     }
   }
 
-  for page in labelled_pages(station) {
-    scene = page.excerpt.scene
+  for map in smallest_maps(station) {
+    page = map.all_labels()
+    scene = map.scene
     for id, floor in scene.station.floors {
       (name, caption) = (page.labels[2 * id], page.labels[2 * id + 1])
       expect [name, caption].map(label => label.block.lines.join(" "))

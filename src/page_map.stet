@@ -2,13 +2,17 @@
 import markup
 import ./drawing
 import ./excerpt { Excerpt }
-import ./geometry { Point }
+import ./floor_names
+import ./geometry { Point, Rect }
 import ./lettering { Block, Font, Medium }
-import ./page_labels { PageLabels }
+import ./page_labels { PageLabels, Placer }
 import ./paging { Stretch }
 import ./paper { min_map_percent }
 import ./scene { Scene }
+import ./sign { Signage }
+import ./signage
 import ./station { Floor }
+import ./trace { Trace }
 import ./view { plate_gap, plate_thickness }
 
 // A larger map is better than one that shows more cells around the steps.
@@ -16,10 +20,17 @@ const percents = [90, 80, 70, 62, min_map_percent]
 const borders: List<Size> = [3, 2, 1, 0]
 
 // Its pixels are `percent` of the size of the page's.
-pub type PageMap { pub readonly labelled: PageLabels, percent: Int, steps_before: Size }
+pub type PageMap {
+  pub readonly scene: Scene,  // an excerpt of the whole station's
+  pub readonly trace: Trace,
+  signs: Signage,
+  needed_labels: PageLabels,
+  percent: Int,
+  steps_before: Size,
+}
 
 pub fn smallest(whole: Scene, steps: Stretch) -> PageMap {
-  draft(whole, steps, min_map_percent, border: 0).labelled()
+  draft(whole, steps, min_map_percent, border: 0).finished()
 }
 
 pub fn best_within(whole: Scene, steps: Stretch, width: Int, height: Int) -> PageMap? {
@@ -33,7 +44,7 @@ pub fn best_within(whole: Scene, steps: Stretch, width: Int, height: Int) -> Pag
         continue
       }
 
-      map = plates.labelled()
+      map = plates.finished()
       if map.fits(width, height) { return map }
     }
   }
@@ -50,7 +61,7 @@ fn medium_at(percent: Int) -> Medium {
   :paper((100 * Font.note.size).ceil_div(percent))
 }
 
-// A map that has no labels yet.
+// A map that has no signs or labels yet.
 type Draft { excerpt: Excerpt, notes: List<Block>, percent: Int, steps_before: Size }
 
 fn draft(whole: Scene, steps: Stretch, percent: Int, border: Size) -> Draft {
@@ -77,29 +88,39 @@ fn note(skipped: [Floor], medium: Medium) -> Block {
   page_labels.widest_block(text, :note, medium)
 }
 
-fn Draft.labelled(self) -> PageMap {
-  PageMap {
-    labelled: PageLabels(@excerpt, @notes, medium_at(@percent), @steps_before),
-    percent: @percent,
-    steps_before: @steps_before,
-  }
+// Floors' names start out this far left of the plates.
+const floor_name_gap = 20
+
+// The signs keep off the floors' names, and all other names then keep off the signs.
+fn Draft.finished(take self) -> PageMap {
+  Draft { excerpt: Excerpt { scene, route }, notes, percent, steps_before } = take self
+  medium = medium_at(percent)
+  trace = Trace(scene, route, medium, steps_before)
+  floors = floor_names.ending_at(scene, -floor_name_gap, medium)
+  signs = signage.for_route(scene, trace, floors.flat_map(floor => floor.labels()))
+  needed_labels = Placer(scene, trace, signs, medium).needed(floors, notes)
+  PageMap { scene, trace, signs, needed_labels, percent, steps_before }
 }
 
-pub fn PageMap.width(self) -> Int { scaled(@labelled.area.width(), @percent) }
+// What it covers, in its own pixels.
+pub fn PageMap.area(self) -> Rect { @needed_labels.area }
 
-pub fn PageMap.height(self) -> Int { scaled(@labelled.area.height(), @percent) }
+pub fn PageMap.all_labels(self) -> PageLabels {
+  Placer(@scene, @trace, @signs, medium_at(@percent)).with_others(@needed_labels)
+}
+
+pub fn PageMap.width(self) -> Int { scaled(@area().width(), @percent) }
+
+pub fn PageMap.height(self) -> Int { scaled(@area().height(), @percent) }
 
 pub fn PageMap.fits(self, width: Int, height: Int) -> Bool {
   @width() <= width and @height() <= height
 }
 
 pub fn PageMap.draw(self, top_left: Point) -> Html {
-  var all = copy @labelled
-  all.add_others()
-
-  Excerpt { scene, route } = all.excerpt
+  all = @all_labels()
   names = all.leaders.map(drawing.leader) + all.labels.map(label => label.draw())
-  map = drawing.draw(scene, route, all.signs, names, @steps_before, medium_at(@percent))
+  map = drawing.draw(@scene, @trace.legs, @signs, names, @steps_before, medium_at(@percent))
   position = "translate({top_left.x} {top_left.y}) scale({F64(@percent) / 100.0}) "
     + "translate({-all.area.left} {-all.area.top})"
   "<g class='map' transform='{position}'>\n{map}</g>\n"

@@ -3,6 +3,11 @@ import ./paging
 import ./picture
 import ./samples
 
+// For page_labels.tests, which chooses its own crop and notes.
+pub fn at_smallest_size(excerpt: Excerpt, notes: List<Block>) -> PageMap {
+  Draft { excerpt, notes, percent: min_map_percent, steps_before: 0 }.finished()
+}
+
 fn first_page_of_transfer() -> (Scene, Stretch) {
   station = samples.junction()
   whole = Scene(station, layout.arrange(station, swaps_per_piece: 1))

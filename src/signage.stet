@@ -19,7 +19,7 @@ import ./usual_signs
 
 // All the signs that move try to keep off the `names`.
 pub fn for_route(scene: Scene, trace: Trace, names: [Label] = []) -> Signage {
-  line = trace.lines.join([])
+  line = trace.line()
   usual = sort_out(scene, trace, line)
   name_areas = names.map(name => name.area)
   var scenery = (usual.staying + usual.closed).map(sign => sign_square(sign.at))

@@ -47,12 +47,7 @@ fn maps_of(station: Station, swaps_per_piece: Int) -> List<Shown> {
       roomy = page_map.best_within(scene, steps, 980, 950)
       for page in [some(page_map.smallest(scene, steps)), roomy].filter_map(page => page) {
         map = picture.open(page.draw(Point { x: 0, y: 0 }).text())
-        all.push(Shown {
-          scene: page.labelled.excerpt.scene,
-          route: page.labelled.excerpt.route,
-          map,
-          room: page.labelled.area,
-        })
+        all.push(Shown { scene: page.scene, route: page.trace.legs, map, room: page.area() })
       }
     }
   }

@@ -30,6 +30,8 @@ pub fn Trace.new(
   }
 }
 
+pub fn Trace.line(self) -> List<Segment> { @lines.join([]) }
+
 // How far an area reaches into the numbers' discs and their outlines.
 pub fn Trace.depth_in_numbers(self, area: Rect) -> Int {
   @numbers.sum(center => {
