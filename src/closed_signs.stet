@@ -1,7 +1,7 @@
 // Puts each "Closed" sign where it can be seen, and can be taken for nothing but its own link.
-import ./footprints { sign_square, whole_tile }
+import ./footprints { sign_side_margin, sign_square, whole_tile }
 import ./geometry { Point, Rect, Segment, comes_within }
-import ./labels { Label }
+import ./labels { Label, name_reach }
 import ./scene { Scene }
 import ./sign { Sign }
 import ./station { LinkId }
@@ -106,10 +106,11 @@ pub fn misleads(scene: Scene, sign: Sign, name: Label) -> Bool {
   is_open(scene, name.link) and name.area.meets(name_zone(sign))
 }
 
-// A name is at most 10 from its own sign. One that's off its link needs more, as it could be
-// anyone's.
+// Where a name would be taken for this sign's. One that's off its link could be anyone's, so names
+// seem to be its own from twice as far.
 fn name_zone(sign: Sign) -> Rect {
-  sign_square(sign.at).grown(if sign.tip is none { 12 } else { 22 })
+  reach = if sign.tip is none { name_reach } else { 2 * name_reach }
+  sign_square(sign.at).grown(sign_side_margin + reach)
 }
 
 fn Room.fits(self, sign: Sign) -> Bool {
@@ -129,13 +130,26 @@ fn Room.add(edit self, sign: Sign) -> Sign {
   sign
 }
 
-// Costs are in pixels of thin line. This one is for how easily a line that ends here could seem to
-// point at something else, and it outweighs all others if the end is right on that.
+// The costs below are in pixels of thin line. So a cost of 20 means that a line may be up to 20
+// pixels longer to avoid it.
+
+// How near the dot at the end of a thin line is to something else that it could seem to point at.
+// The costs add up, as what's touching is also near. Being right on the wrong thing outweighs all
+// the `Clutter` together, and the rest draw the dot toward a plain stretch of its link.
+table Nearness | reach: Int | cost: Int {
+  right_on     | 2          | 1000
+  touching     | 5          | 80
+  close        | 8          | 20
+  near         | 12         | 10
+}
+
+// An open link counts, and so does any of the `things`.
 fn Room.doubt_at(self, tip: Point) -> Int {
-  [(2, 1000), (5, 80), (8, 20), (12, 10)].sum(((reach, cost)) => {
-    area = Rect.around(tip, 2 * reach, 2 * reach)
-    is_near = [comes_within(@open_links, tip, reach), @things.any(thing => thing.meets(area))]
-    cost * is_near.count(is_so => is_so)
+  Nearness.all.sum(nearness => {
+    area = Rect.around(tip, 2 * nearness.reach, 2 * nearness.reach)
+    is_near_link = comes_within(@open_links, tip, nearness.reach)
+    is_near_thing = @things.any(thing => thing.meets(area))
+    nearness.cost * [is_near_link, is_near_thing].count(is_so => is_so)
   })
 }
 
@@ -143,6 +157,8 @@ fn Room.doubt_at(self, tip: Point) -> Int {
 const max_tips = 24
 
 // It looks further and further from the link's plainest points, until no better spot can be left.
+// Of two points that are equally plain, it leans toward the one that's nearer the sign's usual
+// spot.
 fn Room.spot_beside(self, sign: Sign, spots: [Point]) -> Sign {
   tips = spots
     .map(tip => (tip, @doubt_at(tip) + tip.distance_to(sign.at) / 4))
@@ -167,15 +183,26 @@ fn Room.spot_beside(self, sign: Sign, spots: [Point]) -> Sign {
   best
 }
 
-// The cost of what a sign's thin line crosses, and of making the map larger.
+// What can be wrong with a sign that's off its link, worst first. Each counts just once.
+table Clutter       | cost: Int {
+  crosses_thing     | 100  // The line spoils it, and may seem to end there.
+  enlarges_map      | 60   // Everything is then shown smaller.
+  crosses_leader    | 40   // The eye may follow the wrong line.
+  crosses_route     | 20   // This and the next are wide, so a thin line across them is still plain.
+  crosses_open_link | 20
+}
+
 fn Room.clutter(self, sign: Sign) -> Int {
   leader = sign.leader() else panic("it's off its link")
-  faults = [
-    (100, @things.any(thing => leader.meets(thing))),
-    (60, @plates.including(sign_square(sign.at)) != @plates),
-    (40, @leaders.any(other => leader.crosses(other))),
-    (20, @route.any(part => leader.crosses(part))),
-    (20, @open_links.any(part => leader.crosses(part))),
-  ]
-  faults.sum(((cost, is_so)) => if is_so { cost } else { 0 })
+  Clutter.all.sum(clutter => {
+    is_so = match clutter {
+      :crosses_thing => @things.any(thing => leader.meets(thing))
+      :enlarges_map => @plates.including(sign_square(sign.at)) != @plates
+      :crosses_leader => @leaders.any(other => leader.crosses(other))
+      :crosses_route => @route.any(part => leader.crosses(part))
+      :crosses_open_link => @open_links.any(part => leader.crosses(part))
+    }
+
+    if is_so { clutter.cost } else { 0 }
+  })
 }

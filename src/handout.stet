@@ -95,15 +95,17 @@ pub fn Template.handout(self, journey: Journey) -> Handout {
   Handout { svg: document(page, "{station.name}: {title(station, journey)}"), warnings }
 }
 
-const max_turns = 3
-
 type RouteMap { picture: Html, area: Rect }
+
+// A name that follows its sign may leave room where the sign belongs, so names and signs take
+// turns. Nothing ensures that they settle, and each turn places every sign again, so they get just
+// a few. The signs always go last, so stopping breaks none of their rules. It may leave a name
+// behind.
+const max_turns = 3
 
 fn Template.route_map(self, route: [routes.Leg]) -> RouteMap {
   trace = Trace(@scene, route)
   var names = @labels, signs = signage.for_route(@scene, trace, names)
-
-  // A name that follows its sign may leave room where the sign belongs, so they take turns.
   for _ in 0..max_turns {
     moved = handout_labels.following(@scene, names, signs, trace)
     if moved == names { break }

@@ -4,7 +4,9 @@ import ./closed_signs
 import ./floor_names
 import ./footprints { sign_for_names }
 import ./geometry { Rect }
-import ./labels { Choice, Label, Obstacles, Subject, hiding_cost, named_sign, near_gaps }
+import ./labels {
+  Choice, Label, Obstacles, Subject, hiding_cost, name_reach, named_sign, near_gaps,
+}
 import ./scene { Scene }
 import ./sign { Signage }
 import ./trace { Trace }
@@ -40,7 +42,7 @@ pub fn following(scene: Scene, placed: [Label], signs: Signage, trace: Trace) ->
   for index, label in placed {
     id = label.link else continue
     sign = named_sign(scene, id, all, :usual) else continue
-    if not signs.in_front.has(sign) or label.area.meets(sign_for_names(sign.at).grown(10)) {
+    if not signs.in_front.has(sign) or label.area.meets(sign_for_names(sign.at).grown(name_reach)) {
       continue
     }
 

@@ -64,6 +64,11 @@ pub fn Subject.is_whole_in(self, block: Block) -> Bool { block.lines.join(" ") =
 // A name this close to its subject needs no line to lead to it.
 pub const near_gaps = [3, 8]
 
+// A name that comes this close to a sign is taken for that sign's. It's the wider of those gaps,
+// and a little for rounding. So a name follows a sign that has gone further, and a "Closed" sign
+// keeps further than this from any open link's name.
+pub const name_reach = near_gaps[1] + 2
+
 // `side` is in halves of the distance at which the label is `gap` from its subject.
 pub fn Subject.label(self, block: Block, side: Side, gap: Int) -> Label {
   clear_x = (@area.width() + block.width()) / 2 + gap

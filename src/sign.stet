@@ -19,7 +19,8 @@ pub fn Signage.all(self) -> List<Sign> { @behind + @in_front }
 // This leaves a visible gap between a sign and the route's painted width.
 pub const clear_distance = symbol_size / 2 + 5
 
-// A sign should stay close to its `home`, and hide nothing.
+// A sign should stay close to its `home`, and hide nothing. The cost is in pixels of distance, and
+// a sign goes about 60 of those to avoid wholly hiding another.
 pub fn cost_of_move(home: Point, spot: Point, occupied: [Rect]) -> Int {
   hidden = occupied.sum(area => sign_square(spot).shared_area(area))
   home.distance_to(spot) + hidden / 8

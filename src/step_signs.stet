@@ -59,19 +59,29 @@ fn track(scene: Scene, leg: Leg, sign: Sign) -> List<Segment> {
 // What one sign should keep off. The signs are the route's others, and the lines the other steps'.
 type Surroundings { trace: read Trace, labels: [Rect], signs: List<Rect>, lines: List<Segment> }
 
-// Worst first, these are how much a sign covers of other signs and of numbers, how many lines run
-// through it, how much it covers of labels, and how many lines come close.
-type Flaws = (Int, Int, Int, Int, Int)
+// What's wrong with a spot. They're compared in this order, so any amount of one flaw is worse than
+// any amount of those below it.
+type Flaws {
+  area_on_signs: Int = 0,
+  depth_in_numbers: Int = 0,
+  lines_through: Int = 0,
+  area_on_labels: Int = 0,
+  lines_close_by: Int = 0,
+}
 
-const no_flaws: Flaws = (0, 0, 0, 0, 0)
+Flaws is Ordered
+
+const no_flaws = Flaws {}
 
 fn Surroundings.flaws_at(self, spot: Point) -> Flaws {
   square = sign_square(spot)
-  (
-    @signs.sum(other => square.shared_area(other)),
-    @trace.depth_in_numbers(square),
-    @lines.count(part => comes_within([part], spot, reach: symbol_size / 2)),
-    @labels.sum(label => square.shared_area(label)),
-    @lines.count(part => comes_within([part], spot, clear_distance)),
-  )
+  Flaws {
+    area_on_signs: @signs.sum(other => square.shared_area(other)),
+    depth_in_numbers: @trace.depth_in_numbers(square),
+    lines_through: @lines.count(part => comes_within([part], spot, reach: symbol_size / 2)),
+    area_on_labels: @labels.sum(label => square.shared_area(label)),
+    lines_close_by: @lines.count(part => comes_within([part], spot, clear_distance)),
+  }
 }
+
+expect Flaws { lines_through: 1 } > Flaws { area_on_labels: 400, lines_close_by: 9 }

@@ -16,13 +16,17 @@ pub fn arranged(scene: Scene, line: [Segment], strays: [Sign], scenery: [Rect]) 
   signs
 }
 
-// The best spot is still on the sign's own link.
+// A sign goes this many pixels further to stay on its own link.
+const cost_off_link = 50
+
+// It searches a coarser and wider grid until there's a clear spot.
 fn spot_clear_of(line: [Segment], home: Point, link: [Segment], occupied: [Rect]) -> Point {
   var spacing = 4
   loop {
     clear = spots_around(home, spacing).filter(spot => not comes_within(line, spot, clear_distance))
     best = clear.min_by(spot => {
-      cost_of_move(home, spot, occupied) + if comes_within(link, spot, reach: 2) { 0 } else { 50 }
+      cost_of_move(home, spot, occupied)
+        + if comes_within(link, spot, reach: 2) { 0 } else { cost_off_link }
     })
 
     if best is some(spot) { return spot }
