@@ -4,12 +4,32 @@ import ./directions { Warning }
 import ./drawing
 import ./geometry { Point }
 import ./lettering { Block, Font, Medium }
+import ./routes { Mode }
 import ./scene { Scene }
-import ./station { Station }
+import ./station { Journey, PlaceId, Station }
 import ./symbols { Symbol }
 import ./usual_signs
 
 pub const style: Html = embed "style.html"
+
+pub table heading(mode: Mode) -> Str {
+  :main      => "Main route"
+  :step_free => "Step-free route"
+}
+
+pub fn title(station: Station, journey: Journey) -> Text {
+  "{station.places[journey.from].name} to {station.places[journey.to].name}"
+}
+
+// What a browser calls the document.
+pub fn full_title(station: Station, journey: Journey) -> Text {
+  "{station.name}: {title(station, journey)}"
+}
+
+// The line above a route's first step.
+pub fn start_line(station: Station, start: PlaceId) -> Text {
+  "Start at {station.places[start].name}."
+}
 
 // Paper is short of room, so there the closures and the key are set smaller.
 pub table Spacing | padding: Int | box_gap: Int | key_row: Int | small_font: Font {

@@ -78,7 +78,7 @@ fn warning(station: Station, journey: Journey, mode: Mode, route: Route?) -> War
   }
 
   legs = route else return if mode is :main { :no_route } else { :no_step_free_route }
-  gates = legs.count(leg => station.has_gates_between(leg.from, leg.to))
+  gates = routes.gates_passed(station, legs)
   prove if leads(legs, journey.from, journey.to) {
     gates_tell_sides(station, legs, journey.from, journey.to)
   } by {

@@ -1,6 +1,6 @@
 // The sheet for one journey: its two routes side by side, each as a map and in words.
 import markup
-import ./column { Column, style }
+import ./column { Column, full_title, heading, start_line, style, title }
 import ./directions { Advice, Warning, is_true_warning }
 import ./drawing
 import ./footprints { sign_for_names }
@@ -31,15 +31,6 @@ pub fn Template.new(take scene: Scene) -> Template {
 }
 
 pub data Handout { svg: Text, warnings: List<(Mode, Warning)> }
-
-pub table heading(mode: Mode) -> Str {
-  :main      => "Main route"
-  :step_free => "Step-free route"
-}
-
-pub fn title(station: Station, journey: Journey) -> Text {
-  "{station.places[journey.from].name} to {station.places[journey.to].name}"
-}
 
 pub fn Template.handout(self, journey: Journey) -> Handout {
   // Each warning that staff get is true, and none is left out.
@@ -92,7 +83,7 @@ pub fn Template.handout(self, journey: Journey) -> Handout {
   page.add_closures(station)
   page.add_key(@scene)
 
-  Handout { svg: document(page, "{station.name}: {title(station, journey)}"), warnings }
+  Handout { svg: document(page, full_title(station, journey)), warnings }
 }
 
 type RouteMap { picture: Html, area: Rect }
@@ -128,7 +119,7 @@ fn add_map(edit column: Column, map: Html, area: Rect) {
 }
 
 fn add_directions(edit column: Column, station: Station, journey: Journey, route: [routes.Leg]) {
-  start = "Start at {station.places[journey.from].name}."
+  start = start_line(station, journey.from)
   add_direction(edit column, symbols.start_badge(column.bullet_point()), start)
   for index, leg in route {
     add_direction(

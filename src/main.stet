@@ -2,9 +2,10 @@ import cli
 import io
 import printf
 import system
+import ./column { heading }
 import ./directions { Warning }
 import ./file_names
-import ./handout { Template, heading }
+import ./handout { Template }
 import ./layout
 import ./leftovers
 import ./page

@@ -1,8 +1,7 @@
 // One printed page of a route.
 import markup
-import ./column { Column, style }
+import ./column { Column, full_title, heading, start_line, style, title }
 import ./directions
-import ./handout { heading, title }
 import ./lettering { Block, Font, Medium }
 import ./page_map
 import ./paging { Booklet, Stretch }
@@ -44,7 +43,7 @@ pub fn draw(scene: Scene, booklet: Booklet, index: Size, paper: Paper) -> Page {
     }
 
     page.parts.push("<g class='foot' transform='translate(0 {page.bottom})'>\n{below.parts}</g>\n")
-    name = "{scene.station.name}: {title(scene.station, booklet.journey)}"
+    name = full_title(scene.station, booklet.journey)
     svg = frame.document(
       "{name}, {heading(booklet.mode)}, {folio(booklet, index)}",
       "{style}<g class='{booklet.mode.name}'>\n{page.parts}</g>\n",
@@ -89,8 +88,13 @@ fn foot(scene: Scene, booklet: Booklet, index: Size, frame: Frame) -> Column {
 
 fn add_directions(edit column: Column, station: Station, steps: Stretch) {
   radius = symbols.badge_radius(bullet_medium, steps.steps_before + steps.legs.size)
-  start = station.places[steps.legs[0].from].name
-  opening = if steps.steps_before == 0 { "Start at {start}." } else { "Continue from {start}." }
+  start = steps.legs[0].from
+  opening = if steps.steps_before == 0 {
+    start_line(station, start)
+  } else {
+    "Continue from {station.places[start].name}."
+  }
+
   add_direction(edit column, radius, number: none, sign: none, text: opening)
   for index, leg in steps.legs {
     add_direction(

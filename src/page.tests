@@ -9,6 +9,7 @@ import ./routes { Leg, Mode }
 import ./samples
 import ./station { Journey, Kind }
 import ./station_file
+import ./handout
 
 type Printed { station: Station, steps: Stretch, is_shrunk: Bool, document: Element }
 

@@ -37,17 +37,17 @@ pub fn find(station: Station, journey: Journey, mode: Mode) -> Route? {
   // A way back retraces its way out whenever the rules above allow that. Any other route is
   // planned.
   claim if journey.is_way_back
-      and plan(station, Journey { from: journey.to, to: journey.from }, mode) is some(way_out)
+      and plan(station, journey.to, journey.from, mode) is some(way_out)
       and may_retrace(station, journey, mode, way_out) {
     result is some(route) and retraces(route, way_out)
   } else {
-    result == plan(station, Journey { from: journey.from, to: journey.to }, mode)
+    result == plan(station, journey.from, journey.to, mode)
   }
 
-  planned = plan(station, Journey { from: journey.from, to: journey.to }, mode)
+  planned = plan(station, journey.from, journey.to, mode)
   if not journey.is_way_back { return planned }
 
-  way_out = plan(station, Journey { from: journey.to, to: journey.from }, mode) else return planned
+  way_out = plan(station, journey.to, journey.from, mode) else return planned
   if way_out.any(leg => station.links[leg.link].is_one_way) { return planned }
 
   retraced: Route =
@@ -68,14 +68,15 @@ pub fn find(station: Station, journey: Journey, mode: Mode) -> Route? {
   retraced
 }
 
-fn gates_passed(station: Station, route: [Leg]) -> Int {
+pub fn gates_passed(station: Station, route: [Leg]) -> Int {
   claim result == gate_count(station, route)
 
   route.count(leg => station.has_gates_between(leg.from, leg.to))
 }
 
-fn plan(station: Station, journey: Journey, mode: Mode) -> Route? {
-  require journey.from < station.places.size, journey.to < station.places.size
+fn plan(station: Station, from: PlaceId, to: PlaceId, mode: Mode) -> Route? {
+  require from < station.places.size, to < station.places.size
+  spec journey = Journey { from, to }
 
   // The route can be walked, and no other passes the gates less often.
   claim if result is some(route) { is_permitted(station, journey, mode, route) }
@@ -87,27 +88,25 @@ fn plan(station: Station, journey: Journey, mode: Mode) -> Route? {
 
   // So a transfer stays inside the gates if any route does.
   claim every other: Route {
-    if is_paid_area(station, journey.from)
+    if is_paid_area(station, from)
         and is_permitted(station, journey, mode, other)
         and stays_inside(station, other) {
       result is some(route) and stays_inside(station, route)
     }
   }
 
-  best = best_routes(station, usable_legs(station, mode), journey.from)
+  best = best_routes(station, usable_legs(station, mode), from)
   prove every other: Route {
-    if is_permitted(station, journey, mode, other) {
-      reaches(best, journey.to, gate_count(station, other))
-    }
+    if is_permitted(station, journey, mode, other) { reaches(best, to, gate_count(station, other)) }
   } by {
-    no_route_is_better(station, best, other, journey.from, journey.to)
+    no_route_is_better(station, best, other, from, to)
   }
 
-  found = try best[journey.to]
-  prove if is_paid_area(station, journey.from) and found.gates <= 0 {
+  found = try best[to]
+  prove if is_paid_area(station, from) and found.gates <= 0 {
     stays_inside(station, found.legs)
   } by {
-    only_gates_lead_out(station, found.legs, journey.from, journey.to)
+    only_gates_lead_out(station, found.legs, from, to)
   }
 
   found.legs
