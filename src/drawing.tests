@@ -1,13 +1,12 @@
-import ./layout
 import ./picture { Element }
-import ./samples
+import ./samples { rough_scene }
 import ./usual_signs
 
 const no_signs = Signage { behind: [], in_front: [] }
 
 test "each leg is traced, and numbered at the place that it reaches" (seed: u32) {
   station = samples.random_station(seed)
-  scene = Scene(station, layout.arrange(station, swaps_per_piece: 1))
+  scene = rough_scene(station)
   route = routes.find(station, station.journeys[0], :main) else []
   svg = draw(scene, route, no_signs).into_text()
   expect svg.count("class='plate'") == station.floors.size
@@ -22,7 +21,7 @@ test "each leg is traced, and numbered at the place that it reaches" (seed: u32)
 
 fn drawn_station(seed: u32) -> (Scene, Element) {
   station = samples.random_station(seed, max_places: 12)
-  scene = Scene(station, layout.arrange(station, swaps_per_piece: 1))
+  scene = rough_scene(station)
   (scene, picture.bare_map(scene, []))
 }
 
@@ -89,7 +88,7 @@ test "a link is drawn as closed exactly when it is, and has its signs" (seed: u3
 
 test "on a later page, the numbers go on from the page before, at a size for paper" {
   station = samples.example()
-  scene = Scene(station, layout.arrange(station, swaps_per_piece: 1))
+  scene = rough_scene(station)
   route = routes.find(station, station.journeys[0], :main) else []
   map = picture.open(
     "<svg>{draw(scene, route, no_signs, steps_before: 98, medium: :paper(28)).text()}</svg>"

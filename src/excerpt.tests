@@ -1,7 +1,6 @@
-import ./layout
 import ./picture
 import ./routes
-import ./samples
+import ./samples { rough_scene }
 import ./station_file
 import ./usual_signs
 import ./view { plate_gap }
@@ -9,7 +8,7 @@ import ./view { plate_gap }
 type Case { whole: Scene, legs: List<Leg>, excerpt: Excerpt }
 
 fn cases_of(station: Station, border: Size = 0) -> List<Case> {
-  whole = Scene(station, layout.arrange(station, swaps_per_piece: 1))
+  whole = rough_scene(station)
   paging.booklet(station, station.journeys[0], :main).pages.map(page => {
     Case { whole, legs: page.legs, excerpt: Excerpt(whole, page.legs, border, plate_gap + 9) }
   })
@@ -116,7 +115,7 @@ test "a corridor that leads out of the crop runs to the plate's edge" {
   station = station_file.parse(
     "station S\nfloor G\ninside A\ninside B\ninside C\npassage A - B\npassage A - C\njourney A -> B"
   )
-  whole = Scene(station, layout.arrange(station, swaps_per_piece: 0))
+  whole = Scene.arranged(station, swaps_per_piece: 0)
   Excerpt { scene, route } = Excerpt(whole, [Leg { link: 0, from: 0, to: 1 }], 0, plate_gap)
   map = picture.bare_map(scene, route)
   expect scene.view.columns == 1 and map.parts(["tile inside"]).size == 2

@@ -1,18 +1,17 @@
 import random
 import unicode
 import ./geometry { Point }
-import ./layout
 import ./phrasebook { signs_along }
 import ./picture { Element, label_area, sign_areas }
 import ./routes { Leg, Route }
-import ./samples
+import ./samples { rough_scene }
 import ./station { Floor, Link, Place }
 import ./station_file
 import ./symbols { Symbol }
 import ./usual_signs
 
 fn first_handout(station: Station) -> Handout {
-  Template(Scene(station, layout.arrange(station, swaps_per_piece: 1))).handout(station.journeys[0])
+  Template(rough_scene(station)).handout(station.journeys[0])
 }
 
 // What the <text> elements say, in order.
@@ -65,12 +64,11 @@ type Half { scene: Scene, journey: Journey, mode: Mode, route: Route?, column: E
 fn halves(seed: u32) -> List<Half> {
   var station = samples.random_station(seed, max_places: 10)
   station.journeys.push(samples.way_back(station.journeys[0]))
-  halves_of(station, swaps_per_piece: 1)
+  halves_of(rough_scene(station))
 }
 
-fn halves_of(station: Station, swaps_per_piece: Int) -> List<Half> {
-  scene = Scene(station, layout.arrange(station, swaps_per_piece))
-  template = Template(scene)
+fn halves_of(scene: Scene) -> List<Half> {
+  (station, template) = (scene.station, Template(scene))
   var all = List<Half>()
   for journey in station.journeys {
     page = picture.open(template.handout(journey).svg)
@@ -151,7 +149,7 @@ test "a floor's words of up to 16 letters are whole, and clear of both maps' pla
     floor = Floor { name: random_words(edit rng), caption: random_words(edit rng) }
   }
 
-  for half in halves_of(station, swaps_per_piece: 1).first_items(2) {
+  for half in halves_of(rough_scene(station)).first_items(2) {
     shown = half.map().parts(["heading", "place"]).first_items(2 * station.floors.size)
     expect shown.map(label => label.words())
       == station.floors.flat_map(floor => [floor.name, floor.caption])
@@ -296,7 +294,7 @@ test "a step-free line doesn't run through the sign of stairs that it only cross
   // With no swaps, these places stand in a square, and the links are its diagonals.
   square = "station S\nfloor G\ninside A\ninside B\ninside C\ninside D"
   station = station_file.parse("{square}\npassage A - D\nstairs B - C\njourney A -> D")
-  step_free = halves_of(station, swaps_per_piece: 0)[1]
+  step_free = halves_of(Scene.arranged(station, swaps_per_piece: 0))[1]
   expect sign_areas(step_free.map(), :stairs).size == 1
   expect step_free.signs_passed(:stairs) == 0
 }
@@ -330,7 +328,7 @@ test "so does any ride, whichever of its elevator's stops are inside" (
   }
 
   station.journeys = rng.sample(samples.all_journeys(station), 3)
-  expect_right_signs_passed(halves_of(station, swaps_per_piece: 1))
+  expect_right_signs_passed(halves_of(rough_scene(station)))
 }
 
 test "a sign that makes way for the line stays close to where it belongs" (seed: u32) {
@@ -370,7 +368,7 @@ test "a ride between two inside floors isn't drawn through fare gates" {
     elevator Bridge - Street - Hall - Platform
     journey Hall -> Platform
     """)
-  step_free = halves_of(station, swaps_per_piece: 1)[1]
+  step_free = halves_of(rough_scene(station))[1]
   expect step_free.signs_passed(:gate) == 0
   expect sign_areas(step_free.map(), :gate).size == 1
 }
@@ -393,7 +391,7 @@ fn floor_of_gate(station: Station, elevator: Link) -> Int? {
 // Only elevators may cross this station's fare line.
 fn expect_gates_at_their_landings(station: Station) {
   expected = station.links.filter_map(link => floor_of_gate(station, link)).sorted()
-  shown = halves_of(station, swaps_per_piece: 1).map(half => half.floors_with_gates())
+  shown = halves_of(rough_scene(station)).map(half => half.floors_with_gates())
   for floors in shown { expect floors == shown[0] }
   expect shown[0] == expected
 }

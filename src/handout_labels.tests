@@ -1,13 +1,12 @@
 import random
 import ./geometry { Point }
-import ./layout
-import ./samples
+import ./samples { rough_scene }
 import ./station_file
 import ./view
 
 test "in the example, everything is named and no label hides another, a place or a symbol" {
   station = samples.example()
-  scene = Scene(station, layout.arrange(station))
+  scene = Scene.arranged(station)
   labels = place_all(scene)
 
   texts = labels.map(label => label.block.lines.join(" "))
@@ -45,8 +44,7 @@ test "a floor's long caption doesn't run into the next floor's name" {
     elevator A - B
     journey A -> B
     """)
-  [_, caption, next_name, ..] =
-    place_all(Scene(station, layout.arrange(station))) else panic("too few labels")
+  [_, caption, next_name, ..] = place_all(Scene.arranged(station)) else panic("too few labels")
   expect caption.area.bottom <= next_name.area.top
 }
 
@@ -59,7 +57,7 @@ test "however long a floor's name and caption are, they're whole and clear of ot
     floor.caption = List.filled(rng.below(30), "shops").join(" ")
   }
 
-  labels = place_all(Scene(station, layout.arrange(station, swaps_per_piece: 1)))
+  labels = place_all(rough_scene(station))
   for index, label in labels[..2 * station.floors.size] {
     floor = station.floors[index / 2]
     expect label.block.lines.join(" ") == if index % 2 == 0 { floor.name } else { floor.caption }
@@ -79,7 +77,6 @@ test "a floor called Administration or Zwischengeschoss keeps its name on one li
     elevator Lift: Hall - Platform
     journey Street -> Platform
     """)
-  [upper, _, lower, ..] =
-    place_all(Scene(station, layout.arrange(station))) else panic("too few labels")
+  [upper, _, lower, ..] = place_all(Scene.arranged(station)) else panic("too few labels")
   expect upper.block.lines == ["Administration"] and lower.block.lines == ["Zwischengeschoss"]
 }

@@ -26,7 +26,10 @@ const pieces_in_all_attempts = 240
 // Each column makes the whole map print smaller.
 const column_cost = 40
 
-pub fn arrange(station: Station, swaps_per_piece: Int = 1000) -> Layout {
+// How hard the command tries. Most tests ask for far fewer.
+pub const usual_swaps_per_piece = 1000
+
+pub fn arrange(station: Station, swaps_per_piece: Int = usual_swaps_per_piece) -> Layout {
   claim has_pieces_for(station, result.grid.spans(), result.shafts)
 
   // No place stands in an elevator's shaft, even on a floor that the elevator only passes.

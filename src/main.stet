@@ -6,7 +6,6 @@ import ./column { heading }
 import ./directions { Warning }
 import ./file_names
 import ./handout { Template }
-import ./layout
 import ./leftovers
 import ./page
 import ./paging
@@ -53,7 +52,7 @@ fn save_handouts(station: Station, folder: Path, edit summary: List<Text>) -> Li
   claim if succeeds { result == file_names.for_journeys(station) }
 
   io.make_folders(folder)
-  template = Template(Scene(station, layout.arrange(station)))
+  template = Template(Scene.arranged(station))
   names = file_names.for_journeys(station)
   for index, name in names {
     sheet = template.handout(station.journeys[index])
@@ -91,7 +90,7 @@ fn save_pages(
   }
 
   io.make_folders(folder)
-  scene = Scene(station, layout.arrange(station))
+  scene = Scene.arranged(station)
   var saved = List<Text>()
   for at, handout in file_names.for_journeys(station) {
     for mode in Mode.all {

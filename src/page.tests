@@ -1,12 +1,11 @@
 // These read finished pages back.
 import random
 import ./geometry { Point, Rect }
-import ./layout
 import ./paging
 import ./phrasebook
 import ./picture { Element }
 import ./routes { Leg, Mode }
-import ./samples
+import ./samples { rough_scene }
 import ./station { Journey, Kind }
 import ./station_file
 import ./handout
@@ -24,10 +23,6 @@ fn print(scene: Scene, journey: Journey, mode: Mode, paper: Paper) -> List<Print
       document: picture.open(svg),
     }
   })
-}
-
-fn rough_scene(station: Station) -> Scene {
-  Scene(station, layout.arrange(station, swaps_per_piece: 1))
 }
 
 fn Printed.body(self) -> Element { @document.only("sheet").parts(["main", "step_free"])[0] }
@@ -273,7 +268,7 @@ test "a page with no map is shrunk too, if its words need it" {
 test "no page of either example is shrunk, on either paper" {
   set_time_limit(120s)
   station = each(samples.example(), samples.junction())
-  scene = Scene(station, layout.arrange(station))
+  scene = Scene.arranged(station)
   for journey in station.journeys {
     for mode in Mode.all {
       pages = print(scene, journey, mode, :a4) + print(scene, journey, mode, :letter)

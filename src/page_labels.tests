@@ -1,14 +1,13 @@
 import ./excerpt { Excerpt }
-import ./layout
 import ./page_map { PageMap }
 import ./paging
-import ./samples
+import ./samples { rough_scene }
 import ./station { Floor, Station }
 import ./view { plate_gap }
 
 // At the size for the smallest map, where there's the least room.
 fn smallest_maps(station: Station) -> List<PageMap> {
-  whole = Scene(station, layout.arrange(station, swaps_per_piece: 1))
+  whole = rough_scene(station)
   paging.booklet(station, station.journeys[0], :main).pages.map(page => {
     notes =
       excerpt.skipped_floors(station, page.legs).map(_ => Block("Gap", :place, 200, :paper(28)))

@@ -1,7 +1,6 @@
-import ./layout
 import ./paging
 import ./picture
-import ./samples
+import ./samples { rough_scene }
 
 // For page_labels.tests, which chooses its own crop and notes.
 pub fn at_smallest_size(excerpt: Excerpt, notes: List<Block>) -> PageMap {
@@ -10,7 +9,7 @@ pub fn at_smallest_size(excerpt: Excerpt, notes: List<Block>) -> PageMap {
 
 fn first_page_of_transfer() -> (Scene, Stretch) {
   station = samples.junction()
-  whole = Scene(station, layout.arrange(station, swaps_per_piece: 1))
+  whole = rough_scene(station)
   (whole, paging.booklet(station, station.journeys[0], :step_free).pages[0])
 }
 

@@ -1,5 +1,6 @@
 // Stations for the other tests.
 import random
+import ./scene { Scene }
 import ./station { Floor, Journey, Kind, Link, Place, PlaceId, Station }
 import ./station_file
 
@@ -10,6 +11,9 @@ pub fn example() -> Station { station_file.parse(example_file.utf8_lossy()) }
 pub const junction_file: [u8] = embed "../examples/central-junction.station"
 
 pub fn junction() -> Station { station_file.parse(junction_file.utf8_lossy()) }
+
+// A barely arranged station is quick to make, and has many more obstacles than a finished one.
+pub fn rough_scene(station: Station) -> Scene { Scene.arranged(station, swaps_per_piece: 1) }
 
 // Some look like a keyword, a joiner or a comment, which a name is allowed to.
 const words = ["Hall", "Platform #", "Café ", "Mid-way ", "A->B ", "Closed ", "Inside Gate "]

@@ -1,7 +1,7 @@
 // Where each place and link of an arranged station lies on the page.
 import ./geometry { Point, Rect, Segment }
 import ./grid { Cell, Piece }
-import ./layout { Layout }
+import ./layout { Layout, usual_swaps_per_piece }
 import ./routes { Leg }
 import ./station { FloorId, Link, LinkId, PlaceId, Station }
 import ./view { View, cell_depth, cell_width, center_on_plan, tile_depth, tile_width }
@@ -30,6 +30,10 @@ pub fn Scene.new(station: Station, layout: Layout) -> Scene {
   places = List.filled_by(station.places.size, id => plan.on_page(plan.center(id), id))
   arms = List.filled_by(station.links.size, id => plan.arms_on_page(id))
   Scene { station, view: plan.view, places, arms }
+}
+
+pub fn Scene.arranged(station: Station, swaps_per_piece: Int = usual_swaps_per_piece) -> Scene {
+  Scene(station, layout.arrange(station, swaps_per_piece))
 }
 
 spec fn are_landings(station: Station, view: View, elevator: Link, arms: [Arm]) -> Bool {

@@ -1,14 +1,8 @@
-import ./samples
+import ./samples { rough_scene }
 import ./station { Floor, Place }
 
-// A barely arranged station has many more obstacles than a finished one.
-fn rough_scene(seed: u32) -> Scene {
-  station = samples.random_station(seed, max_places: 10)
-  Scene(station, layout.arrange(station, swaps_per_piece: 1))
-}
-
 test "an elevator's landings are in one upright line, a whole number of plates apart" (seed: u32) {
-  scene = rough_scene(seed)
+  scene = rough_scene(samples.random_station(seed, max_places: 10))
   pitch = scene.view.on_page(Point { x: 0, y: 0 }, 1).y
   for id, link in scene.station.links {
     if link.kind is not :elevator { continue }
@@ -69,7 +63,7 @@ fn overlaps(scene: Scene) -> List<(LinkId, PlaceId)> {
 
 fn random_overlaps(seed: u32, max_places: Int, swaps_per_piece: Int) -> List<(LinkId, PlaceId)> {
   station = samples.random_station(seed, max_places)
-  overlaps(Scene(station, layout.arrange(station, swaps_per_piece)))
+  overlaps(Scene.arranged(station, swaps_per_piece))
 }
 
 test "no part of a corridor's width touches a place that it doesn't lead to" (seed: u32) {
@@ -84,7 +78,7 @@ test "nor does it in a large station" (seed: u32) {
 expect random_overlaps(1030, max_places: 10, swaps_per_piece: 0) == []
 
 test "a leg's path joins its places, and is the same in both directions" (seed: u32) {
-  scene = rough_scene(seed)
+  scene = rough_scene(samples.random_station(seed, max_places: 10))
   for id, link in scene.station.links {
     (from, to) = (link.stops[0], link.stops[1])
     path = scene.path(Leg { link: id, from, to })
@@ -97,7 +91,7 @@ test "a leg's path joins its places, and is the same in both directions" (seed: 
 fn packed_floor(place_count: Int, links: [Link]) -> Scene {
   places = List.filled_by(place_count, id => Place { name: "P{id}", floor: 0, is_inside: true })
   station = Station { name: "S", floors: [Floor { name: "G" }], places, links: copy links }
-  Scene(station, layout.arrange(station, swaps_per_piece: 0))
+  Scene.arranged(station, swaps_per_piece: 0)
 }
 
 test "on a packed floor, a bank of passages between any two places keeps clear of the rest" {
@@ -138,5 +132,5 @@ fn overhangs(scene: Scene) -> List<LinkId> {
 
 test "the whole width of every corridor lies on its plate" (seed: u32) {
   station = samples.random_station(seed, max_places: each(10, 40))
-  expect overhangs(Scene(station, layout.arrange(station, swaps_per_piece: each(0, 1)))) == []
+  expect overhangs(Scene.arranged(station, swaps_per_piece: each(0, 1))) == []
 }

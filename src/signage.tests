@@ -1,15 +1,14 @@
 // These read the signs back from finished maps, of handouts and of pages.
 import ./geometry { Point, Rect }
 import ./handout { Template }
-import ./layout
 import ./lettering { Font }
 import ./page_map
 import ./paging
 import ./phrasebook { signs_along }
 import ./picture { Element, label_area, sign_areas }
 import ./routes { Leg, Mode }
-import ./samples
-import ./station { Link, LinkId, Station }
+import ./samples { rough_scene }
+import ./station { Link, LinkId }
 import ./station_file
 import ./symbols { Symbol }
 import ./view
@@ -34,8 +33,8 @@ fn room_for_map(column: Element) -> Rect {
 }
 
 // Both maps of its first handout, and each of that journey's pages with the least and most room.
-fn maps_of(station: Station, swaps_per_piece: Int) -> List<Shown> {
-  (scene, journey) = (Scene(station, layout.arrange(station, swaps_per_piece)), station.journeys[0])
+fn maps_of(scene: Scene) -> List<Shown> {
+  (station, journey) = (scene.station, scene.station.journeys[0])
   sheet = picture.open(Template(scene).handout(journey).svg)
   var all = List<Shown>()
   for mode in Mode.all {
@@ -56,7 +55,7 @@ fn maps_of(station: Station, swaps_per_piece: Int) -> List<Shown> {
 }
 
 // It's arranged as the command would arrange it.
-fn maps_of_file(text: Str) -> List<Shown> { maps_of(station_file.parse(text), 1000) }
+fn maps_of_file(text: Str) -> List<Shown> { maps_of(Scene.arranged(station_file.parse(text))) }
 
 type Painted { symbol: Symbol, area: Rect }
 
@@ -140,7 +139,7 @@ test "a ride isn't drawn through the gate of an earlier step" {
 fn drawn_maps(seed: u32) -> List<Shown> {
   station =
     each(samples.winding_station(seed, max_steps: 10), samples.random_station(seed, max_places: 8))
-  maps_of(station, swaps_per_piece: 1)
+  maps_of(rough_scene(station))
 }
 
 fn is_name(part: Element) -> Bool {
@@ -418,13 +417,13 @@ test "a step's name follows its sign along the line" {
 }
 
 test "a name that has moved doesn't keep a Closed sign off its link" {
-  for shown in maps_of(samples.winding_station(5682, max_steps: 14), swaps_per_piece: 1) {
+  for shown in maps_of(rough_scene(samples.winding_station(5682, max_steps: 14))) {
     shown.expect_right_closed_signs()
   }
 }
 
 test "an open link's name has no thin line that leads to a Closed sign" {
-  for shown in maps_of(samples.winding_station(7990, max_steps: 14), swaps_per_piece: 1) {
+  for shown in maps_of(rough_scene(samples.winding_station(7990, max_steps: 14))) {
     shown.expect_right_closed_signs()
   }
 }

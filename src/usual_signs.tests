@@ -1,10 +1,10 @@
-import ./layout
+import ./samples { rough_scene }
 import ./station_file
 
 fn symbols_of(lines: Str) -> List<Symbol> {
   places = "floor G\noutside Street\noutside Shop\ninside Hall\nfloor B1\ninside Platform"
   station = station_file.parse("station S\n{places}\njourney Street -> Hall\n{lines}")
-  of_link(Scene(station, layout.arrange(station, swaps_per_piece: 1)), 0).map(sign => sign.symbol)
+  of_link(rough_scene(station), 0).map(sign => sign.symbol)
 }
 
 expect symbols_of("passage Street - Shop") == []
