@@ -1,4 +1,5 @@
-import ./picture { Element }
+import ./finished_map { FinishedMap }
+import ./picture
 import ./samples { rough_scene }
 import ./usual_signs
 
@@ -19,10 +20,10 @@ test "each leg is traced, and numbered at the place that it reaches" (seed: u32)
   }
 }
 
-fn drawn_station(seed: u32) -> (Scene, Element) {
+fn drawn_station(seed: u32) -> (Scene, FinishedMap) {
   station = samples.random_station(seed, max_places: 12)
   scene = rough_scene(station)
-  (scene, picture.bare_map(scene, []))
+  (scene, FinishedMap.without_names(scene, []))
 }
 
 // This carries what scene.tests finds of corridors and tiles over to the picture.
@@ -35,7 +36,7 @@ test "the corridors and tiles that are drawn are the scene's, and no others" (se
   expect shapes(map, ["tile inside", "tile outside"]) == in_order(tiles)
 }
 
-fn shapes(map: Element, classes: [Str]) -> List<Text> {
+fn shapes(map: FinishedMap, classes: [Str]) -> List<Text> {
   in_order(map.parts(classes).map(shape => shape.points()))
 }
 
@@ -45,7 +46,7 @@ test "a shaft stands alone at one spot on each plate, from its top stop to its b
   seed: u32,
 ) {
   (scene, map) = drawn_station(seed)
-  plate_tops = map.parts(["plate"]).map(plate => plate.points()[3].y).sorted()
+  plate_tops = map.plates().map(corners => corners[3].y)
   var standing = scene.places
   for id, link in scene.station.links {
     if link.kind is not :elevator { continue }
@@ -69,9 +70,7 @@ test "a link is drawn as closed exactly when it is, and has its signs" (seed: u3
 
     // A "Closed" sign may have moved, and signage.tests checks where to.
     for sign in shown.filter(sign => sign.symbol is not :closed) {
-      expect map.children.filter(part => part.tag.name == "g").any(part => {
-        part.position() == sign.at and part.only("glyph").tag.get("d") == sign.symbol.strokes
-      })
+      expect map.signs_with(sign.symbol).any(painted => painted.area.center() == sign.at)
     }
   }
 

@@ -1,4 +1,4 @@
-import ./picture
+import ./finished_map { FinishedMap }
 import ./routes
 import ./samples { rough_scene }
 import ./station_file
@@ -102,7 +102,7 @@ test "a crop leaves every step whole on the plates, and draws nothing off them" 
       }
     }
 
-    map = picture.bare_map(scene, route)
+    map = FinishedMap.without_names(scene, route)
     plates = List.filled_by(scene.station.floors.size, floor => FloorId(floor))
     for part in map.parts(["kerb", "tile inside", "tile outside"]) {
       expect plates.any(floor => part.points().all(point => scene.view.is_on_plate(point, floor)))
@@ -117,7 +117,7 @@ test "a corridor that leads out of the crop runs to the plate's edge" {
   )
   whole = Scene.arranged(station, swaps_per_piece: 0)
   Excerpt { scene, route } = Excerpt(whole, [Leg { link: 0, from: 0, to: 1 }], 0, plate_gap)
-  map = picture.bare_map(scene, route)
+  map = FinishedMap.without_names(scene, route)
   expect scene.view.columns == 1 and map.parts(["tile inside"]).size == 2
   expect map.parts(["kerb"])
     .any(kerb => kerb.points() == [scene.places[0], scene.places[0].moved(cell_width / 2, 0)])

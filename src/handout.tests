@@ -1,8 +1,9 @@
 import random
 import unicode
+import ./finished_map { FinishedMap, runs_through }
 import ./geometry { Point }
 import ./phrasebook { signs_along }
-import ./picture { Element, label_area, sign_areas }
+import ./picture { Element }
 import ./routes { Leg, Route }
 import ./samples { rough_scene }
 import ./station { Floor, Link, Place }
@@ -58,7 +59,14 @@ test "a name can't add markup" {
 }
 
 // What stands under one heading of a finished handout, and the route that belongs there.
-type Half { scene: Scene, journey: Journey, mode: Mode, route: Route?, column: Element }
+type Half {
+  scene: Scene,
+  journey: Journey,
+  mode: Mode,
+  route: Route?,
+  column: Element,
+  map: FinishedMap,
+}
 
 // The last two are a way back's.
 fn halves(seed: u32) -> List<Half> {
@@ -76,7 +84,14 @@ fn halves_of(scene: Scene) -> List<Half> {
       [column] = page.children.filter(
         part => part.parts(["banner"]).any(box => box.words() == name)
       ) else panic("one column should be headed {name}")
-      all.push(Half { scene, journey, mode, route: routes.find(station, journey, mode), column })
+      all.push(Half {
+        scene,
+        journey,
+        mode,
+        route: routes.find(station, journey, mode),
+        column,
+        map: FinishedMap.inside(column),
+      })
     }
   }
 
@@ -85,11 +100,9 @@ fn halves_of(scene: Scene) -> List<Half> {
 
 fn Half.legs(self) -> Route { @route else [] }
 
-fn Half.map(self) -> Element { @column.only("map") }
-
 fn Half.plate_area(self, floor: Int) -> Rect {
-  plates = @map().parts(["plate"]).map(plate => plate.points()).sorted_by(corners => corners[0].y)
-  (xs, ys) = (plates[floor].map(at => at.x).sorted(), plates[floor].map(at => at.y).sorted())
+  corners = @map.plates()[floor]
+  (xs, ys) = (corners.map(at => at.x).sorted(), corners.map(at => at.y).sorted())
   Rect { left: xs[0], top: ys[0], right: xs[3], bottom: ys[3] }
 }
 
@@ -98,7 +111,7 @@ fn holds(area: Rect, point: Point) -> Bool { area.meets(Rect.around(point, 0, 0)
 test "each map is under its own heading" (seed: u32) {
   for half in halves(seed) {
     banner = half.column.only("banner").children[0]
-    (origin, plate) = (half.map().position(), half.plate_area(0))
+    (origin, plate) = (half.map.element.position(), half.plate_area(0))
     expect half.column.class() == half.mode.name
     expect banner.number("y") + banner.number("height") <= origin.y + plate.top
     expect banner.number("x") <= origin.x + plate.left
@@ -111,7 +124,7 @@ test "each place's tile is beside its name, on its floor's plate and in its side
   seed: u32,
 ) {
   half = halves(seed)[1]
-  (map, station) = (half.map(), half.scene.station)
+  (map, station) = (half.map, half.scene.station)
   for id, floor in station.floors {
     name = map.parts(["heading"]).first_where(label => label.words() == floor.name)
     expect name is some(label)
@@ -125,7 +138,7 @@ test "each place's tile is beside its name, on its floor's plate and in its side
     expect holds(half.plate_area(place.floor), center)
 
     labels = map.parts(["place"]).filter(label => label.words() == place.name)
-    expect labels.size == 1 and label_area(labels[0]).meets(Rect.around(center, 110, 56))
+    expect labels.size == 1 and map.name_area(labels[0]).meets(Rect.around(center, 110, 56))
   }
 }
 
@@ -150,12 +163,12 @@ test "a floor's words of up to 16 letters are whole, and clear of both maps' pla
   }
 
   for half in halves_of(rough_scene(station)).first_items(2) {
-    shown = half.map().parts(["heading", "place"]).first_items(2 * station.floors.size)
+    shown = half.map.parts(["heading", "place"]).first_items(2 * station.floors.size)
     expect shown.map(label => label.words())
       == station.floors.flat_map(floor => [floor.name, floor.caption])
 
-    column_left = half.column.only("banner").children[0].number("x") - half.map().position().x
-    for area in shown.map(label => label_area(label)) {
+    column_left = half.column.only("banner").children[0].number("x") - half.map.element.position().x
+    for area in shown.map(label => half.map.name_area(label)) {
       expect column_left <= area.left and area.right < half.plate_area(0).left
     }
   }
@@ -167,10 +180,10 @@ test "each number stands at the place that the direction with that number names"
     steps = List.filled_by(legs.size, index => "{index + 1}")
     visited = if legs.is_empty() { [] } else { [half.journey.from] + legs.map(leg => leg.to) }
     spots = visited.map(place => half.scene.places[place])
-    on_map = half.map().parts(["number"])
+    on_map = half.map.parts(["number"])
     expect on_map.map(number => number.text) == steps
     expect on_map.map(number => number.position()) == spots.last_items(legs.size)
-    expect half.map().parts(["badge"]).map(badge => badge.position()) == spots
+    expect half.map.parts(["badge"]).map(badge => badge.position()) == spots
 
     sentences = half.column.parts(["body"])
     start: List<Text> = ["Start at {station.places[half.journey.from].name}."]
@@ -192,10 +205,10 @@ test "each number stands at the place that the direction with that number names"
 test "the line under each heading is that route, and no other" (seed: u32) {
   for half in halves(seed) {
     paths = half.legs().map(leg => half.scene.path(leg))
-    lines = half.map().parts(["route"]).map(line => line.points())
+    lines = half.map.parts(["route"]).map(line => line.points())
     expect lines.size == paths.size and paths.all(path => lines.has(path))
-    expect half.map().parts(["route-behind"]).map(line => line.points()) == paths
-    for upper in half.map().parts(["route upper"]) {
+    expect half.map.step_paths() == paths
+    for upper in half.map.parts(["route upper"]) {
       var line = upper.points()
       line.dedup()  // It may begin with the same point twice.
       expect paths.any(
@@ -203,7 +216,7 @@ test "the line under each heading is that route, and no other" (seed: u32) {
       )
     }
 
-    arrows = half.map().parts(["arrow"])
+    arrows = half.map.parts(["arrow"])
     expect arrows.size == paths.size
     for index, arrow in arrows {
       expect geometry.segments(paths[index]).any(part => points_along(arrow, part))
@@ -219,7 +232,7 @@ fn points_along(arrow: Element, part: geometry.Segment) -> Bool {
 
 // Whether the map shows a way between two points, of the kind that this leg takes.
 fn Half.shows_way(self, leg: Leg, a: Point, b: Point) -> Bool {
-  (map, station) = (@map(), @scene.station)
+  (map, station) = (@map, @scene.station)
   floor = @plate_area(station.floor_of(leg.from))
   if holds(floor, a) != holds(floor, b) {
     kind = station.links[leg.link].kind
@@ -245,8 +258,8 @@ fn Half.shows_way(self, leg: Leg, a: Point, b: Point) -> Bool {
 
 test "a line follows corridors, and changes floors by the right kind of equipment" (seed: u32) {
   for half in halves(seed) {
-    for index, line in half.map().parts(["route-behind"]) {
-      (leg, points) = (half.legs()[index], line.points())
+    for index, points in half.map.step_paths() {
+      leg = half.legs()[index]
       expect points.first() == half.scene.places[leg.from]
       expect points.last() == half.scene.places[leg.to]
       for part in geometry.segments(points) { expect half.shows_way(leg, part.from, part.to) }
@@ -283,28 +296,19 @@ test "everything that's closed is listed, and nothing else" (seed: u32) {
     == if closed.is_empty() { [] } else { ["Closed: {closed.join(", ")}"] }
 }
 
-// How many such signs the route's line runs through.
-fn Half.signs_passed(self, symbol: Symbol) -> Int {
-  map = @map()
-  line = map.parts(["route-behind"]).flat_map(leg => geometry.segments(leg.points()))
-  sign_areas(map, symbol).count(area => line.any(part => part.meets(area)))
-}
-
 test "a step-free line doesn't run through the sign of stairs that it only crosses" {
   // With no swaps, these places stand in a square, and the links are its diagonals.
   square = "station S\nfloor G\ninside A\ninside B\ninside C\ninside D"
   station = station_file.parse("{square}\npassage A - D\nstairs B - C\njourney A -> D")
   step_free = halves_of(Scene.arranged(station, swaps_per_piece: 0))[1]
-  expect sign_areas(step_free.map(), :stairs).size == 1
-  expect step_free.signs_passed(:stairs) == 0
+  expect step_free.map.signs_with(:stairs).size == 1
+  expect step_free.map.signs_passed().all(sign => sign.symbol is not :stairs)
 }
 
 fn expect_right_signs_passed(all: [Half]) {
   for half in all {
     expected = half.legs().flat_map(leg => signs_along(half.scene.station, leg))
-    for symbol in Symbol.all {
-      expect (symbol, half.signs_passed(symbol)) == (symbol, expected.count(each => each == symbol))
-    }
+    half.map.expect_signs_on(half.map.route_line(), expected)
   }
 }
 
@@ -333,22 +337,22 @@ test "so does any ride, whichever of its elevator's stops are inside" (
 
 test "a sign that makes way for the line stays close to where it belongs" (seed: u32) {
   for half in halves(seed) {
-    without_route = picture.bare_map(half.scene, [])
+    without_route = FinishedMap.without_names(half.scene, [])
 
     // Steps' signs and "Closed" signs slide as far as they have to, and signage.tests checks those.
     own = half.legs().flat_map(leg => {
       line = geometry.segments(half.scene.path(leg))
       usual_signs.of_link(half.scene, leg.link)
-        .filter(sign => line.any(part => part.meets(Rect.around(sign.at, 2, 2))))
+        .filter(sign => runs_through(line, Rect.around(sign.at, 2, 2)))
     })
 
     for symbol in Symbol.all {
-      (homes, shown) = (sign_areas(without_route, symbol), sign_areas(half.map(), symbol))
+      (homes, shown) = (without_route.signs_with(symbol), half.map.signs_with(symbol))
       expect shown.size == homes.size
       if symbol is :closed { continue }
       for home in homes {
-        if own.any(sign => sign.symbol == symbol and sign.at == home.center()) { continue }
-        expect shown.any(area => area.meets(home.grown(view.cell_depth)))
+        if own.any(sign => sign.symbol == symbol and sign.at == home.area.center()) { continue }
+        expect shown.any(sign => sign.area.meets(home.area.grown(view.cell_depth)))
       }
     }
   }
@@ -369,15 +373,15 @@ test "a ride between two inside floors isn't drawn through fare gates" {
     journey Hall -> Platform
     """)
   step_free = halves_of(rough_scene(station))[1]
-  expect step_free.signs_passed(:gate) == 0
-  expect sign_areas(step_free.map(), :gate).size == 1
+  expect step_free.map.signs_passed().all(sign => sign.symbol is not :gate)
+  expect step_free.map.signs_with(:gate).size == 1
 }
 
 // The floor of each gate sign on the map. One that's between two plates belongs to the nearer.
 fn Half.floors_with_gates(self) -> List<Int> {
   plates = List.filled_by(@scene.station.floors.size, floor => @plate_area(floor).center().y)
-  sign_areas(@map(), :gate)
-    .filter_map(sign => plates.find_min_by(plate => (plate - sign.center().y).abs()))
+  @map.signs_with(:gate)
+    .filter_map(sign => plates.find_min_by(plate => (plate - sign.area.center().y).abs()))
     .sorted()
 }
 

@@ -1,6 +1,7 @@
 // These read finished pages back.
 import random
-import ./geometry { Point, Rect }
+import ./finished_map { FinishedMap }
+import ./geometry { Point }
 import ./paging
 import ./phrasebook
 import ./picture { Element }
@@ -41,8 +42,7 @@ table sign_beside(kind: Kind) -> Symbol? {
 }
 
 fn sign_in(direction: Element) -> Symbol? {
-  glyphs = direction.children.flat_map(child => child.parts(["glyph"]))
-  Symbol.all.first_where(symbol => glyphs.any(glyph => glyph.tag.get("d") == symbol.strokes))
+  direction.children.filter_map(child => child.symbol()).first()
 }
 
 test "pages list the handout's steps in order, with its numbers, and say how they join" (
@@ -102,12 +102,7 @@ test "a name can't add markup to a page" {
   expect not ["<f>", "<b>", "<i>", "A&B"].any(raw => svg.contains(raw))
 }
 
-fn Printed.map(self) -> Element { @body().only("map") }
-
-// The corners of each plate, from the top one down.
-fn Printed.plates(self) -> List<List<Point>> {
-  @map().parts(["plate"]).map(plate => plate.points()).sorted_by(corners => corners[0].y)
-}
+fn Printed.map(self) -> FinishedMap { FinishedMap.inside(@body()) }
 
 fn is_on(plate: [Point], point: Point) -> Bool {
   (front_left, front_right, back) = (plate[0], plate[1], plate[3].y)
@@ -118,7 +113,7 @@ fn is_on(plate: [Point], point: Point) -> Bool {
 // The plate that stands for a place's floor, going by the floors' names.
 fn Printed.plate_of(self, place: Int) -> List<Point> {
   name = @station.floors[@station.places[place].floor].name
-  @plates()[words_of(@map().parts(["heading"])).find(name) else panic("{name} isn't shown")]
+  @map().plates()[words_of(@map().parts(["heading"])).find(name) else panic("{name} isn't shown")]
 }
 
 test "each step is drawn whole, as on the handout, and numbered at its place" (seed: u32) {
@@ -126,13 +121,12 @@ test "each step is drawn whole, as on the handout, and numbered at its place" (s
   scene = rough_scene(station)
   for page in print(scene, station.journeys[0], :main, :a4) {
     (map, legs) = (page.map(), page.steps.legs)
-    (lines, badges, numbers) =
-      (map.parts(["route-behind"]), map.parts(["badge"]), map.parts(["number"]))
+    (lines, badges, numbers) = (map.step_paths(), map.parts(["badge"]), map.parts(["number"]))
     expect [lines.size, numbers.size, badges.size - 1, map.parts(["route"]).size].all(
       count => count == legs.size
     )
     for at, leg in legs {
-      (line, original) = (lines[at].points(), scene.path(leg))
+      (line, original) = (lines[at], scene.path(leg))
       expect line.map(point => point.x - line[0].x)
         == original.map(point => point.x - original[0].x)
       expect line.all(point => [leg.from, leg.to].any(end => is_on(page.plate_of(end), point)))
@@ -168,13 +162,8 @@ test "a page's line runs through the signs of what its steps use, and no others"
     each(samples.winding_station(seed, max_steps: 10), samples.random_station(seed, max_places: 10))
   for page in print(rough_scene(station), station.journeys[0], :main, :a4) {
     if page.steps.legs.is_empty() { continue }
-    line = page.map().parts(["route-behind"]).flat_map(leg => geometry.segments(leg.points()))
-    expected = page.steps.legs.flat_map(leg => page.signs_expected(leg))
-    for symbol in Symbol.all {
-      passed =
-        picture.sign_areas(page.map(), symbol).count(area => line.any(part => part.meets(area)))
-      expect (symbol, passed) == (symbol, expected.count(each => each == symbol))
-    }
+    map = page.map()
+    map.expect_signs_on(map.route_line(), page.steps.legs.flat_map(leg => page.signs_expected(leg)))
   }
 }
 
@@ -186,12 +175,12 @@ test "skipped floors are named between their two plates, however many there are"
     "station S\nfloor Roof\nfloor G\ninside A\n{floors}floor Z\ninside B\nelevator A - B\njourney A -> B"
   )
   page = print(rough_scene(station), station.journeys[0], :main, :letter)[0]
-  note = page.map().only("note")
+  note = page.map().element.only("note")
   expect note.words() == "Not shown: {between.join(", ")}" and not page.is_shrunk
   for line in note.children {
     baseline = line.position().y
-    expect page.plates()[0][0].y < baseline - note.number("font-size")
-      and baseline < page.plates()[1][3].y
+    expect page.map().plates()[0][0].y < baseline - note.number("font-size")
+      and baseline < page.map().plates()[1][3].y
   }
 }
 

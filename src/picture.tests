@@ -1,13 +1,7 @@
 // Reads an SVG back, so that other tests can look at what a passenger sees.
 import html
-import ./drawing
-import ./geometry { Point, Rect }
-import ./lettering { Block, Font, Medium }
-import ./routes { Leg }
-import ./scene { Scene }
-import ./signage
+import ./geometry { Point }
 import ./symbols { Symbol }
-import ./trace { Trace }
 
 pub data Element { tag: html.Tag, text: Text = "", children: List<Element> = [] }
 
@@ -24,12 +18,6 @@ pub fn open(svg: Str) -> Element {
 
   [document] = unclosed else panic("a tag doesn't end")
   document.children[0]
-}
-
-// A map that has no names.
-pub fn bare_map(scene: Scene, route: [Leg]) -> Element {
-  signs = signage.for_route(scene, Trace(scene, route))
-  open("<svg>{drawing.draw(scene, route, signs).text()}</svg>")
 }
 
 pub fn Element.class(self) -> Text { @tag.get("class") else "" }
@@ -77,27 +65,8 @@ pub fn Element.position(self) -> Point {
   }
 }
 
-// The square that each sign with this symbol covers.
-pub fn sign_areas(map: Element, symbol: Symbol) -> List<Rect> {
-  map.children
-    .filter(sign => sign.parts(["glyph"]).any(glyph => glyph.tag.get("d") == symbol.strokes))
-    .map(sign => {
-      back = sign.children[0]
-      Rect.around(sign.position(), back.number("width"), back.number("height"))
-    })
-}
-
-// The room that a label's lines of text take up.
-pub fn label_area(label: Element, medium: Medium = :screen) -> Rect {
-  font = Font.from_name(label.class()) else panic("a label's class is its font")
-  block = Block { font, lines: label.children.map(line => line.text), medium }
-  first = label.children[0].position()
-  left = first.x - match label.tag.get("text-anchor") else "" {
-    "middle" => block.width() / 2
-    "end" => block.width()
-    else => 0
-  }
-
-  top = first.y - label.number("font-size") * 9 / 10
-  Rect { left, top, right: left + block.width(), bottom: top + block.height() }
+// It's none if this isn't a sign.
+pub fn Element.symbol(self) -> Symbol? {
+  glyph = try @children.first_where(child => child.class() == "glyph")
+  Symbol.all.first_where(symbol => glyph.tag.get("d") == symbol.strokes)
 }

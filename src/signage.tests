@@ -1,20 +1,20 @@
 // These read the signs back from finished maps, of handouts and of pages.
+import ./finished_map { FinishedMap, Painted, runs_through }
 import ./geometry { Point, Rect }
 import ./handout { Template }
 import ./lettering { Font }
 import ./page_map
 import ./paging
 import ./phrasebook { signs_along }
-import ./picture { Element, label_area, sign_areas }
+import ./picture { Element }
 import ./routes { Leg, Mode }
 import ./samples { rough_scene }
 import ./station { Link, LinkId }
 import ./station_file
-import ./symbols { Symbol }
 import ./view
 
 // A finished map, with the scene and the steps that it shows, and the room that it's given.
-type Shown { scene: Scene, route: List<Leg>, map: Element, room: Rect }
+type Shown { scene: Scene, route: List<Leg>, map: FinishedMap, room: Rect }
 
 // It's between the heading and the warning or the first direction.
 fn room_for_map(column: Element) -> Rect {
@@ -40,12 +40,12 @@ fn maps_of(scene: Scene) -> List<Shown> {
   for mode in Mode.all {
     route = routes.find(station, journey, mode) else []
     column = sheet.only(mode.name)
-    all.push(Shown { scene, route, map: column.only("map"), room: room_for_map(column) })
+    all.push(Shown { scene, route, map: FinishedMap.inside(column), room: room_for_map(column) })
     if route.is_empty() { continue }
     for steps in paging.booklet(station, journey, mode).pages {
       roomy = page_map.best_within(scene, steps, 980, 950)
       for page in [some(page_map.smallest(scene, steps)), roomy].filter_map(page => page) {
-        map = picture.open(page.draw(Point { x: 0, y: 0 }).text())
+        map = FinishedMap { element: picture.open(page.draw(Point { x: 0, y: 0 }).text()) }
         all.push(Shown { scene: page.scene, route: page.trace.legs, map, room: page.area() })
       }
     }
@@ -57,32 +57,14 @@ fn maps_of(scene: Scene) -> List<Shown> {
 // It's arranged as the command would arrange it.
 fn maps_of_file(text: Str) -> List<Shown> { maps_of(Scene.arranged(station_file.parse(text))) }
 
-type Painted { symbol: Symbol, area: Rect }
-
-fn Shown.signs(self) -> List<Painted> {
-  Symbol.all.flat_map(symbol => sign_areas(@map, symbol).map(area => Painted { symbol, area }))
-}
-
-// One for each step.
-fn Shown.lines(self) -> List<List<Segment>> {
-  @map.parts(["route-behind"]).map(line => geometry.segments(line.points()))
-}
-
-fn runs_through(line: [Segment], area: Rect) -> Bool { line.any(part => part.meets(area)) }
-
-fn Shown.signs_on(self, line: [Segment]) -> List<Painted> {
-  @signs().filter(sign => runs_through(line, sign.area))
-}
-
-fn Shown.has_just_own_signs(self, step: Size) -> Bool {
-  passed = @signs_on(@lines()[step]).map(sign => sign.symbol.name).sorted()
-  passed == signs_along(@scene.station, @route[step]).map(symbol => symbol.name).sorted()
-}
-
 fn expect_each_step_has_just_its_signs(maps: [Shown]) {
   for shown in maps {
-    for step in 0..shown.route.size { expect shown.has_just_own_signs(step) }
-    passed = shown.signs_on(shown.lines().join([]))
+    lines = shown.map.step_lines()
+    for step, leg in shown.route {
+      shown.map.expect_signs_on(lines[step], signs_along(shown.scene.station, leg))
+    }
+
+    passed = shown.map.signs_passed()
     for at, sign in passed {
       expect passed[..at].all(other => other.area.shared_area(sign.area) == 0)
     }
@@ -146,15 +128,9 @@ fn is_name(part: Element) -> Bool {
   Font.from_name(part.class()) is not none and not part.children.is_empty()
 }
 
-// Only a page's map is scaled.
-fn Shown.name_area(self, name: Element) -> Rect {
-  is_page = (@map.tag.get("transform") else "").contains("scale")
-  label_area(name, if is_page { :paper(name.number("font-size")) } else { :screen })
-}
-
 fn Shown.paints_on(self, part: Element, area: Rect) -> Bool {
-  if is_name(part) { return @name_area(part).shared_area(area) > 0 }
-  if not part.parts(["glyph"]).is_empty() {
+  if is_name(part) { return @map.name_area(part).shared_area(area) > 0 }
+  if part.symbol() is not none {
     return Rect.around(part.position(), 22, 22).shared_area(area) > 0
   }
 
@@ -171,12 +147,12 @@ fn Shown.paints_on(self, part: Element, area: Rect) -> Bool {
 
 // Nothing is painted over it.
 fn Shown.is_in_full_view(self, sign: Painted) -> Bool {
-  layer = @map.children.find_where(part => {
-    part.parts(["glyph"]).any(glyph => glyph.tag.get("d") == sign.symbol.strokes)
-      and part.position() == sign.area.center()
+  layers = @map.element.children
+  layer = layers.find_where(part => {
+    part.symbol() == sign.symbol and part.position() == sign.area.center()
   }) else panic("it was read from this map")
 
-  not @map.children[layer + 1..].any(part => @paints_on(part, sign.area))
+  not layers[layer + 1..].any(part => @paints_on(part, sign.area))
 }
 
 fn is_centered_on(line: [Segment], sign: Painted) -> Bool {
@@ -186,7 +162,7 @@ fn is_centered_on(line: [Segment], sign: Painted) -> Bool {
 // Whether this step's sign could have stood clear of the other steps, the numbers and the route's
 // other signs. An elevator's gate has to stay at its landing.
 fn Shown.has_clear_spot(self, step: Size, sign: Painted) -> Bool {
-  (lines, link) = (@lines(), @route[step].link)
+  (lines, link) = (@map.step_lines(), @route[step].link)
   var stretch = lines[step]
   if sign.symbol is :gate and @scene.station.links[link].kind is :elevator {
     stretch =
@@ -194,7 +170,7 @@ fn Shown.has_clear_spot(self, step: Size, sign: Painted) -> Bool {
   }
 
   other_lines = (lines[..step] + lines[step + 1..]).join([])
-  other_signs = @signs_on(lines.join([])).filter(other => other != sign)
+  other_signs = @map.signs_passed().filter(other => other != sign)
   numbers = @map.parts(["badge"])
   stretch.any(part => List.filled_by(part.length(), at => at).any(along => {
     room = Rect.around(part.from.toward(part.to, along, part.length()), 28, 28)
@@ -205,9 +181,9 @@ fn Shown.has_clear_spot(self, step: Size, sign: Painted) -> Bool {
 }
 
 fn Shown.expect_right_step_signs(self) {
-  lines = @lines()
+  lines = @map.step_lines()
   needed = @route.map(leg => signs_along(@scene.station, leg))
-  passed = @signs_on(lines.join([]))
+  passed = @map.signs_passed()
   expect passed.size == needed.sum(symbols => symbols.size)
   for step, line in lines {
     for symbol in needed[step] {
@@ -235,13 +211,9 @@ test "each step's signs are in full view on its line, and off the others' if the
   for shown in drawn_maps(seed) { shown.expect_right_step_signs() }
 }
 
-fn Shown.closed_signs(self) -> List<Painted> { @signs().filter(sign => sign.symbol is :closed) }
-
 // The thin line that starts at a sign's edge.
 fn Shown.leader_of(self, sign: Painted) -> Segment? {
-  @map.parts(["leader"])
-    .flat_map(leader => geometry.segments(leader.points()))
-    .first_where(leader => sign.area.has(leader.from))
+  @map.leaders().first_where(leader => sign.area.has(leader.from))
 }
 
 // What a passenger takes a sign to be about: the end of its thin line, or else its own middle.
@@ -256,12 +228,12 @@ fn Shown.links_at(self, point: Point) -> List<Link> {
 
 fn expect_just_this_marked(maps: [Shown], name: Str) {
   for shown in maps {
-    [sign] = shown.closed_signs() else panic("one link is closed")
+    [sign] = shown.map.signs_with(:closed) else panic("one link is closed")
     expect shown.links_at(shown.marked_by(sign)).map(link => link.name else "") == [name]
     expect shown.marked_by(sign).distance_to(sign.area.center()) <= view.cell_depth
     shown.expect_right_closed_signs()
     for label in shown.map.parts(["equipment"]).filter(label => label.words() == name) {
-      expect shown.name_area(label).meets(sign.area.grown(12))
+      expect shown.map.name_area(label).meets(sign.area.grown(12))
     }
   }
 }
@@ -303,7 +275,7 @@ fn Shown.lines_of_links(self, is_closed: Bool) -> List<Segment> {
 
 fn Shown.open_names(self) -> List<Rect> {
   open = @scene.station.links.filter(link => not link.is_closed).filter_map(link => link.name)
-  @map.parts(["equipment"]).filter(name => open.has(name.words())).map(name => @name_area(name))
+  @map.parts(["equipment"]).filter(name => open.has(name.words())).map(name => @map.name_area(name))
 }
 
 // Whether an area has a place, a number, a name or any sign but this one in it.
@@ -315,8 +287,8 @@ fn Shown.has_something_in(self, area: Rect, sign: Painted) -> Bool {
     right: corners[1].x,
     bottom: corners[2].y,
   }))
-    or @signs().any(other => other != sign and other.area.meets(area))
-    or @map.children.any(
+    or @map.signs().any(other => other != sign and other.area.meets(area))
+    or @map.element.children.any(
       part => (is_name(part) or part.class() == "badge") and @paints_on(part, area)
     )
 }
@@ -340,9 +312,7 @@ fn Shown.has_room_on(self, link: LinkId, sign: Painted, size: Int) -> Bool {
 // A sign's thin line ends in a dot, and a name's doesn't.
 fn Shown.leaders_of_names(self) -> List<Segment> {
   dots = @map.parts(["tip"]).map(dot => dot.position())
-  @map.parts(["leader"])
-    .flat_map(leader => geometry.segments(leader.points()))
-    .filter(leader => not dots.has(leader.to))
+  @map.leaders().filter(leader => not dots.has(leader.to))
 }
 
 // An elevator has a sign for each landing. A page's crop may leave out all of a corridor.
@@ -357,7 +327,7 @@ fn Shown.marks(self, sign: Painted, link: LinkId) -> Bool {
 }
 
 fn Shown.expect_right_closed_signs(self) {
-  signs = @closed_signs()
+  signs = @map.signs_with(:closed)
   closed =
     List.filled_by(@scene.arms.size, id => LinkId(id)).filter(id => @closed_signs_needed(id) > 0)
   expect signs.size == closed.sum(id => @closed_signs_needed(id))
@@ -368,7 +338,7 @@ fn Shown.expect_right_closed_signs(self) {
   for sign in signs {
     expect @is_in_full_view(sign) and @room.including(sign.area) == @room
     expect not runs_through(
-      @lines().join([]) + @lines_of_links(is_closed: false),
+      @map.route_line() + @lines_of_links(is_closed: false),
       sign.area.grown(3),
     )
     expect not @has_something_in(sign.area.grown(1), sign)
@@ -393,7 +363,7 @@ fn Shown.expect_right_closed_signs(self) {
 test "each Closed sign is in full view, off the route, and marks just its own link" (seed: u32) {
   for shown in drawn_maps(seed) {
     shown.expect_right_closed_signs()
-    leaders = shown.closed_signs().filter_map(sign => shown.leader_of(sign))
+    leaders = shown.map.signs_with(:closed).filter_map(sign => shown.leader_of(sign))
     expect leaders.all(leader => leader.length() <= 2 * view.cell_width)
   }
 }
@@ -409,10 +379,10 @@ test "so is each of many in one bank" {
 test "a step's name follows its sign along the line" {
   text = cross.replace("stairs Hall", "stairs Stairs 3: Hall")
   for shown in maps_of_file(text).filter(shown => not shown.route.is_empty()) {
-    [sign] = sign_areas(shown.map, :stairs) else panic("there's one flight of stairs")
-    name = shown.name_area(shown.map.only("equipment"))
-    has_leader = shown.map.parts(["leader"]).any(line => sign.grown(2).has(line.points()[0]))
-    expect name.meets(sign.grown(12)) or has_leader
+    [sign] = shown.map.signs_with(:stairs) else panic("there's one flight of stairs")
+    name = shown.map.name_area(shown.map.element.only("equipment"))
+    has_leader = shown.map.leaders().any(line => sign.area.grown(2).has(line.from))
+    expect name.meets(sign.area.grown(12)) or has_leader
   }
 }
 
