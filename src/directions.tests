@@ -7,7 +7,7 @@ fn first_journey_in_words(station: Station, mode: Mode) -> List<Text> {
   route.map(leg => instruction(station, leg))
 }
 
-test "the example's transfer, both ways" {
+test "the example's transfer is put into words, by its main and its step-free route" {
   expect first_journey_in_words(samples.example(), :main)
     == ["Go to Transfer Hall.", "Take the stairs down to Lower Hall (B3).", "Go to Platform 3."]
   expect first_journey_in_words(samples.example(), :step_free) == [

@@ -55,9 +55,11 @@ test "places, shafts, corridors and gates stay where the whole map has them" (se
   expect_nothing_moved(seed)
 }
 
-test "so does a corridor that's in front of the crop" { expect_nothing_moved(7864400) }
+test "a corridor in front of the crop stays where the whole map has it" {
+  expect_nothing_moved(7864400)
+}
 
-test "it has just its steps' floors, in order, and the others between them are skipped" (
+test "an excerpt has just its steps' floors, in order, and the others between them are skipped" (
   seed: u32,
 ) {
   for Case { whole, legs, excerpt } in cases(seed) {

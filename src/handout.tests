@@ -50,7 +50,7 @@ test "the example's transfer warns of the fare gates, and lists what's closed" {
   expect handout.svg.count("This transfer leaves the fare gates.") == 1
 }
 
-test "a name can't add markup" {
+test "a name can't add markup to a handout" {
   text =
     "station </title>\nfloor <f>\ninside <script>\ninside A&B\u{1}\njourney <script> -> A&B\u{1}"
   svg = first_handout(station_file.parse(text)).svg
@@ -317,7 +317,7 @@ test "a line runs through the signs of what its route uses, and no others" (seed
 }
 
 // Drawn stations seldom have an elevator with this many stops.
-test "so does any ride, whichever of its elevator's stops are inside" (
+test "a ride's line passes just its own signs, whichever of the stops are inside" (
   is_mostly_inside: Bool,
   seed: u32,
 ) {
@@ -412,7 +412,7 @@ test "if an elevator is accepted, its gate is at the same, right landing on ever
   expect_gates_at_their_landings(station)
 }
 
-test "so is each elevator's gate in a station where signs have to make way" (seed: u32) {
+test "an elevator's gate keeps its landing even where signs have to make way" (seed: u32) {
   station = samples.random_station(seed, max_places: 10)
   links = station.links.filter(link => {
     link.kind is :elevator or not station.has_gates_between(link.stops[0], link.stops[1])

@@ -24,19 +24,36 @@ fn with_station(contents: [u8], scene: fn()) {
   scenarios.run(main, autostart: false, files: [("in", contents)], scene)
 }
 
-fn handout_says(words: Str) -> Bool {
-  read_file("out/street-to-platform.svg") is some(svg) and svg.contains(words)
+// Whether this handout or page is in the folder, and has these words.
+fn file_says(name: Str, words: Str) -> Bool {
+  read_file("out/{name}") is some(svg) and svg.contains(words)
 }
+
+// A run that succeeds, and prints just these lines.
+fn printed(lines: [Text]) -> CommandResult {
+  CommandResult { stdout: lines.map(line => "{line}\n").join("") }
+}
+
+// A run that fails with this message, and prints the names of just what it had `saved`.
+fn failed(exit_code: u8, message: Str, saved: [Text] = []) -> CommandResult {
+  CommandResult { ..printed(saved), exit_code, stderr: "floors: {message}\n" }
+}
+
+const no_step_free: Str = "  Step-free route: There is no step-free route."
+const leaves_gates: Str = "  Step-free route: This transfer leaves the fare gates."
+
+fn old_file_line(name: Str) -> Text { "Not from this run, so it may be out of date: {name}" }
 
 test "closing the elevator and running again replaces the handout, with a warning" with scenarios {
   with_station(halt, () => {
-    expect run_command("in out") == CommandResult { stdout: "street-to-platform.svg\n" }
-    expect handout_says("Take the stairs down") and handout_says("Take Lift down")
+    expect run_command("in out") == printed(["street-to-platform.svg"])
+    expect file_says("street-to-platform.svg", "Take the stairs down")
+      and file_says("street-to-platform.svg", "Take Lift down")
 
     write_file("in", "{halt}\nclosed Lift")
-    stdout = "street-to-platform.svg\n  Step-free route: There is no step-free route.\n"
-    expect run_command("in out") == CommandResult { stdout }
-    expect handout_says("There is no step-free route.") and not handout_says("Take Lift")
+    expect run_command("in out") == printed(["street-to-platform.svg", no_step_free])
+    expect file_says("street-to-platform.svg", "There is no step-free route.")
+      and not file_says("street-to-platform.svg", "Take Lift")
   })
 }
 
@@ -44,10 +61,10 @@ test "journeys whose places are spelled alike get a file each" with scenarios {
   with_station(
     "{halt}\ninside Platform!\npassage Platform - Platform!\njourney Street -> Platform!",
     () => {
-      expect run_command("in out").stdout == "street-to-platform.svg\nstreet-to-platform_2.svg\n"
-      expect handout_says("Street to Platform</title>")
-      expect read_file("out/street-to-platform_2.svg") is some(svg)
-        and svg.contains("Street to Platform!</title>")
+      expect run_command("in out")
+        == printed(["street-to-platform.svg", "street-to-platform_2.svg"])
+      expect file_says("street-to-platform.svg", "Street to Platform</title>")
+      expect file_says("street-to-platform_2.svg", "Street to Platform!</title>")
     },
   )
 }
@@ -55,11 +72,9 @@ test "journeys whose places are spelled alike get a file each" with scenarios {
 test "each failure has its exit code, and a mistake saves nothing" with scenarios {
   with_station(halt, () => {
     write_file("bad", "{halt}\njourney Street -> Cafe")
-    expect run_command("bad out")
-      == CommandResult { exit_code: 1, stderr: "floors: line 9: there's no place called 'Cafe'\n" }
+    expect run_command("bad out") == failed(1, "line 9: there's no place called 'Cafe'")
     expect read_file("out/street-to-platform.svg") is none
-    expect run_command("x out")
-      == CommandResult { exit_code: 2, stderr: "floors: \"x\": no such file or folder\n" }
+    expect run_command("x out") == failed(2, "\"x\": no such file or folder")
     expect run_command("in bad").exit_code == 3
   })
 }
@@ -68,11 +83,10 @@ test "if one handout can't be saved, those saved before it are still listed" wit
   with_station("{halt}\njourney Platform -> Street", () => {
     write_file("out/platform-to-street.svg/in-the-way", "")
     write_file("out/old.svg", "")  // A run that fails doesn't name this.
-    expect run_command("in out") == CommandResult {
-      exit_code: 3,
-      stdout: "street-to-platform.svg\n",
-      stderr: "floors: \"out/platform-to-street.svg\": it's a folder\n",
-    }
+    expect run_command("in out")
+      == failed(3, "\"out/platform-to-street.svg\": it's a folder", saved: [
+        "street-to-platform.svg",
+      ])
   })
 }
 
@@ -110,14 +124,14 @@ test "an elevator with two stops on each side of the gates is refused" with scen
     journey Street -> Platform 2
     """
   with_station(station, () => {
-    stderr = "floors: line 10: an elevator can't have two or more stops on each side of the fare "
-      + "gates, so list a lobby and a gate at each landing on one side\n"
-    expect run_command("in out") == CommandResult { exit_code: 1, stderr }
+    message = "line 10: an elevator can't have two or more stops on each side of the fare "
+      + "gates, so list a lobby and a gate at each landing on one side"
+    expect run_command("in out") == failed(1, message)
     expect read_file("out/platform-1-to-platform-2.svg") is none
   })
 }
 
-test "it's refused even if it's closed, and no journey needs it" with scenarios {
+test "an elevator with two stops on each side is refused even if closed and unused" with scenarios {
   station = """
     station Tower
     floor 2F
@@ -159,9 +173,12 @@ test "an elevator with a stop that's alone on its side is accepted" with scenari
     journey Platform 1 -> Platform 3
     """
   with_station(station, () => {
-    stdout = "platform-1-to-platform-2.svg\nstreet-to-arcade.svg\nplatform-1-to-platform-3.svg\n"
-      + "  Step-free route: This transfer leaves the fare gates.\n"
-    expect run_command("in out") == CommandResult { stdout }
+    expect run_command("in out") == printed([
+      "platform-1-to-platform-2.svg",
+      "street-to-arcade.svg",
+      "platform-1-to-platform-3.svg",
+      leaves_gates,
+    ])
   })
 }
 
@@ -182,14 +199,9 @@ const quay_with_lobbies = """
 
 test "with lobbies and gates listed, a transfer by the elevator has its warning" with scenarios {
   with_station("{quay_with_lobbies}\njourney Street -> Platform 2", () => {
-    stdout = "platform-1-to-platform-2.svg\n"
-      + "  Step-free route: This transfer leaves the fare gates.\nstreet-to-platform-2.svg\n"
-    expect run_command("in out") == CommandResult { stdout }
+    expect run_command("in out")
+      == printed(["platform-1-to-platform-2.svg", leaves_gates, "street-to-platform-2.svg"])
   })
-}
-
-fn not_from_this_run(names: [Str]) -> Text {
-  names.map(name => "Not from this run, so it may be out of date: {name}\n").join("")
 }
 
 test "a dropped journey's handout stays, and is named as not from this run" with scenarios {
@@ -197,10 +209,12 @@ test "a dropped journey's handout stays, and is named as not from this run" with
     expect run_command("in out").exit_code == 0
 
     write_file("in", "{quay_with_lobbies}\nclosed Lift A")
-    stdout = "platform-1-to-platform-2.svg\n  Step-free route: There is no step-free route.\n"
-      + not_from_this_run(["street-to-platform-2.svg"])
-    expect run_command("in out") == CommandResult { stdout }
-    expect read_file("out/street-to-platform-2.svg") is some(svg) and svg.contains("Take Lift A")
+    expect run_command("in out") == printed([
+      "platform-1-to-platform-2.svg",
+      no_step_free,
+      old_file_line("street-to-platform-2.svg"),
+    ])
+    expect file_says("street-to-platform-2.svg", "Take Lift A")
   })
 }
 
@@ -224,8 +238,7 @@ test "just the other SVG files directly in the folder are named, by code point" 
       write_file("out/{name}", "old\n")
     }
 
-    stdout = "hall-to-platform-1.svg\n" + not_from_this_run(named)
-    expect run_command("in out") == CommandResult { stdout }
+    expect run_command("in out") == printed(["hall-to-platform-1.svg"] + named.map(old_file_line))
   })
 }
 
@@ -298,9 +311,10 @@ test "every SVG file in the folder is either just saved or named as old, and nev
       item.is_svg and not item.is_folder and not item.has_handouts_name(ignores_case)
     })
 
-    stdout = "street-to-platform.svg\nplatform-to-street.svg\n"
-      + not_from_this_run(others.map(item => item.shown[..]))
-    expect run_command("in out") == CommandResult { stdout }
+    expect run_command("in out") == printed(
+      ["street-to-platform.svg", "platform-to-street.svg"]
+        + others.map(item => old_file_line(item.shown))
+    )
   })
 }
 
@@ -308,11 +322,11 @@ test "a handout isn't called old if the disk keeps another spelling of its name"
   with_station(halt.replace("Street", "Caf\u{e9}"), () => {
     main_host().edit_disk(disk => { disk.ignores_case = true })
     write_file("out/Cafe\u{301}-to-platform.SVG", "old")
-    expect run_command("in out") == CommandResult { stdout: "caf\u{e9}-to-platform.svg\n" }
+    expect run_command("in out") == printed(["caf\u{e9}-to-platform.svg"])
   })
 }
 
-test "a link is named too, wherever it leads" with scenarios {
+test "a symbolic link is named as an old file, wherever it leads" with scenarios {
   with_station(halt, () => {
     write_file("out/archive/old.svg", "old")
     main_host().run_function(() => {
@@ -323,9 +337,8 @@ test "a link is named too, wherever it leads" with scenarios {
       file_details.make_symlink("missing", "out/nothing.svg")
     })
 
-    stdout = "street-to-platform.svg\n"
-      + not_from_this_run(["file.svg", "folder.svg", "latest.svg", "loop.svg", "nothing.svg"])
-    expect run_command("in out") == CommandResult { stdout }
+    links = ["file.svg", "folder.svg", "latest.svg", "loop.svg", "nothing.svg"]
+    expect run_command("in out") == printed(["street-to-platform.svg"] + links.map(old_file_line))
   })
 }
 
@@ -333,13 +346,12 @@ test "if the folder can't be listed, the handouts are still saved and named" wit
   with_station(halt, () => {
     write_file("out/old.svg", "old")
     main_host().run_function(() => file_details.chmod("out", 0o300))
-    expect run_command("in out") == CommandResult {
-      exit_code: 3,
-      stdout: "street-to-platform.svg\n",
-      stderr: "floors: can't look for old handouts: \"out\": access is denied\n",
-    }
+    expect run_command("in out")
+      == failed(3, "can't look for old handouts: \"out\": access is denied", saved: [
+        "street-to-platform.svg",
+      ])
 
-    expect handout_says("Take Lift down")
+    expect file_says("street-to-platform.svg", "Take Lift down")
   })
 }
 
@@ -356,9 +368,8 @@ test "a station file whose name ends in .svg is refused, and nothing is saved" w
   (name, goal) = each(("out/hall-to-platform-1.svg", "Platform 1"), ("Mill.SVG", "Platform 2"))
   station = "{mill_road}\njourney Hall -> {goal}"
   scenarios.run(main, autostart: false, files: [(name, station)], () => {
-    stderr = "floors: the station file's name ends in .svg, as a handout's does, so rename it"
-      + " (see --help)\n"
-    expect run_command("{name} out") == CommandResult { exit_code: 2, stderr }
+    message = "the station file's name ends in .svg, as a handout's does, so rename it (see --help)"
+    expect run_command("{name} out") == failed(2, message)
     expect read_file(name) == station
     expect read_file("out/hall-to-platform-2.svg") is none
   })
@@ -400,10 +411,6 @@ test "a link with a handout's name doesn't lead a run to change another file" wi
   })
 }
 
-fn printed(lines: [Str]) -> CommandResult {
-  CommandResult { stdout: lines.map(line => "{line}\n").join("") }
-}
-
 const mill_road_with_gate = """
   station Mill Road
   floor G: Street
@@ -428,21 +435,17 @@ test "with --paper, each route gets pages in place of the journey's handout" wit
       "forecourt-to-platform-1.step-free-1.svg",
       "platform-1-to-platform-2.main-1.svg",
       "platform-1-to-platform-2.step-free-1.svg",
-      "  Step-free route: There is no step-free route.",
-      "Not from this run, so it may be out of date: forecourt-to-platform-1.svg",
+      no_step_free,
+      old_file_line("forecourt-to-platform-1.svg"),
     ])
     expect read_file("out/forecourt-to-platform-1.svg") == "old\n"
-    expect page_says("forecourt-to-platform-1.main-1", "Take E1 down")
-    expect page_says("forecourt-to-platform-1.step-free-1", "Take Lift A down")
-    expect page_says("forecourt-to-platform-1.main-1", "width='210mm'")
+    expect file_says("forecourt-to-platform-1.main-1.svg", "Take E1 down")
+    expect file_says("forecourt-to-platform-1.step-free-1.svg", "Take Lift A down")
+    expect file_says("forecourt-to-platform-1.main-1.svg", "width='210mm'")
   })
 }
 
-fn page_says(name: Str, words: Str) -> Bool {
-  read_file("out/{name}.svg") is some(svg) and svg.contains(words)
-}
-
-test "any other paper is a wrong command line" with scenarios {
+test "any paper but a4 or letter is a wrong command line" with scenarios {
   option = each("--paper a3", "--paper A4", "--paper=")
   with_station(mill_road_with_gate, () => {
     run = run_command("{option} in out")
@@ -464,8 +467,8 @@ test "a ninth step goes on a second page" with scenarios {
       "hall-0-to-hall-9.step-free-1.svg",
       "hall-0-to-hall-9.step-free-2.svg",
     ])
-    expect page_says("hall-0-to-hall-9.main-2", "Continue from Hall 8.")
-    expect page_says("hall-0-to-hall-9.main-2", "width='215.9mm'")
+    expect file_says("hall-0-to-hall-9.main-2.svg", "Continue from Hall 8.")
+    expect file_says("hall-0-to-hall-9.main-2.svg", "width='215.9mm'")
   })
 }
 
@@ -492,7 +495,8 @@ const deep = """
   journey Hall -> Siding
   """
 
-test "so does a fourth floor, and that page is named once it's no longer needed" with scenarios {
+test "a fourth floor goes on a second page, which is named as old once it's not needed"
+    with scenarios {
   with_station("{deep}\nclosed Express Lift", () => {
     expect run_command("--paper a4 in out") == printed([
       "hall-to-platform-1.main-1.svg",
@@ -501,7 +505,7 @@ test "so does a fourth floor, and that page is named once it's no longer needed"
       "hall-to-siding.main-1.svg",
       "hall-to-siding.step-free-1.svg",
     ])
-    expect page_says("hall-to-platform-1.main-1", ">Not shown: B1, B2<")
+    expect file_says("hall-to-platform-1.main-1.svg", ">Not shown: B1, B2<")
 
     write_file("in", deep)
     expect run_command("--paper a4 in out") == printed([
@@ -509,7 +513,7 @@ test "so does a fourth floor, and that page is named once it's no longer needed"
       "hall-to-platform-1.step-free-1.svg",
       "hall-to-siding.main-1.svg",
       "hall-to-siding.step-free-1.svg",
-      "Not from this run, so it may be out of date: hall-to-platform-1.step-free-2.svg",
+      old_file_line("hall-to-platform-1.step-free-2.svg"),
     ])
   })
 }
@@ -534,7 +538,7 @@ test "journeys that are spelled alike get their own pages, and their own warning
       "hall-to-bay-1_2.main-1.svg",
       "  Main route: There is no open route.",
       "hall-to-bay-1_2.step-free-1.svg",
-      "  Step-free route: There is no step-free route.",
+      no_step_free,
     ])
   })
 }
@@ -547,7 +551,7 @@ test "a route's warning is printed once, after all its pages" with scenarios {
       "platform-3-to-platform-7-coast-line-northbound.main-2.svg",
       "platform-3-to-platform-7-coast-line-northbound.step-free-1.svg",
       "platform-3-to-platform-7-coast-line-northbound.step-free-2.svg",
-      "  Step-free route: This transfer leaves the fare gates.",
+      leaves_gates,
       "bus-terminal-to-platform-1.main-1.svg",
       "bus-terminal-to-platform-1.step-free-1.svg",
       "platform-1-to-platform-2.main-1.svg",
@@ -564,7 +568,7 @@ test "staff are told of a page that had to be shrunk" with scenarios {
       "hall-to-platform-1.main-1.svg",
       "  Small print: this page had to be shrunk.",
       "hall-to-platform-1.step-free-1.svg",
-      "  Step-free route: There is no step-free route.",
+      no_step_free,
     ])
     expect read_file("out/hall-to-platform-1.main-1.svg")?.count("Wide") == 2 * 1600
   })
@@ -591,21 +595,18 @@ test "two runs at once both save whole pages, and name neither's as old" with sc
 test "if one page can't be saved, those saved before it are still listed" with scenarios {
   with_station(halt, () => {
     write_file("{halt_pages[1]}/in-the-way", "")
-    expect run_command("--paper a4 in out") == CommandResult {
-      exit_code: 3,
-      stdout: "street-to-platform.main-1.svg\n",
-      stderr: "floors: \"{halt_pages[1]}\": it's a folder\n",
-    }
+    expect run_command("--paper a4 in out")
+      == failed(3, "\"{halt_pages[1]}\": it's a folder", saved: ["street-to-platform.main-1.svg"])
   })
 }
 
 test "a run without --paper names the pages as old, and leaves them" with scenarios {
   with_station(halt, () => {
     expect run_command("--paper letter in out").exit_code == 0
-    stdout = "street-to-platform.svg\n"
-      + not_from_this_run(halt_pages.map(path => path.trim_prefix("out/")))
-    expect run_command("in out") == CommandResult { stdout }
-    expect page_says("street-to-platform.main-1", "Page 1 of 1")
+    expect run_command("in out") == printed(
+      ["street-to-platform.svg"] + halt_pages.map(path => old_file_line(path.trim_prefix("out/")))
+    )
+    expect file_says("street-to-platform.main-1.svg", "Page 1 of 1")
   })
 }
 
@@ -623,8 +624,6 @@ const two_flights = """
   stairs West Stairs: Street - West Landing
   """
 
-const no_step_free: Str = "  Step-free route: There is no step-free route."
-
 test "a round trip comes back by the stairs that it went by" with scenarios {
   with_station("{two_flights}\nroundtrip Street -> Hall", () => {
     expect run_command("in out")
@@ -634,7 +633,7 @@ test "a round trip comes back by the stairs that it went by" with scenarios {
       "Go to East Landing.",
       "Take East Stairs up to Street (G).",
     ] {
-      expect page_says("hall-to-street", words)
+      expect file_says("hall-to-street.svg", words)
     }
 
     // Two journey lines give the same way out, and come back by the other stairs.
@@ -654,8 +653,7 @@ test "a mistake in a roundtrip line is reported, and nothing is saved" with scen
     ),
   )
   with_station("{two_flights}\n{lines}", () => {
-    expect run_command("in out")
-      == CommandResult { exit_code: 1, stderr: "floors: line 13: {message}\n" }
+    expect run_command("in out") == failed(1, "line 13: {message}")
     expect read_file("out/street-to-hall.svg") is none
   })
 }
@@ -688,9 +686,9 @@ test "a way back is listed at the line that first asks for it, with its warning"
     expect run_command("in out") == printed([
       "street-to-platform-1.svg",
       "platform-1-to-platform-2.svg",
-      "  Step-free route: This transfer leaves the fare gates.",
+      leaves_gates,
       "platform-2-to-platform-1.svg",
-      "  Step-free route: This transfer leaves the fare gates.",
+      leaves_gates,
       "street-to-platform-2.svg",
       "platform-1-to-street.svg",
     ])
@@ -739,7 +737,7 @@ const deep_lane = """
 
 // The floors on a main route's page, and then its directions.
 fn page_outline(name: Str) -> List<Text> {
-  body = picture.open(read_file("out/{name}.svg") else "").only("sheet").only("main")
+  body = picture.open(read_file("out/{name}") else "").only("sheet").only("main")
   parts = body.only("map").parts(["heading"]) + body.only("foot").parts(["direction"])
   parts.map(part => part.words())
 }
@@ -756,7 +754,7 @@ test "a way back is split into pages from its own start" with scenarios {
       "platform-1-to-hall.step-free-1.svg",
       no_step_free,
     ])
-    expect page_outline("platform-1-to-hall.main-1") == [
+    expect page_outline("platform-1-to-hall.main-1.svg") == [
       "B1",
       "B2",
       "B3",
@@ -764,7 +762,7 @@ test "a way back is split into pages from its own start" with scenarios {
       "1 Take the stairs up to Lower Landing (B2).",
       "2 Take the stairs up to Upper Landing (B1).",
     ]
-    expect page_outline("platform-1-to-hall.main-2")
+    expect page_outline("platform-1-to-hall.main-2.svg")
       == ["G", "B1", "Continue from Upper Landing.", "3 Take the stairs up to Hall (G)."]
   })
 }
@@ -783,12 +781,12 @@ test "an earlier journey line keeps its own route from a later way back" with sc
       "hall-to-platform-1.main-2.svg",
       "hall-to-platform-1.step-free-1.svg",
       no_step_free,
-      "Not from this run, so it may be out of date: platform-1-to-hall.main-2.svg",
+      old_file_line("platform-1-to-hall.main-2.svg"),
     ])
   })
 }
 
-test "and an earlier way back keeps its route from a later journey line" with scenarios {
+test "an earlier way back keeps its route from a later journey line" with scenarios {
   with_station("{deep_lane}\nroundtrip platform 1 - HALL\njourney Hall -> Platform 1", () => {
     expect run_command("--paper letter in out") == printed([
       "platform-1-to-hall.main-1.svg",
@@ -798,7 +796,7 @@ test "and an earlier way back keeps its route from a later journey line" with sc
       "hall-to-platform-1.step-free-1.svg",
       no_step_free,
     ])
-    expect page_says("hall-to-platform-1.main-1", "Take Long Stairs down")
+    expect file_says("hall-to-platform-1.main-1.svg", "Take Long Stairs down")
   })
 }
 
@@ -806,7 +804,7 @@ const enters_gates: Str = "This route passes inside the fare gates."
 
 // The directions under one heading of a handout, after the one that says where to start.
 fn steps_in(name: Str, class: Str) -> List<Text> {
-  column = picture.open(read_file("out/{name}.svg") else "").only(class)
+  column = picture.open(read_file("out/{name}") else "").only(class)
   column.parts(["body"])[1..].map(step => step.words())
 }
 
@@ -834,9 +832,9 @@ test "a way back keeps out of the paid area if it can, and else retraces" with s
       "north-street-to-south-street.svg",
       "  Step-free route: {enters_gates}",
     ])
-    expect steps_in("north-street-to-south-street", "main")
+    expect steps_in("north-street-to-south-street.svg", "main")
       == ["Take Down Escalator down to South Street (B1)."]
-    expect steps_in("north-street-to-south-street", "step_free") == [
+    expect steps_in("north-street-to-south-street.svg", "step_free") == [
       "Go in through the fare gates to Hall.",
       "Take Lift down to Lower Hall (B1).",
       "Go out through the fare gates to South Street.",
@@ -872,8 +870,8 @@ test "a way back takes a one-way link that spares it a fare" with scenarios {
       "south-to-north.svg",
     ])
     for class in ["main", "step_free"] {
-      expect steps_in("platform-to-north", class) == ["Go out through Exit Only to North."]
-      expect steps_in("south-to-north", class) == ["Follow Lane to North."]
+      expect steps_in("platform-to-north.svg", class) == ["Go out through Exit Only to North."]
+      expect steps_in("south-to-north.svg", class) == ["Follow Lane to North."]
     }
   })
 }

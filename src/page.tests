@@ -245,7 +245,7 @@ test "a page keeps to the sizes or is called shrunk, never both, and ends above 
   }
 }
 
-test "a page with no map is shrunk too, if its words need it" {
+test "a page with no map is shrunk if its words need it" {
   station = station_file.parse(
     "station {"Long ".repeat(2000)}\nfloor G\ninside A\ninside B\njourney A -> B"
   )

@@ -21,7 +21,7 @@ test "a map is drawn larger in more room, and not at all in too little" {
   expect best_within(whole, steps, least.width() / 2, 3000) is none
 }
 
-test "it names its floors, and those that it skips" {
+test "a page's map names its floors, and those that it skips" {
   (whole, steps) = first_page_of_transfer()
   map = picture.open(smallest(whole, steps).draw(Point { x: 0, y: 0 }).text())
   expect map.parts(["heading"]).map(label => label.words()) == ["B1", "B3", "B4"]

@@ -63,7 +63,7 @@ test "nobody is sent back down an up escalator, and the other route is still ret
   expect taken_back(lines, :step_free) == "East Lift, Tunnel, West Lift"
 }
 
-test "nor back through a one-way gate, even if that leaves no route" {
+test "nobody is sent back through a one-way gate, even if that leaves no route" {
   lines = "closed Wide\nclosed East Gate\ngate Exit: West -> Street\njourney West -> Street"
   expect taken(lines, :step_free) == "Exit"
   expect taken_back(lines, :step_free) is none

@@ -70,7 +70,7 @@ test "no part of a corridor's width touches a place that it doesn't lead to" (se
   expect random_overlaps(seed, max_places: 10, swaps_per_piece: each(0, 1)) == []
 }
 
-test "nor does it in a large station" (seed: u32) {
+test "in a large station, no corridor touches a place that it doesn't lead to" (seed: u32) {
   expect random_overlaps(seed, max_places: 80, swaps_per_piece: Int(seed % 2)) == []
 }
 

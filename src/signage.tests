@@ -247,7 +247,7 @@ test "the Closed sign marks Coast Gates, and not South Entrance or the wide gate
   expect_just_this_marked(maps, "Coast Gates")
 }
 
-test "in a bank of six escalators, it marks the closed one" {
+test "in a bank of six escalators, the Closed sign marks the closed one" {
   maps = maps_of_file("""
     station Bank
     floor G
@@ -368,7 +368,7 @@ test "each Closed sign is in full view, off the route, and marks just its own li
   }
 }
 
-test "so is each of many in one bank" {
+test "each of many Closed signs in one bank is in full view, and marks its own link" {
   (kind, floor) = each(("stairs", "floor B1\n"), ("passage", ""))
   links =
     List.filled_by(30, at => "{kind} L{at}: A - B\n{if at == 9 { "" } else { "closed L{at}\n" }}")

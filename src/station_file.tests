@@ -13,7 +13,7 @@ const small = """
   journey Street -> Platform #1
   """
 
-test "reads floors, places and journeys" {
+test "a file's floors, places and journeys are read" {
   station = parse(small)
   expect station.name == "Mill Road"
   expect station.floors == [Floor { name: "G", caption: "Street level" }, Floor { name: "B1" }]
