@@ -1,7 +1,8 @@
 // These tests run the real main on a simulated machine. This file has the helpers for that, and the
 // tests of reading a station and of mistakes. The others are beside it, by subject:
 // main_saving.tests, main_old_files.tests, main_paper.tests and main_round_trips.tests.
-import server/scenarios { CommandResult, read_file, run_command, write_file }
+import server/scenarios { CommandResult, main_host, read_file, run_command, write_file }
+import ./picture
 
 pub fn with_station(contents: [u8], scene: fn()) {
   scenarios.run(main, autostart: false, files: [("in", contents)], scene)
@@ -10,6 +11,12 @@ pub fn with_station(contents: [u8], scene: fn()) {
 // Whether this handout or page is in the folder, and has these words.
 pub fn file_says(name: Str, words: Str) -> Bool {
   read_file("out/{name}") is some(svg) and svg.contains(words)
+}
+
+// The directions under one heading of a handout, after the one that says where to start.
+pub fn steps_in(name: Str, class: Str) -> List<Text> {
+  column = picture.open(read_file("out/{name}") else "").only(class)
+  column.parts(["body"])[1..].map(step => step.words())
 }
 
 // A run that succeeds, and prints just these lines.
@@ -37,6 +44,75 @@ pub const halt = """
   elevator Lift: Street - Platform
   journey Street -> Platform
   """
+
+test "README.md's example saves one handout, whose step-free route takes the elevator"
+    with scenarios {
+  station = """
+    station Mill Road
+
+    # List floors from the top down. Each place is inside or outside the fare gates.
+    floor G: Street
+      outside Forecourt
+      inside Hall
+    floor B1: Trains
+      inside Platform 1
+      inside Platform 2
+
+    turnstile Forecourt - Hall
+    gate Wide Gate: Forecourt - Hall
+    stairs Hall - Platform 1
+    escalator Escalator 1: Hall -> Platform 2
+    elevator Elevator A: Hall - Platform 1
+    passage Platform 1 - Platform 2
+
+    closed Escalator 1
+    journey Forecourt -> Platform 2
+    """
+  with_station(station, () => {
+    expect run_command("in out") == printed(["forecourt-to-platform-2.svg"])
+    expect steps_in("forecourt-to-platform-2.svg", "step_free") == [
+      "Go in through Wide Gate to Hall.",
+      "Take Elevator A down to Platform 1 (B1).",
+      "Go to Platform 2.",
+    ]
+  })
+}
+
+test "a file is read whatever its case, spacing, line ends and order of lines" with scenarios {
+  station = "\u{feff}# Today\r\nCLOSED lift a\r\nJourney  café (north)  -  PLATFORM #1\r\n"
+    + "stairs Café (North) - Platform #1\relevator Lift A: Café (North) - Platform #1\r\n"
+    + "Station Quay\r\nfloor G\r\n\tinside Café (North)\r\nfloor B1\r\n\tinside Platform #1\r\n"
+    + "journey Café (North) -> Platform #1"
+  with_station(station, () => {
+    expect run_command("in out") == printed(["café-north-to-platform-1.svg", no_step_free])
+  })
+}
+
+pub const halt_with_lift = """
+  station Halt
+  floor G
+  outside Street
+  floor B1
+  inside Platform
+  elevator Lift A: Street - Platform
+  """
+
+test "an unknown closure, no journey or a missing station file saves nothing" with scenarios {
+  journey = "journey Street -> Platform\n"
+  (lines, name, expected) = each(
+    (
+      "closed Lift B\n{journey}",
+      "in",
+      failed(1, "line 7: there's no passage, gate or equipment called 'Lift B'"),
+    ),
+    ("", "in", failed(1, "add a line 'journey PLACE -> PLACE'")),
+    (journey, "missing.station", failed(2, "\"missing.station\": no such file or folder")),
+  )
+  with_station("{halt_with_lift}\n{lines}", () => {
+    expect run_command("{name} out") == expected
+    main_host().run_function(() => { expect not io.exists("out") })
+  })
+}
 
 test "each failure has its exit code, and a mistake saves nothing" with scenarios {
   with_station(halt, () => {

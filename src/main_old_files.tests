@@ -45,6 +45,34 @@ test "just the other SVG files directly in the folder are named, by code point" 
   })
 }
 
+test "an old page is named and left, beside three handouts that are spelled alike" with scenarios {
+  station = """
+    station Triplets
+    floor G
+    inside Hall
+    inside Bay 1
+    inside Bay #1
+    inside Bay (1)
+    passage Hall - Bay 1
+    stairs Hall - Bay #1
+    passage Hall - Bay (1)
+    journey Hall -> Bay 1
+    journey Hall -> Bay #1
+    journey Hall -> Bay (1)
+    """
+  with_station(station, () => {
+    write_file("out/hall-to-bay-1.main-1.svg", "old\n")
+    expect run_command("in out") == printed([
+      "hall-to-bay-1.svg",
+      "hall-to-bay-1_2.svg",
+      no_step_free,
+      "hall-to-bay-1_3.svg",
+      old_file_line("hall-to-bay-1.main-1.svg"),
+    ])
+    expect read_file("out/hall-to-bay-1.main-1.svg") == "old\n"
+  })
+}
+
 // How names in the folder may begin, in order of code point, and how each is to be printed.
 const stems: List<(Text, Text)> = [
   ("\n", "\u{fffd}"),

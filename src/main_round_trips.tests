@@ -1,7 +1,7 @@
 // Runs of main on roundtrip lines: which way a passenger comes back, and where that is listed.
 import server/scenarios { read_file, run_command, write_file }
 import ./main {
-  failed, file_says, leaves_gates, no_step_free, old_file_line, printed, with_station,
+  failed, file_says, leaves_gates, no_step_free, old_file_line, printed, steps_in, with_station,
 }
 import ./picture
 
@@ -197,10 +197,30 @@ test "an earlier way back keeps its route from a later journey line" with scenar
 
 const enters_gates: Str = "This route passes inside the fare gates."
 
-// The directions under one heading of a handout, after the one that says where to start.
-fn steps_in(name: Str, class: Str) -> List<Text> {
-  column = picture.open(read_file("out/{name}") else "").only(class)
-  column.parts(["body"])[1..].map(step => step.words())
+test "a way back that has no route still gets its pages, each with its warning" with scenarios {
+  station = """
+    station Down Only
+    floor G
+    outside North Street
+    inside Hall
+    floor B1
+    outside South Street
+    passage North Street - Hall
+    escalator Hall -> South Street
+    roundtrip North Street -> South Street
+    """
+  with_station(station, () => {
+    expect run_command("--paper letter in out") == printed([
+      "north-street-to-south-street.main-1.svg",
+      "  Main route: {enters_gates}",
+      "north-street-to-south-street.step-free-1.svg",
+      no_step_free,
+      "south-street-to-north-street.main-1.svg",
+      "  Main route: There is no open route.",
+      "south-street-to-north-street.step-free-1.svg",
+      no_step_free,
+    ])
+  })
 }
 
 test "a way back keeps out of the paid area if it can, and else retraces" with scenarios {

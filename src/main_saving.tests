@@ -1,6 +1,8 @@
 // Runs of main that save handouts: their names, and what's left if a save fails or two runs meet.
-import server/scenarios { check_all_or_nothing, check_concurrent, run_command, write_file }
-import ./main { failed, file_says, halt, no_step_free, printed, with_station }
+import server/scenarios {
+  check_all_or_nothing, check_concurrent, read_file, run_command, write_file,
+}
+import ./main { failed, file_says, halt, halt_with_lift, no_step_free, printed, with_station }
 
 test "closing the elevator and running again replaces the handout, with a warning" with scenarios {
   with_station(halt, () => {
@@ -31,10 +33,20 @@ test "if one handout can't be saved, those saved before it are still listed" wit
   with_station("{halt}\njourney Platform -> Street", () => {
     write_file("out/platform-to-street.svg/in-the-way", "")
     write_file("out/old.svg", "")  // A run that fails doesn't name this.
-    expect run_command("in out")
-      == failed(3, "\"out/platform-to-street.svg\": it's a folder", saved: [
-        "street-to-platform.svg",
-      ])
+    message = "\"out/platform-to-street.svg\": it's a folder"
+    expect run_command("in out") == failed(3, message, saved: ["street-to-platform.svg"])
+  })
+}
+
+test "if a way back can't be saved, the way out is, and the folder in its way is spared"
+    with scenarios {
+  with_station("{halt_with_lift}\nroundtrip Street -> Platform\n", () => {
+    write_file("out/platform-to-street.svg/kept.txt", "mine\n")
+    write_file("out/old.svg", "old\n")
+    message = "\"out/platform-to-street.svg\": it's a folder"
+    expect run_command("in out") == failed(3, message, saved: ["street-to-platform.svg"])
+    expect file_says("street-to-platform.svg", "Take Lift A down")
+    expect read_file("out/platform-to-street.svg/kept.txt") == "mine\n"
   })
 }
 
