@@ -106,8 +106,8 @@ pub fn misleads(scene: Scene, sign: Sign, name: Label) -> Bool {
   is_open(scene, name.link) and name.area.meets(name_zone(sign))
 }
 
-// Where a name would be taken for this sign's. One that's off its link could be anyone's, so names
-// seem to be its own from twice as far.
+// Where a name would be taken for this sign's. A sign that's off its link could be any link's, so
+// that reaches twice as far.
 fn name_zone(sign: Sign) -> Rect {
   reach = if sign.tip is none { name_reach } else { 2 * name_reach }
   sign_square(sign.at).grown(sign_side_margin + reach)
